@@ -1,0 +1,80 @@
+// One-bit pictures, packed 64 pixels to a word.
+
+// Bounding a page's sides keeps the geometry of slanted bars exact in 64 bits.
+pub const max_side = 100_000
+
+pub type Side = Int where 1 <= it <= max_side
+
+// The pixels of row `y` from column `from` up to, but not including, column `to`.
+pub data Run { y: Int, from: Int, to: Int }
+
+// A set bit is black. A word's highest bit is its leftmost pixel, as in PBM and PNG. Each row
+// starts a new word, and the bits past its end are always clear.
+pub type Bitmap { pub readonly width: Side, pub readonly height: Side, words: List<u64> }
+
+const all_black = u64.max_value()
+
+pub fn Bitmap.new(width: Side, height: Side) -> Bitmap {
+  Bitmap { width, height, words: List.filled(width.ceil_div(64) * height, u64(0)) }
+}
+
+fn Bitmap.stride(self) -> Int { (@width + 63) / 64 }
+
+fn Bitmap.row(self, y: Int) -> [u64] { @words[y * @stride()..(y + 1) * @stride()] }
+
+// Everything beyond the edges is white.
+pub fn Bitmap.is_black(self, x: Int, y: Int) -> Bool {
+  0 <= x < @width and 0 <= y < @height and has_pixel(@words[y * @stride() + x / 64], x % 64)
+}
+
+fn has_pixel(word: u64, at: Int) -> Bool { (word >> (63 - at)) & 1 == 1 }
+
+// Makes a run black or white.
+pub fn Bitmap.paint(edit self, run: Run, is_black: Bool) {
+  require 0 <= run.y < @height, 0 <= run.from < run.to <= @width
+
+  start = run.y * @stride()
+  for index in run.from / 64..(run.to + 63) / 64 {
+    edit word = @words[start + index]
+    word = painted(word, max(run.from - 64 * index, 0), min(run.to - 64 * index, 64), is_black)
+  }
+}
+
+fn painted(word: u64, from: Int, to: Int, is_black: Bool) -> u64 {
+  require 0 <= from < to <= 64
+
+  mask = (all_black >> from) & (all_black <<% (64 - to))
+  if is_black { word | mask } else { word & ~mask }
+}
+
+// Returns how many bytes a row takes at eight pixels to a byte.
+pub fn packed_row_size(width: Side) -> Size { (width + 7) / 8 }
+
+// Reads rows of eight pixels to a byte. The bits that pad each row are dropped, since they could
+// carry data that no viewer shows.
+pub fn Bitmap.unpack(width: Side, height: Side, packed: [u8]) -> Bitmap {
+  require packed.size == packed_row_size(width) * height
+
+  var bitmap = Bitmap(width, height)
+  (stride, row_size) = (bitmap.stride(), packed_row_size(width))
+  last = stride - 1
+  for y in 0..height {
+    bytes = packed[y * row_size..(y + 1) * row_size]
+    edit row = bitmap.words[y * stride..(y + 1) * stride]
+    for index in 0..last { row[index] = bytes.load_be64(8 * index) }
+
+    var tail = u64(0)
+    for at, byte in bytes[8 * last..] { tail |= u64(byte) << (56 - 8 * at) }
+    row[last] = tail & (all_black <<% (64 * stride - width))
+  }
+
+  bitmap
+}
+
+// Appends a row at eight pixels to a byte.
+pub fn Bitmap.pack_row(self, y: Int, edit output: List<u8>) {
+  start = output.size
+  output.grow_by(8 * @stride(), 0)
+  for index, word in @row(y) { output.store_be64(start + 8 * index, word) }
+  output.truncate(start + packed_row_size(@width))
+}

@@ -1,0 +1,28 @@
+import ./pictures { SmallSide, drawn, every_pixel, noise }
+
+test "paint changes its run and nothing else" (
+  a: SmallSide,
+  b: SmallSide,
+  is_black: Bool,
+  seed: u16,
+) {
+  before = noise(150, 3, seed)
+  run = Run { y: 1, from: min(a, b) - 1, to: max(a, b) }
+  var after = copy before
+  after.paint(run, is_black)
+  expect every_pixel(after, (x, y) => {
+    is_in_run = y == 1 and run.from <= x < run.to
+    after.is_black(x, y) == if is_in_run { is_black } else { before.is_black(x, y) }
+  })
+}
+
+test "everything beyond the edges is white" {
+  expect not drawn(["#"]).is_black(each(-1, 1, 64), 0)
+  expect not drawn(["#"]).is_black(0, each(-1, 1))
+}
+
+test "the bits that pad a row are dropped" {
+  var packed = List<u8>()
+  Bitmap.unpack(3, 1, [0b101_11111]).pack_row(0, edit packed)
+  expect packed == [0b101_00000]
+}
