@@ -1,6 +1,7 @@
 // Small pictures for tests.
 import random
 import ./bitmap { Bitmap, Run }
+import ./geometry { Bar, Degrees, Frame, Rect }
 
 // Wide enough for a row to take three words.
 pub type SmallSide = Int where 1 <= it <= 150
@@ -42,4 +43,32 @@ pub fn every_pixel(picture: Bitmap, holds: fn(Int, Int) -> Bool) -> Bool {
   }
 
   true
+}
+
+// A box that's near a page of 150 by 100 pixels, and may hang off it.
+pub data SmallBox {
+  x: SmallPosition,
+  y: SmallPosition,
+  width: SmallSide,
+  height: SmallHeight,
+  angle: Angle,
+}
+
+pub type SmallPosition = Int where -10 <= it <= 110
+pub type SmallHeight = Int where 1 <= it <= 40
+
+// Generated decimals are nearly all tiny, so these give both square and odd angles.
+pub type Angle = eighths(i8) | odd(i16)
+
+pub fn Angle.degrees(self) -> Degrees {
+  match self {
+    :eighths(count) => Degrees.units(Int(count) % 8 * 45_000_000)
+    :odd(count) => Degrees.units(Int(count) * 1_370_003 % 360_000_000)
+  }
+}
+
+pub fn SmallBox.bar(self) -> Bar { bar_at(@x, @y, @width, @height, @angle.degrees()) }
+
+pub fn bar_at(x: Int, y: Int, width: Int, height: Int, angle: Degrees = 0) -> Bar {
+  Bar { frame: Frame(x, y, angle), cells: Rect { left: 0, top: 0, right: width, bottom: height } }
 }

@@ -1,0 +1,152 @@
+// Slanted rectangles on a page. Once an angle has become a pair of integers all of the arithmetic
+// is exact, so every part of the program agrees on which pixels a bar has.
+import ./bitmap { Run, Side }
+
+// Clockwise, as the page is seen.
+pub type Degrees = Decimal(6) where -360 <= it <= 360
+
+// A box may hang off its page, by as much as the largest page.
+pub type Position = Int where -bitmap.max_side <= it <= bitmap.max_side
+
+// A sine or a cosine of 1 is stored as this.
+const scale = 1 << 19
+
+// Pixels are measured at their centers, so distances are in halves, and this is one whole pixel.
+const unit = 2 * scale
+
+type Scaled = Int where -scale <= it <= scale
+
+// The left and top edges belong to a rectangle, and the right and bottom ones don't.
+pub data Rect { left: Int, top: Int, right: Int, bottom: Int }
+
+pub fn Rect.width(self) -> Int { @right - @left }
+pub fn Rect.height(self) -> Int { @bottom - @top }
+
+pub fn Rect.has(self, x: Int, y: Int) -> Bool { @left <= x < @right and @top <= y < @bottom }
+
+pub fn Rect.grown(self, by: Int) -> Rect {
+  Rect { left: @left - by, top: @top - by, right: @right + by, bottom: @bottom + by }
+}
+
+// Returns the smallest rectangle that holds both.
+pub fn Rect.union(self, other: Rect) -> Rect {
+  Rect {
+    left: min(@left, other.left),
+    top: min(@top, other.top),
+    right: max(@right, other.right),
+    bottom: max(@bottom, other.bottom),
+  }
+}
+
+// If they don't meet, the result's width or height isn't positive.
+pub fn Rect.intersection(self, other: Rect) -> Rect {
+  Rect {
+    left: max(@left, other.left),
+    top: max(@top, other.top),
+    right: min(@right, other.right),
+    bottom: min(@bottom, other.bottom),
+  }
+}
+
+// A grid of pixel-sized cells that's turned about a point of the page. Its columns count along a
+// line of text, and its rows count down.
+pub type Frame { pub readonly x: Position, pub readonly y: Position, cos: Scaled, sin: Scaled }
+  where cos * cos + sin * sin >= scale * scale / 2
+
+pub fn Frame.new(x: Position, y: Position, angle: Degrees) -> Frame {
+  radians = (F64(angle.units) / 1e6).to_radians()
+  Frame { x, y, cos: scaled(radians.cos()), sin: scaled(radians.sin()) }
+}
+
+fn scaled(ratio: F64) -> Scaled {
+  (ratio * F64(scale)).round().to_int(-scale, scale) else panic("a sine is between -1 and 1")
+}
+
+fn Frame.along(self, x: Int, y: Int) -> Int {
+  (2 * (x - @x) + 1) * @cos + (2 * (y - @y) + 1) * @sin
+}
+
+fn Frame.down(self, x: Int, y: Int) -> Int { (2 * (y - @y) + 1) * @cos - (2 * (x - @x) + 1) * @sin }
+
+// These give the cell that has the center of the page's pixel (x, y).
+pub fn Frame.column(self, x: Int, y: Int) -> Int { @along(x, y).floor_div(unit) }
+pub fn Frame.row(self, x: Int, y: Int) -> Int { @down(x, y).floor_div(unit) }
+
+// Returns the smallest rectangle of cells that has all of a run. A run is straight, so its ends
+// decide.
+pub fn Frame.cells_of(self, run: Run) -> Rect {
+  (first_column, last_column) = (@column(run.from, run.y), @column(run.to - 1, run.y))
+  (first_row, last_row) = (@row(run.from, run.y), @row(run.to - 1, run.y))
+  Rect {
+    left: min(first_column, last_column),
+    top: min(first_row, last_row),
+    right: max(first_column, last_column) + 1,
+    bottom: max(first_row, last_row) + 1,
+  }
+}
+
+// Returns the corner of a page pixel that's at or just before a corner of a cell.
+fn Frame.to_page(self, column: Int, row: Int) -> (Int, Int) {
+  norm = @cos * @cos + @sin * @sin
+  x = ((column * @cos - row * @sin) * scale).floor_div(norm)
+  y = ((column * @sin + row * @cos) * scale).floor_div(norm)
+  (@x + x, @y + y)
+}
+
+// A rectangle of a frame's cells. It covers the pixels whose centers are inside it.
+pub data Bar { frame: Frame, cells: Rect }
+
+pub fn Bar.covers(self, x: Int, y: Int) -> Bool {
+  @cells.has(@frame.column(x, y), @frame.row(x, y))
+}
+
+pub fn Bar.grown(self, by: Int) -> Bar { Bar { ..self, cells: @cells.grown(by) } }
+
+// Returns an upright rectangle of the page's pixels, which has all that the bar covers.
+pub fn Bar.bounds(self) -> Rect {
+  (x1, y1) = @frame.to_page(@cells.left, @cells.top)
+  (x2, y2) = @frame.to_page(@cells.right, @cells.top)
+  (x3, y3) = @frame.to_page(@cells.right, @cells.bottom)
+  (x4, y4) = @frame.to_page(@cells.left, @cells.bottom)
+  Rect {
+    left: min(min(x1, x2), min(x3, x4)),
+    top: min(min(y1, y2), min(y3, y4)),
+    right: max(max(x1, x2), max(x3, x4)) + 1,
+    bottom: max(max(y1, y2), max(y3, y4)) + 1,
+  }
+}
+
+// Returns the pixels that the bar covers on a page of this size, from the top down.
+pub fn Bar.runs(self, width: Side, height: Side) -> List<Run> {
+  bounds = @bounds()
+  var runs = List<Run>()
+  for y in max(bounds.top, 0)..min(bounds.bottom, height) {
+    run = @run_in_row(y, width)
+    if run.from < run.to { runs.push(run) }
+  }
+
+  runs
+}
+
+// The run is empty if the bar misses the row.
+fn Bar.run_in_row(self, y: Int, width: Side) -> Run {
+  Rect { left, top, right, bottom } = @cells
+  whole = Run { y, from: 0, to: width }
+  between_ends = narrowed(whole, @frame.along(0, y), 2 * @frame.cos, left * unit, right * unit)
+  narrowed(between_ends, @frame.down(0, y), -2 * @frame.sin, top * unit, bottom * unit)
+}
+
+// Keeps the part of a run in which `low <= start + step * x < high`.
+fn narrowed(run: Run, start: Int, step: Int, low: Int, high: Int) -> Run {
+  if step == 0 {
+    return if low <= start < high { run } else { Run { ..run, to: run.from } }
+  }
+
+  (from, to) = if step > 0 {
+    ((low - start - 1).floor_div(step) + 1, (high - start - 1).floor_div(step) + 1)
+  } else {
+    ((start - high).floor_div(-step) + 1, (start - low).floor_div(-step) + 1)
+  }
+
+  Run { y: run.y, from: max(run.from, from), to: min(run.to, to) }
+}
