@@ -1,0 +1,45 @@
+// Reads the clerk's boxes from a CSV file.
+import csv
+import ./bitmap { Side }
+import ./geometry { Bar, Degrees, Frame, Position, Rect }
+
+pub type PageNumber = Int where it >= 1, "must be 1 or more"
+
+pub type Code = Text
+  where not it.is_blank() and it.size <= 200, "must be from 1 to 200 bytes",
+    it.chars.all(c => c is ' '..='~' | '§'), "may only have printable ASCII and §"
+
+// Every column is required, so that a misspelled heading can't move a box.
+data Row {
+  page: PageNumber,
+  x: Position,
+  y: Position,
+  width: Side,
+  height: Side,
+  angle: Degrees,
+  code: Code,
+}
+
+Row is csv.Csv
+
+// A box as the clerk drew it. `line` is where the file has it.
+pub data DrawnBox { line: Size, page: PageNumber, bar: Bar, angle: Degrees, code: Code }
+
+pub fn parse(text: Str) -> List<DrawnBox> {
+  var reader = csv.named_reader(text, ','), boxes = List<DrawnBox>()
+  reader.rename_columns(name => name.trim().lower_ascii())
+  while reader.next() {
+    row = reader.decode<Row>(csv.RecordOptions { trim_cells: true })
+    cells = Rect { left: 0, top: 0, right: row.width, bottom: row.height }
+    bar = Bar { frame: Frame(row.x, row.y, row.angle), cells }
+    boxes.push(DrawnBox {
+      line: reader.line,
+      page: row.page,
+      bar,
+      angle: row.angle,
+      code: row.code,
+    })
+  }
+
+  boxes
+}

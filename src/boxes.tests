@@ -1,0 +1,34 @@
+import ./pictures { bar_at }
+
+const heading = "page,x,y,width,height,angle,code\n"
+
+fn complaint(text: Str) -> Text {
+  _ = parse(text) catch e { return "{e}" }
+  "accepted"
+}
+
+test "columns go by their names, as a spreadsheet writes them" {
+  text =
+    "\u{feff}Code, Page,x,y,width,height,angle,why\r\n\r\n\"§ 5, 6\",2, -3,4,50,6,-1.5,a name\r\n"
+  bar = bar_at(-3, 4, 50, 6, -1.5)
+  expect parse(text) == [DrawnBox { line: 3, page: 2, bar, angle: -1.5, code: "§ 5, 6" }]
+}
+
+test "a row that makes no sense is refused with its line" {
+  row = each(
+    "0,1,1,1,1,0,A",
+    "1,100001,1,1,1,0,A",
+    "1,1,1,0,1,0,A",
+    "1,1,1,1,-1,0,A",
+    "1,1,1,1,1,361,A",
+    "1,1,1,1,1,,A",
+    "1,1,1,1,1,0, ",
+    "1,1,1,1,1,0,é",
+    "1,1,1,1,1,0",
+  )
+  expect complaint("{heading}1,1,1,1,1,0,A\n{row}\n").contains("line 3")
+}
+
+test "a misspelled heading is refused" {
+  expect complaint("page,x,y,width,height,angel,code\n1,1,1,1,1,5,A").contains("angle")
+}
