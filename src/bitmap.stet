@@ -78,3 +78,53 @@ pub fn Bitmap.pack_row(self, y: Int, edit output: List<u8>) {
   for index, word in @row(y) { output.store_be64(start + 8 * index, word) }
   output.truncate(start + packed_row_size(@width))
 }
+
+// Copies a part of the picture. Its left edge has to start a word, so that no bits need shifting.
+pub fn Bitmap.crop(self, left: Size, top: Size, width: Side, height: Side) -> Bitmap {
+  require left % 64 == 0, left + width <= @width, top + height <= @height
+
+  stride = width.ceil_div(64)
+  var words = List<u64>()
+  words.reserve(stride * height)
+  for y in top..top + height {
+    words.extend(@row(y)[left / 64..left / 64 + stride])
+    words[words.size - 1] &= all_black <<% (64 * stride - width)
+  }
+
+  Bitmap { width, height, words }
+}
+
+// Returns the column of a run's first pixel that has this color, or the run's end if none has.
+pub fn Bitmap.find(self, run: Run, is_black: Bool) -> Int {
+  require 0 <= run.y < @height, 0 <= run.from, run.to <= @width
+
+  row = @row(run.y)
+  flip = if is_black { u64(0) } else { all_black }
+  var x = run.from
+  while x < run.to {
+    ahead = (row[x / 64] ^ flip) <<% (x % 64)
+    if ahead != 0 { return min(x + ahead.leading_zeros(), run.to) }
+    x += 64 - x % 64
+  }
+
+  run.to
+}
+
+// Returns the whole run of black that has the black pixel (x, y).
+pub fn Bitmap.run_through(self, x: Int, y: Int) -> Run {
+  require @is_black(x, y)
+
+  row = @row(y)
+  to = @find(Run { y, from: x, to: @width }, false)
+  var last = x
+  while last >= 0 {
+    white_behind = ~row[last / 64] >> (63 - last % 64)
+    if white_behind != 0 {
+      return Run { y, from: last + 1 - white_behind.trailing_zeros(), to }
+    }
+
+    last -= last % 64 + 1
+  }
+
+  Run { y, from: 0, to }
+}

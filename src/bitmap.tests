@@ -26,3 +26,25 @@ test "the bits that pad a row are dropped" {
   Bitmap.unpack(3, 1, [0b101_11111]).pack_row(0, edit packed)
   expect packed == [0b101_00000]
 }
+
+test "a crop has just the pixels of its part" (width: SmallSide, seed: u16) {
+  whole = noise(220, 5, seed)
+  part = whole.crop(64, 1, width, 3)
+  var expected = Bitmap(width, 3)
+  for y in 0..3 {
+    for x in 0..width {
+      if whole.is_black(64 + x, 1 + y) { pictures.blacken(edit expected, x, y) }
+    }
+  }
+
+  expect part == expected
+}
+
+test "runs are found across the ends of words" (a: SmallSide, b: SmallSide) {
+  run = Run { y: 0, from: min(a, b) - 1, to: max(a, b) }
+  var picture = Bitmap(150, 1)
+  picture.paint(run, true)
+  expect picture.find(Run { y: 0, from: 0, to: 150 }, true) == run.from
+  expect picture.find(Run { y: 0, from: run.to, to: 150 }, true) == 150
+  for x in run.from..run.to { expect picture.run_through(x, 0) == run }
+}

@@ -102,6 +102,11 @@ pub fn Bar.covers(self, x: Int, y: Int) -> Bool {
 
 pub fn Bar.grown(self, by: Int) -> Bar { Bar { ..self, cells: @cells.grown(by) } }
 
+// Returns the same bar on a crop of the page that starts at (left, top).
+pub fn Bar.on_crop(self, left: Int, top: Int) -> Bar {
+  Bar { ..self, frame: Frame { ..@frame, x: @frame.x - left, y: @frame.y - top } }
+}
+
 // Returns an upright rectangle of the page's pixels, which has all that the bar covers.
 pub fn Bar.bounds(self) -> Rect {
   (x1, y1) = @frame.to_page(@cells.left, @cells.top)

@@ -6,15 +6,17 @@ import io
 import system
 import ./bitmap { Bitmap }
 import ./boxes { DrawnBox }
-import ./burn { Blackout }
+import ./follow { LetterSize }
 import ./pbm
+import ./plan { Style }
 import ./scans
 
 // Burns blackouts into scanned one-bit pages. Pages count from 1, through all of the PBM scans.
 data Options {
   scans: Scans,
   boxes: cli.File,  // a CSV file with the columns page, x, y, width, height, angle and code
-  out: cli.File,    // the folder to make, which mustn't exist yet
+  out: cli.File,  // the folder to make, which mustn't exist yet
+  letter_size: LetterSize = 64,  // the most pixels that a letter takes, across or down
 }
 
 type Scans = List<cli.File> where it.size > 0
@@ -59,12 +61,18 @@ fn box_refusal(box: DrawnBox, problem: Str) -> Refusal {
   Refusal { message: "the box on line {box.line} {problem}" }
 }
 
-fn write_page(edit folder: TreeWriter, number: Int, edit page: Bitmap, drawn: [DrawnBox]) {
+fn write_page(
+  edit folder: TreeWriter,
+  number: Int,
+  edit page: Bitmap,
+  drawn: [DrawnBox],
+  style: Style,
+) {
   if drawn.first_where(box => box.bar.runs(page.width, page.height).is_empty()) is some(box) {
     fail box_refusal(box, "is outside page {number}, which is {page.width} by {page.height} pixels")
   }
 
-  burn.burn(edit page, drawn.map(box => Blackout { bar: box.bar, code: box.code }))
+  _ = plan.redact(edit page, drawn, style)
   folder.add_file("pages/{number.zero_pad(4)}.pbm", fill: add => add(pbm.encode(page)))
 }
 
@@ -72,11 +80,12 @@ fn write_page(edit folder: TreeWriter, number: Int, edit page: Bitmap, drawn: [D
 fn run(options: Options) {
   drawn = read_boxes(options.boxes.path())
   by_page = drawn.group_by(box => box.page)
+  style = Style { letter_size: options.letter_size }
   tree = system.TreeOptions { max_total_bytes: Size.largest(), mode: 0o666 }
   file_trees.save_tree_with(options.out.path(), tree, (edit folder) => {
     folder.add_folder("pages")
     page_count = each_page(options.scans, (number, edit page) => {
-      write_page(edit folder, number, edit page, by_page.get(number) else [])
+      write_page(edit folder, number, edit page, by_page.get(number) else [], style)
     })
 
     if drawn.first_where(box => box.page > page_count) is some(box) {

@@ -72,3 +72,10 @@ pub fn SmallBox.bar(self) -> Bar { bar_at(@x, @y, @width, @height, @angle.degree
 pub fn bar_at(x: Int, y: Int, width: Int, height: Int, angle: Degrees = 0) -> Bar {
   Bar { frame: Frame(x, y, angle), cells: Rect { left: 0, top: 0, right: width, bottom: height } }
 }
+
+// Draws in black, with a bar as the pen.
+pub fn stroke(edit picture: Bitmap, x: Int, y: Int, width: Int, height: Int, angle: Degrees = 0) {
+  for run in bar_at(x, y, width, height, angle).runs(picture.width, picture.height) {
+    picture.paint(run, true)
+  }
+}
