@@ -128,3 +128,63 @@ pub fn Bitmap.run_through(self, x: Int, y: Int) -> Run {
 
   Run { y, from: 0, to }
 }
+
+// Returns the 64 pixels that start at (x, y), with white for those that are off the picture.
+pub inline fn Bitmap.word_at(self, x: Int, y: Int) -> u64 {
+  if not (0 <= y < @height) { return 0 }
+  (row, index, shift) = (@row(y), x >> 6, x & 63)
+  ((row.get(index) else 0) <<% shift) | ((row.get(index + 1) else 0) >> 1 >> (63 - shift))
+}
+
+// Blackens those of the 64 pixels from (x, y) that are set in `word`, and are within its sides.
+pub inline fn Bitmap.add_word(edit self, x: Int, y: Int, word: u64) {
+  require 0 <= y < @height
+
+  (stride, index, shift) = (@stride(), x >> 6, x & 63)
+  edit row = @words[y * stride..(y + 1) * stride]
+  if 0 <= index < stride { row[index] |= word >> shift }
+  if 0 <= index + 1 < stride { row[index + 1] |= word <<% 1 <<% (63 - shift) }
+  row[stride - 1] &= all_black <<% (64 * stride - @width)
+}
+
+// Whitens every pixel that's black in `other`.
+pub fn Bitmap.erase(edit self, other: Bitmap) {
+  require other.width == @width, other.height == @height
+
+  for index, word in other.words { @words[index] &= ~word }
+}
+
+// Returns the picture with its rows and columns swapped.
+pub fn Bitmap.transposed(self) -> Bitmap {
+  var swapped = Bitmap(@height, @width)
+  for top in 0..@height by 64 {
+    for left in 0..@width by 64 {
+      var block = [u64(0); 64]
+      for y in 0..min(64, @height - top) { block[y] = @row(top + y)[left / 64] }
+      if block.all(word => word == 0) { continue }
+      transpose(edit block)
+      for x in 0..min(64, @width - left) {
+        swapped.words[(left + x) * swapped.stride() + top / 64] = block[x]
+      }
+    }
+  }
+
+  swapped
+}
+
+// Swaps the block's top right and bottom left quarters, then those of each quarter, and so on.
+fn transpose(edit block: [u64; 64]) {
+  var size = 32, right_halves = u64(0xffff_ffff)
+  while size > 0 {
+    for first in 0..64 by 2 * size {
+      for y in first..first + size {
+        difference = (block[y] ^ (block[y + size] >> size)) & right_halves
+        block[y] ^= difference
+        block[y + size] ^= difference << size
+      }
+    }
+
+    size /= 2
+    right_halves ^= right_halves <<% size
+  }
+}

@@ -48,3 +48,21 @@ test "runs are found across the ends of words" (a: SmallSide, b: SmallSide) {
   expect picture.find(Run { y: 0, from: run.to, to: 150 }, true) == 150
   for x in run.from..run.to { expect picture.run_through(x, 0) == run }
 }
+
+test "a word can be read and added anywhere" (x: i8, seed: u16) {
+  source = noise(100, 1, seed)
+  var target = Bitmap(90, 1), expected = Bitmap(90, 1)
+  target.add_word(x, 0, source.word_at(x, 0))
+  for at in Int(x)..Int(x) + 64 {
+    if source.is_black(at, 0) { pictures.blacken(edit expected, at, 0) }
+  }
+
+  expect target == expected
+}
+
+test "transposing swaps x and y" (width: SmallSide, height: SmallSide, seed: u16) {
+  picture = noise(width, height, seed)
+  swapped = picture.transposed()
+  expect every_pixel(picture, (x, y) => picture.is_black(x, y) == swapped.is_black(y, x))
+  expect swapped.transposed() == picture
+}
