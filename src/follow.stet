@@ -2,6 +2,7 @@
 import ./bitmap { Bitmap, Run }
 import ./geometry { Bar, Rect }
 import ./marks
+import ./rules
 
 // The most pixels that a letter takes, both across the page and down it.
 pub type LetterSize = Int where 4 <= it <= 4096
@@ -10,35 +11,113 @@ pub type LetterSize = Int where 4 <= it <= 4096
 pub data Findings {
   cells: Rect,  // the cells to black out, in the box's frame
   has_ink: Bool = false,
-  runs_on: Bool = false,  // ink that the box touches goes on past those cells
+  meets_rule: Bool = false,  // its ink includes a rule, which was left out
+  is_joined_to_rule: Bool = false,  // some of the covered ink had to be told apart from a rule
+  runs_on: Bool = false,  // ink that the box touches goes on past those cells, and isn't a rule
 }
 
 // Only the box's own ink is followed. If the enlarged bar's were too, it could spread through a
 // whole page of closely set lines.
 pub fn follow(page: Bitmap, box: Bar, letter: LetterSize) -> Findings {
-  // The crop goes well past the box, so a mark that it cuts short is still too large for a letter.
-  var (ink, local) = surroundings(page, box, letter + 2)
+  var (ink, local) = surroundings(page, box, letter)
   var found = Findings { cells: box.cells }
-  reach = box.cells.grown(letter)
+  var large = Bitmap(ink.width, ink.height), has_large = false
   marks.lift(edit ink, local.runs(ink.width, ink.height), mark => {
     found.has_ink = true
-    cells = cells_of(mark, local)
     if is_letter_sized(mark, letter) {
-      found.cells = found.cells.union(cells)
+      found.cells = found.cells.union(cells_of(mark, local))
     } else {
-      found.cells = found.cells.union(cells.intersection(reach))
-      if cells.union(reach) != reach { found.runs_on = true }
+      has_large = true
+      for run in mark { large.paint(run, true) }
     }
   })
 
+  if has_large { found.follow_large(large, local, letter) }
   found
 }
 
-// Copies the part of the page that's within `margin` of the box, and returns the box's place on it.
-// The box has to be on the page.
-fn surroundings(page: Bitmap, box: Bar, margin: Int) -> (Bitmap, Bar) {
+fn rule_length(letter: LetterSize) -> Int { 2 * letter }
+
+// Follows the marks that are too large for letters. Without their rules they fall into pieces, such
+// as letters that stood on a line, and those that the box touches are covered.
+fn Findings.follow_large(edit self, large: Bitmap, box: Bar, letter: LetterSize) {
+  var pieces = rules.remove(large, rule_length(letter))
+  var ruled = copy large
+  ruled.erase(pieces)
+  @meets_rule = pieces != large
+
+  // The pieces are kept a little past the reach, to see whether they go on.
+  reach = box.grown(letter)
+  keep_only(edit pieces, reach.grown(2))
+
+  var cells = box.cells
+  var touched = box.runs(large.width, large.height)
+  while not touched.is_empty() {
+    var beyond_rules = List<Run>()
+    marks.lift(edit pieces, touched, piece => {
+      cells = cells.union(cells_of(piece, box))
+      each_way_into_rule(piece, ruled, stroke => {
+        @is_joined_to_rule = true
+        (last, beyond) = stroke.cross(ruled, thickest_crossing(letter))
+        cells = cells.union(box.frame.cells_of(last))
+        if large.is_black(beyond.from, beyond.y) { beyond_rules.push(beyond) }
+      })
+    })
+
+    touched = beyond_rules
+  }
+
+  @cells = @cells.union(cells.intersection(reach.cells))
+  @runs_on = cells.union(reach.cells) != reach.cells
+}
+
+// A letter's stroke is followed through a rule as thick as this, with its fringes.
+fn thickest_crossing(letter: LetterSize) -> Int { letter / 5 + 2 * rules.fringe + 2 }
+
+// A pixel of a piece, and the step that leads from it into a rule.
+data Stroke { x: Int, y: Int, dx: Int, dy: Int }
+
+fn Stroke.pixel(self, steps: Int) -> Run {
+  x = @x + steps * @dx
+  Run { y: @y + steps * @dy, from: x, to: x + 1 }
+}
+
+fn each_way_into_rule(piece: [Run], ruled: Bitmap, visit: fn(Stroke)) {
+  for run in piece {
+    for dy in -1..=1 {
+      for dx in -1..=1 {
+        for x in run.from..run.to {
+          if ruled.is_black(x + dx, run.y + dy) { visit(Stroke { x, y: run.y, dx, dy }) }
+        }
+      }
+    }
+  }
+}
+
+// Returns the stroke's last pixel in the rule, and the next one. A stroke goes straight, so it can
+// come out on the far side, as the tail of a g does, but can't reach the next letter on its own
+// side. If it doesn't come out within `limit` pixels, it's taken to end in the rule's fringe.
+fn Stroke.cross(self, ruled: Bitmap, limit: Int) -> (Run, Run) {
+  for steps in 1..=limit {
+    next = @pixel(steps + 1)
+    if not ruled.is_black(next.from, next.y) { return (@pixel(steps), next) }
+  }
+
+  (@pixel(rules.fringe), @pixel(rules.fringe + 1))
+}
+
+fn keep_only(edit ink: Bitmap, bar: Bar) {
+  var outside = copy ink
+  for run in bar.runs(ink.width, ink.height) { outside.paint(run, false) }
+  ink.erase(outside)
+}
+
+// Copies the part of the page around a box that's on it, and returns the box's place on the copy.
+// That goes a rule's length past all that can be covered, so no letter or rule that matters is
+// mistaken for something else by being cut short.
+fn surroundings(page: Bitmap, box: Bar, letter: LetterSize) -> (Bitmap, Bar) {
   whole = Rect { left: 0, top: 0, right: page.width, bottom: page.height }
-  area = box.bounds().grown(margin).intersection(whole)
+  area = box.grown(letter + 2).bounds().grown(rule_length(letter)).intersection(whole)
   left = area.left - area.left % 64
   (page.crop(left, area.top, area.right - left, area.height()), box.on_crop(left, area.top))
 }

@@ -1,4 +1,5 @@
-import ./pictures { SmallBox, bar_at, noise, stroke }
+import ./geometry { Degrees, Frame }
+import ./pictures { Angle, SmallBox, bar_at, noise, stroke }
 
 // The plain version of a mark, found a pixel at a time on the whole page.
 fn mark_at(page: Bitmap, start: (Int, Int), edit seen: Set<(Int, Int)>) -> List<(Int, Int)> {
@@ -83,4 +84,59 @@ test "letters that have run together are covered, and reported if they go on too
 
   cut = follow(page, bar_at(105, 100, 40, 20), 20)
   expect cut.runs_on and cut.cells == Rect { left: -5, top: -5, right: 60, bottom: 20 }
+}
+
+type Thickness = Int where 1 <= it <= 8
+
+// Draws a rule that passes through (x, y), and goes `half` pixels each way.
+fn draw_rule(edit page: Bitmap, x: Int, y: Int, half: Int, thickness: Int, angle: Degrees) {
+  cells = Rect { left: -half, top: 0, right: half, bottom: thickness }
+  for run in Bar { frame: Frame(x, y, angle), cells }.runs(page.width, page.height) {
+    page.paint(run, true)
+  }
+}
+
+test "a table's rules don't enlarge a box, however they cross it" (
+  drawn: SmallBox,
+  angle: Angle,
+  thickness: Thickness,
+) {
+  box = bar_at(100 + drawn.x, 100 + drawn.y, drawn.width, drawn.height, drawn.angle.degrees())
+  var page = Bitmap(320, 320)
+  for at in 30..320 by 75 {
+    draw_rule(edit page, 160, at, 500, thickness, Degrees.units(angle.degrees().units % 20_000_000))
+    draw_rule(edit page, at, 160, 500, thickness, 90)
+  }
+
+  found = follow(page, box, 12)
+  expect found.cells == box.cells and not found.runs_on
+}
+
+test "a rule that ends just past the box doesn't enlarge it" (angle: Angle, thickness: Thickness) {
+  var page = Bitmap(200, 200)
+  draw_rule(edit page, 100, 100, 35, thickness, angle.degrees())
+  box = bar_at(75, 75, 50, 50)
+  expect follow(page, box, 20) == Findings { cells: box.cells, has_ink: true, meets_rule: true }
+}
+
+test "solid black doesn't enlarge a box" {
+  box = bar_at(75, 75, 50, 20, 4)
+  expect follow(noise(200, 200, 0, percent_black: 100), box, 20).cells == box.cells
+}
+
+test "letters that stand on a rule or cross it are covered, but not their neighbors" {
+  angle: Degrees = each(0, 1.5, -4, 30, 90)
+  box = bar_at(200, 200, 60, 12, angle)
+  rule = Bar { ..box, cells: Rect { left: -150, top: 16, right: 150, bottom: 19 } }
+  ascender = Bar { ..box, cells: Rect { left: 10, top: -7, right: 13, bottom: 16 } }
+  descender = Bar { ..box, cells: Rect { left: 50, top: 2, right: 53, bottom: 28 } }
+  neighbor = Bar { ..box, cells: Rect { left: 62, top: -12, right: 65, bottom: 16 } }
+  var page = Bitmap(400, 400)
+  for bar in [rule, ascender, descender, neighbor] {
+    for run in bar.runs(400, 400) { page.paint(run, true) }
+  }
+
+  cells = Rect { left: 0, top: -7, right: 60, bottom: 28 }
+  expect follow(page, box, 32)
+    == Findings { cells, has_ink: true, meets_rule: true, is_joined_to_rule: true }
 }
