@@ -25,7 +25,7 @@ pub fn follow(page: Bitmap, box: Bar, letter: LetterSize) -> Findings {
   marks.lift(edit ink, local.runs(ink.width, ink.height), mark => {
     found.has_ink = true
     if is_letter_sized(mark, letter) {
-      found.cells = found.cells.union(cells_of(mark, local))
+      found.cells = found.cells.union(local.frame.cells_around(mark))
     } else {
       has_large = true
       for run in mark { large.paint(run, true) }
@@ -55,7 +55,7 @@ fn Findings.follow_large(edit self, large: Bitmap, box: Bar, letter: LetterSize)
   while not touched.is_empty() {
     var beyond_rules = List<Run>()
     marks.lift(edit pieces, touched, piece => {
-      cells = cells.union(cells_of(piece, box))
+      cells = cells.union(box.frame.cells_around(piece))
       each_way_into_rule(piece, ruled, stroke => {
         @is_joined_to_rule = true
         (last, beyond) = stroke.cross(ruled, thickest_crossing(letter))
@@ -125,10 +125,4 @@ fn surroundings(page: Bitmap, box: Bar, letter: LetterSize) -> (Bitmap, Bar) {
 fn is_letter_sized(mark: [Run], letter: LetterSize) -> Bool {
   bounds = marks.bounds(mark)
   bounds.width() <= letter and bounds.height() <= letter
-}
-
-fn cells_of(mark: [Run], box: Bar) -> Rect {
-  var cells = box.frame.cells_of(mark[0])
-  for run in mark { cells = cells.union(box.frame.cells_of(run)) }
-  cells
 }

@@ -85,6 +85,13 @@ pub fn Frame.cells_of(self, run: Run) -> Rect {
   }
 }
 
+// Returns the smallest rectangle of cells that has all of one or more runs.
+pub fn Frame.cells_around(self, runs: [Run]) -> Rect {
+  var cells = @cells_of(runs[0])
+  for run in runs { cells = cells.union(@cells_of(run)) }
+  cells
+}
+
 // Returns the corner of a page pixel that's at or just before a corner of a cell.
 fn Frame.to_page(self, column: Int, row: Int) -> (Int, Int) {
   norm = @cos * @cos + @sin * @sin
@@ -119,6 +126,19 @@ pub fn Bar.bounds(self) -> Rect {
     right: max(max(x1, x2), max(x3, x4)) + 1,
     bottom: max(max(y1, y2), max(y3, y4)) + 1,
   }
+}
+
+// Whether the bar is clear of the edges of a page of this size.
+pub fn Bar.is_within(self, width: Side, height: Side) -> Bool {
+  bounds = @bounds()
+  0 <= bounds.left and 0 <= bounds.top and bounds.right <= width and bounds.bottom <= height
+}
+
+// Cuts off the cells that hang past the page. The bar has to cover some of the page, and the result
+// covers the same pixels there.
+pub fn Bar.trimmed(self, width: Side, height: Side) -> Bar {
+  if @is_within(width, height) { return self }
+  Bar { ..self, cells: @frame.cells_around(@runs(width, height)) }
 }
 
 // Returns the pixels that the bar covers on a page of this size, from the top down.

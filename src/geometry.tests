@@ -42,3 +42,8 @@ test "the largest bars don't overflow" {
   bar = bar_at(each(-side, side), each(-side, side), side, side, each(0, 45, -135)).grown(4 * side)
   expect bar.runs(side, side).size == side
 }
+
+test "a trimmed bar covers the same pixels of the page" (box: SmallBox) {
+  runs = box.bar().runs(150, 100)
+  if not runs.is_empty() { expect box.bar().trimmed(150, 100).runs(150, 100) == runs }
+}
