@@ -4,11 +4,11 @@ import error
 import file_trees { TreeWriter }
 import io
 import system
-import ./bitmap { Bitmap }
+import ./bitmap { Bitmap, Side }
 import ./boxes { DrawnBox }
 import ./follow { LetterSize }
 import ./pbm
-import ./plan { Style }
+import ./plan { Margin, Style }
 import ./scans
 
 // Burns blackouts into scanned one-bit pages. Pages count from 1, through all of the PBM scans.
@@ -17,6 +17,8 @@ data Options {
   boxes: cli.File,  // a CSV file with the columns page, x, y, width, height, angle and code
   out: cli.File,  // the folder to make, which mustn't exist yet
   letter_size: LetterSize = 64,  // the most pixels that a letter takes, across or down
+  margin: Margin = 0,  // pixels to add on every side of each bar
+  round: Side = 1,  // lengthen each bar to a multiple of this many pixels
 }
 
 type Scans = List<cli.File> where it.size > 0
@@ -80,7 +82,12 @@ fn write_page(
 fn run(options: Options) {
   drawn = read_boxes(options.boxes.path())
   by_page = drawn.group_by(box => box.page)
-  style = Style { letter_size: options.letter_size }
+  style = Style {
+    letter_size: options.letter_size,
+    margin: options.margin,
+    length_step: options.round,
+  }
+
   tree = system.TreeOptions { max_total_bytes: Size.largest(), mode: 0o666 }
   file_trees.save_tree_with(options.out.path(), tree, (edit folder) => {
     folder.add_folder("pages")

@@ -2,6 +2,7 @@
 import server/scenarios {
   CommandResult, check_all_or_nothing, check_concurrent, read_file_bytes, run_command, write_file,
 }
+import ./burn
 import ./pictures { drawn, noise }
 
 const heading = "page,x,y,width,height,angle,code\n"
@@ -80,5 +81,15 @@ test "whatever fails, the folder is whole or missing" with scenarios {
 test "two runs into one folder don't mix their pages" with scenarios {
   with_boxes("1,20,20,200,40,3,B6", () => {
     check_concurrent(command, "-b boxes.csv -o out b.pbm", busy: ["busy"])
+  })
+}
+
+test "the options set how far a bar grows" with scenarios {
+  with_boxes("3,20,20,50,30,0,B6", () => {
+    var expected = Bitmap(300, 100)
+    write_file("b.pbm", pbm.encode(Bitmap(300, 100)))
+    _ = run_command("{command} --margin 2 --round 80 --letter-size 20")
+    burn.burn(edit expected, [burn.Blackout { bar: pictures.bar_at(18, 18, 80, 34), code: "B6" }])
+    expect written_page(3) == expected
   })
 }

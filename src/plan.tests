@@ -24,3 +24,34 @@ test "a box that's tiny, or hangs off the page, still shows its code" {
   redactions = redact(edit page, [box_of(bar, "(b)(7)(C)")], small_print)
   expect redactions[0].blackout.is_legible(page)
 }
+
+test "with rounding, a short word and a longer one leave the same page" {
+  length = each(8, 41, 100)
+  var page = Bitmap(400, 200), expected = Bitmap(400, 200)
+  for x in 0..length - 2 by 5 { stroke(edit page, 100 + x, 104, 3, 12) }
+  _ = redact(edit page, [box_of(bar_at(100, 100, length, 20))], Style {
+    ..small_print,
+    length_step: 100,
+  })
+
+  burn.burn(edit expected, [Blackout { bar: bar_at(100, 100, 100, 20), code: "B6" }])
+  expect page == expected
+}
+
+test "a margin covers the dot of an i, which isn't joined to its stem" {
+  var page = Bitmap(400, 200)
+  stroke(edit page, 110, 98, 3, 12)
+  stroke(edit page, 110, 93, 3, 3)
+  redactions =
+    redact(edit page, [box_of(bar_at(100, 100, 50, 20))], Style { ..small_print, margin: 5 })
+  expect redactions[0].blackout.bar.cells == Rect { left: -5, top: -7, right: 55, bottom: 25 }
+}
+
+test "the largest style doesn't overflow" {
+  side = bitmap.max_side
+  style = Style { letter_size: 4096, margin: side, length_step: side - 1 }
+  var page = Bitmap(90, 90)
+  redactions =
+    redact(edit page, [box_of(bar_at(-70_000, -70_000, side, side, 5), "W".repeat(200))], style)
+  expect pictures.every_pixel(page, (x, y) => redactions[0].blackout.bar.covers(x, y))
+}
