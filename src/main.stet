@@ -9,9 +9,11 @@ import ./boxes { DrawnBox }
 import ./follow { LetterSize }
 import ./pbm
 import ./plan { Margin, Style }
+import ./report { PageReport }
 import ./scans
 
 // Burns blackouts into scanned one-bit pages. Pages count from 1, through all of the PBM scans.
+// Exits with 1 if some blackouts need checking, and with 2 if nothing was written.
 data Options {
   scans: Scans,
   boxes: cli.File,  // a CSV file with the columns page, x, y, width, height, angle and code
@@ -69,17 +71,18 @@ fn write_page(
   edit page: Bitmap,
   drawn: [DrawnBox],
   style: Style,
-) {
+) -> PageReport {
   if drawn.first_where(box => box.bar.runs(page.width, page.height).is_empty()) is some(box) {
     fail box_refusal(box, "is outside page {number}, which is {page.width} by {page.height} pixels")
   }
 
-  _ = plan.redact(edit page, drawn, style)
-  folder.add_file("pages/{number.zero_pad(4)}.pbm", fill: add => add(pbm.encode(page)))
+  redactions = plan.redact(edit page, drawn, style)
+  folder.add_file("pages/{report.file_stem(number)}.pbm", fill: add => add(pbm.encode(page)))
+  PageReport { number, width: page.width, height: page.height, redactions }
 }
 
 // The folder appears whole or not at all, so a run that stops can't leave pages that look finished.
-fn run(options: Options) {
+fn run(options: Options) -> List<PageReport> {
   drawn = read_boxes(options.boxes.path())
   by_page = drawn.group_by(box => box.page)
   style = Style {
@@ -89,21 +92,26 @@ fn run(options: Options) {
   }
 
   tree = system.TreeOptions { max_total_bytes: Size.largest(), mode: 0o666 }
+  var pages = List<PageReport>()
   file_trees.save_tree_with(options.out.path(), tree, (edit folder) => {
     folder.add_folder("pages")
     page_count = each_page(options.scans, (number, edit page) => {
-      write_page(edit folder, number, edit page, by_page.get(number) else [], style)
+      pages.push(write_page(edit folder, number, edit page, by_page.get(number) else [], style))
     })
 
     if drawn.first_where(box => box.page > page_count) is some(box) {
       fail box_refusal(box, "is for page {box.page}, but the last page is {page_count}")
     }
+
+    folder.add_file("blackouts.csv", fill: add => add(report.table_of(pages)))
   })
+
+  pages
 }
 
 fn main() -> u8 {
   options = cli.read<Options>("redact") catch e { return cli.report(e) }
-  run(options) catch e {
+  pages = run(options) catch e {
     message = match e {
       Refusal(refusal) => refusal.message
       io.Error(failure) => failure.unquoted()
@@ -113,5 +121,6 @@ fn main() -> u8 {
     return io.report(2, "redact: {system.unquoted_line(message)}")
   }
 
-  0
+  Console.print(report.summary(pages))
+  if report.count_to_check(pages) > 0 { 1 } else { 0 }
 }

@@ -1,6 +1,8 @@
 // These tests run the real main on a simulated machine.
+import csv
 import server/scenarios {
-  CommandResult, check_all_or_nothing, check_concurrent, read_file_bytes, run_command, write_file,
+  CommandResult, check_all_or_nothing, check_concurrent, read_file, read_file_bytes, run_command,
+  write_file,
 }
 import ./burn
 import ./pictures { drawn, noise }
@@ -91,5 +93,22 @@ test "the options set how far a bar grows" with scenarios {
     _ = run_command("{command} --margin 2 --round 80 --letter-size 20")
     burn.burn(edit expected, [burn.Blackout { bar: pictures.bar_at(18, 18, 80, 34), code: "B6" }])
     expect written_page(3) == expected
+  })
+}
+
+test "each blackout is reported, and one that needs checking sets the exit code" with scenarios {
+  with_boxes("3,150,20,10,30,-2.5,\"=1, 2\"\n3,20,20,50,30,0,B6", () => {
+    var page = Bitmap(300, 100)
+    pictures.stroke(edit page, 18, 12, 4, 30)
+    write_file("b.pbm", pbm.encode(page))
+    expect run_command(command)
+      == CommandResult { exit_code: 1, stdout: "3 pages, 2 blackouts, 1 to check\n" }
+    expected = """
+      page,line,code,x,y,angle,left,top,right,bottom,check,notes
+      3,2,"'=1, 2",150,20,-2.5,0,0,62,30,yes,no_ink room_for_code
+      3,3,B6,20,20,0,-2,-8,50,30,no,over_ink
+      """
+    written = read_file("out/blackouts.csv") else panic("the table was written")
+    expect csv.rows(written, ',') == csv.rows(expected, ',')
   })
 }

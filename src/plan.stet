@@ -1,8 +1,8 @@
 // Decides on each box's blackout.
 import ./bitmap { Bitmap, Side }
-import ./boxes { Code, DrawnBox }
+import ./boxes { DrawnBox }
 import ./burn { Blackout }
-import ./follow { Findings, LetterSize }
+import ./follow { LetterSize }
 import ./geometry { Bar, Rect }
 import ./label
 
@@ -13,29 +13,52 @@ pub data Style { letter_size: LetterSize, margin: Margin = 0, length_step: Side 
 // The letter size stands in for the scan's resolution, so that codes stay large enough to read.
 fn Style.smallest_dot(self) -> Int { (@letter_size / 32).clamp(1, label.largest_dot) }
 
-pub data Redaction { box: DrawnBox, findings: Findings, blackout: Blackout }
+// What the review sheet can say about a blackout.
+pub table Note    | needs_check: Bool | message: Str {
+  runs_on         | true              | "Ink that the box touches goes on past the bar."
+  joined_to_rule  | true              | "Letters touch a rule here, so look for parts of them along it."
+  no_ink          | true              | "The box touches no ink, so it may be in the wrong place."
+  code_unreadable | true              | "The code is cut off by the page's edge, or overlaps another."
+  over_ink        | false             | "Enlarged over ink that the box clipped."
+  rule_left_out   | false             | "A rule or solid black wasn't followed."
+  room_for_code   | false             | "Enlarged to hold the code."
+}
 
-// Returns the cells of a bar that hides `ink`. Rounding comes last, so that nothing undoes it.
-fn shaped(ink: Rect, code: Code, style: Style) -> Rect {
-  roomy = label.with_room(ink.grown(style.margin), code, style.smallest_dot())
+pub data Redaction { box: DrawnBox, blackout: Blackout, notes: List<Note> }
 
-  // Only the far end moves. A bar that was centered on its word would give away where the word's
-  // middle is, and so its length, to anyone who can tell where it starts.
-  Rect { ..roomy, right: roomy.left + roomy.width().round_up(style.length_step) }
+pub fn Redaction.needs_check(self) -> Bool { @notes.any(note => note.needs_check) }
+
+// Only the far end moves. A bar that was centered on its word would give away where the word's
+// middle is, and so its length, to anyone who can tell where it starts.
+fn rounded(cells: Rect, step: Side) -> Rect {
+  Rect { ..cells, right: cells.left + cells.width().round_up(step) }
 }
 
 // The box has to cover some of the page.
 fn plan(scan: Bitmap, box: DrawnBox, style: Style) -> Redaction {
   findings = follow.follow(scan, box.bar, style.letter_size)
-  cells = shaped(findings.cells, box.code, style)
-  bar = Bar { ..box.bar, cells }.trimmed(scan.width, scan.height)
-  Redaction { box, findings, blackout: Blackout { bar, code: box.code } }
+  padded = findings.cells.grown(style.margin)
+  roomy = label.with_room(padded, box.code, style.smallest_dot())
+  bar = Bar { ..box.bar, cells: rounded(roomy, style.length_step) }.trimmed(scan.width, scan.height)
+
+  var notes = List<Note>()
+  if findings.runs_on { notes.push(:runs_on) }
+  if findings.is_joined_to_rule { notes.push(:joined_to_rule) }
+  if not findings.has_ink { notes.push(:no_ink) }
+  if findings.cells != box.bar.cells { notes.push(:over_ink) }
+  if findings.meets_rule { notes.push(:rule_left_out) }
+  if roomy != padded { notes.push(:room_for_code) }
+  Redaction { box, blackout: Blackout { bar, code: box.code }, notes }
 }
 
 // Every box is planned before any is burned, since a bar would join the letters around it into one
 // large mark.
 pub fn redact(edit page: Bitmap, drawn: [DrawnBox], style: Style) -> List<Redaction> {
-  redactions = drawn.map(box => plan(page, box, style))
+  var redactions = drawn.map(box => plan(page, box, style))
   burn.burn(edit page, redactions.map(redaction => redaction.blackout))
+  for edit redaction in redactions {
+    if not redaction.blackout.is_legible(page) { redaction.notes.insert(0, :code_unreadable) }
+  }
+
   redactions
 }

@@ -55,3 +55,24 @@ test "the largest style doesn't overflow" {
     redact(edit page, [box_of(bar_at(-70_000, -70_000, side, side, 5), "W".repeat(200))], style)
   expect pictures.every_pixel(page, (x, y) => redactions[0].blackout.bar.covers(x, y))
 }
+
+test "the clerk is asked to check what the program can't be sure of" {
+  var page = Bitmap(400, 200)
+  stroke(edit page, 0, 50, 400, 2)
+  stroke(edit page, 110, 35, 3, 15)
+  for x in 0..400 { stroke(edit page, x, 100 + (x % 28 - 14).abs(), 1, 2) }
+  bars = [
+    bar_at(100, 30, 50, 30),
+    bar_at(200, 30, 50, 30),
+    bar_at(100, 95, 50, 30),
+    bar_at(395, 150, 50, 30),
+  ]
+  redactions = redact(edit page, bars.map(bar => box_of(bar)), small_print)
+  expect redactions.map(redaction => redaction.notes) == [
+    [:joined_to_rule, :rule_left_out],
+    [:rule_left_out],
+    [:runs_on, :over_ink],
+    [:code_unreadable, :no_ink],
+  ]
+  expect redactions.map(redaction => redaction.needs_check()) == [true, false, true, true]
+}
