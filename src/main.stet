@@ -9,6 +9,7 @@ import ./boxes { DrawnBox }
 import ./follow { LetterSize }
 import ./pbm
 import ./plan { Margin, Style }
+import ./png
 import ./report { PageReport }
 import ./scans
 
@@ -77,7 +78,12 @@ fn write_page(
   }
 
   redactions = plan.redact(edit page, drawn, style)
-  folder.add_file("pages/{report.file_stem(number)}.pbm", fill: add => add(pbm.encode(page)))
+  stem = report.file_stem(number)
+  folder.add_file("pages/{stem}.pbm", fill: add => add(pbm.encode(page)))
+  if not drawn.is_empty() {
+    folder.add_file("review/{stem}.png", fill: add => add(png.encode(page)))
+  }
+
   PageReport { number, width: page.width, height: page.height, redactions }
 }
 
@@ -95,6 +101,7 @@ fn run(options: Options) -> List<PageReport> {
   var pages = List<PageReport>()
   file_trees.save_tree_with(options.out.path(), tree, (edit folder) => {
     folder.add_folder("pages")
+    folder.add_folder("review")
     page_count = each_page(options.scans, (number, edit page) => {
       pages.push(write_page(edit folder, number, edit page, by_page.get(number) else [], style))
     })
