@@ -12,6 +12,7 @@ import ./plan { Margin, Style }
 import ./png
 import ./report { PageReport }
 import ./scans
+import ./sheet
 
 // Burns blackouts into scanned one-bit pages. Pages count from 1, through all of the PBM scans.
 // Exits with 1 if some blackouts need checking, and with 2 if nothing was written.
@@ -111,6 +112,7 @@ fn run(options: Options) -> List<PageReport> {
     }
 
     folder.add_file("blackouts.csv", fill: add => add(report.table_of(pages)))
+    folder.add_file("review.html", fill: add => add(sheet.render(pages).text()))
   })
 
   pages

@@ -110,5 +110,8 @@ test "each blackout is reported, and one that needs checking sets the exit code"
       """
     written = read_file("out/blackouts.csv") else panic("the table was written")
     expect csv.rows(written, ',') == csv.rows(expected, ',')
+    review = read_file("out/review.html") else panic("the sheet was written")
+    expect review.contains("Pages to check: <a href='#page-3'>3</a>")
+    expect review.contains("Check: The box touches no ink")
   })
 }
