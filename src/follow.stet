@@ -12,6 +12,7 @@ pub data Findings {
   cells: Rect,  // the cells to black out, in the box's frame
   has_ink: Bool = false,
   meets_rule: Bool = false,  // its ink includes a rule, which was left out
+  meets_solid: Bool = false,  // some of what was left out is too thick to be a table's rule
   is_joined_to_rule: Bool = false,  // some of the covered ink had to be told apart from a rule
   runs_on: Bool = false,  // ink that the box touches goes on past those cells, and isn't a rule
 }
@@ -69,6 +70,9 @@ fn Findings.follow_large(edit self, large: Bitmap, box: Bar, letter: LetterSize)
 
   @cells = @cells.union(cells.intersection(reach.cells))
   @runs_on = cells.union(reach.cells) != reach.cells
+
+  keep_only(edit ruled, reach)
+  @meets_solid = rules.has_solid_square(ruled, thickest_crossing(letter))
 }
 
 // A letter's stroke is followed through a rule as thick as this, with its fringes.

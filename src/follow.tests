@@ -119,9 +119,10 @@ test "a rule that ends just past the box doesn't enlarge it" (angle: Angle, thic
   expect follow(page, box, 20) == Findings { cells: box.cells, has_ink: true, meets_rule: true }
 }
 
-test "solid black doesn't enlarge a box" {
+test "solid black doesn't enlarge a box, and is reported" {
   box = bar_at(75, 75, 50, 20, 4)
-  expect follow(noise(200, 200, 0, percent_black: 100), box, 20).cells == box.cells
+  found = follow(noise(200, 200, 0, percent_black: 100), box, 20)
+  expect found.cells == box.cells and found.meets_solid
 }
 
 test "letters that stand on a rule or cross it are covered, but not their neighbors" {

@@ -76,3 +76,10 @@ test "the clerk is asked to check what the program can't be sure of" {
   ]
   expect redactions.map(redaction => redaction.needs_check()) == [true, false, true, true]
 }
+
+test "a box on a letter that's so large that it passes for a rule needs checking" {
+  var page = Bitmap(400, 200)
+  stroke(edit page, 110, 50, 12, 80)
+  redactions = redact(edit page, [box_of(bar_at(100, 100, 50, 40))], small_print)
+  expect redactions[0].notes == [:solid_black, :rule_left_out] and redactions[0].needs_check()
+}

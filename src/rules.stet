@@ -91,3 +91,28 @@ fn widened(picture: Bitmap) -> Bitmap {
 
   wide
 }
+
+// Whether the ink has a black square of this side anywhere, which no thinner line does.
+pub fn has_solid_square(ink: Bitmap, side: Int) -> Bool {
+  for y in 0..=ink.height - side {
+    for x in 0..ink.width by 64 {
+      if square_corners(ink, x, y, side) != 0 { return true }
+    }
+  }
+
+  false
+}
+
+// Returns which of the 64 pixels from (x, y) are the top left corner of a black square.
+fn square_corners(ink: Bitmap, x: Int, y: Int, side: Int) -> u64 {
+  // The far corner rules out most places at once.
+  var corners = ink.word_at(x, y) & ink.word_at(x + side - 1, y + side - 1)
+  for dy in 0..side {
+    for dx in 0..side {
+      if corners == 0 { return 0 }
+      corners &= ink.word_at(x + dx, y + dy)
+    }
+  }
+
+  corners
+}
