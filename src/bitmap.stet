@@ -8,6 +8,15 @@ pub type Side = Int where 1 <= it <= max_side
 // The pixels of row `y` from column `from` up to, but not including, column `to`.
 pub data Run { y: Int, from: Int, to: Int }
 
+pub spec fn Run.has(self, x: Int, y: Int) -> Bool { y == @y and @from <= x < @to }
+
+pub spec fn in_runs(runs: [Run], x: Int, y: Int) -> Bool {
+  claim result == any run in runs { run.has(x, y) }
+
+  last = runs.last() else return false
+  last.has(x, y) or in_runs(runs[..runs.size - 1], x, y)
+}
+
 // A set bit is black. A word's highest bit is its leftmost pixel, as in PBM and PNG. Each row
 // starts a new word, and the bits past its end are always clear.
 pub type Bitmap { pub readonly width: Side, pub readonly height: Side, words: List<u64> }
@@ -24,7 +33,16 @@ fn Bitmap.row(self, y: Int) -> [u64] { @words[y * @stride()..(y + 1) * @stride()
 
 // Everything beyond the edges is white.
 pub fn Bitmap.is_black(self, x: Int, y: Int) -> Bool {
+  claim result == @pixel(x, y)
+
   0 <= x < @width and 0 <= y < @height and has_pixel(@words[y * @stride() + x / 64], x % 64)
+}
+
+// The same, for claims.
+pub spec fn Bitmap.pixel(self, x: Int, y: Int) -> Bool {
+  0 <= x < @width
+    and 0 <= y < @height
+    and has_pixel(@words.get(y * @stride() + x / 64) else 0, x % 64)
 }
 
 fn has_pixel(word: u64, at: Int) -> Bool { (word >> (63 - at)) & 1 == 1 }
@@ -32,16 +50,65 @@ fn has_pixel(word: u64, at: Int) -> Bool { (word >> (63 - at)) & 1 == 1 }
 // Makes a run black or white.
 pub fn Bitmap.paint(edit self, run: Run, is_black: Bool) {
   require 0 <= run.y < @height, 0 <= run.from < run.to <= @width
+  claim @width == old @width and @height == old @height
+  claim every x in 0..@width, y in 0..@height {
+    @pixel(x, y) == if run.has(x, y) { is_black } else { (old self).pixel(x, y) }
+  } by {
+    rows_are_apart(y, run.y, @stride())
+  }
 
   start = run.y * @stride()
   for index in run.from / 64..(run.to + 63) / 64 {
+    invariant @words.size == (old @words).size
+    invariant every at, word in @words {
+      if run.from / 64 <= at - start < index {
+        every bit in 0..64 {
+          has_pixel(word, bit)
+            == if run.from <= 64 * (at - start) + bit < run.to {
+              is_black
+            } else {
+              has_pixel((old @words)[at], bit)
+            }
+        }
+      } else {
+        word == (old @words)[at]
+      }
+    }
+
+    invariant index == run.from / 64 or start + index <= @words.size
+
     edit word = @words[start + index]
     word = painted(word, max(run.from - 64 * index, 0), min(run.to - 64 * index, 64), is_black)
   }
 }
 
+pub fn Bitmap.paint_all(edit self, runs: [Run], is_black: Bool) {
+  claim @width == old @width and @height == old @height
+  claim every x in 0..@width, y in 0..@height {
+    @pixel(x, y) == if in_runs(runs, x, y) { is_black } else { (old self).pixel(x, y) }
+  }
+
+  for at, run in runs {
+    invariant @width == old @width and @height == old @height
+    invariant every x in 0..@width, y in 0..@height {
+      @pixel(x, y) == if in_runs(runs[..at], x, y) { is_black } else { (old self).pixel(x, y) }
+    }
+
+    @paint(run, is_black)
+  }
+}
+
+proof fn rows_are_apart(a: Int, b: Int, stride: Int) {
+  require stride >= 0
+  claim if a < b { a * stride + stride <= b * stride }
+  claim if b < a { b * stride + stride <= a * stride }
+}
+
 fn painted(word: u64, from: Int, to: Int, is_black: Bool) -> u64 {
   require 0 <= from < to <= 64
+  claim every at in 0..64 {
+    has_pixel(result, at) == if from <= at < to { is_black } else { has_pixel(word, at) }
+  } by bits
 
   mask = (all_black >> from) & (all_black <<% (64 - to))
   if is_black { word | mask } else { word & ~mask }

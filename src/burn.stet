@@ -1,5 +1,5 @@
 // Burns blackouts into a page. No other code changes a page.
-import ./bitmap { Bitmap }
+import ./bitmap { Bitmap, Side }
 import ./boxes { Code }
 import ./geometry { Bar }
 import ./label { Label }
@@ -8,14 +8,52 @@ pub data Blackout { bar: Bar, code: Code }
 
 // The codes go on last, so that a bar can't hide part of another's code and leave a different one.
 pub fn burn(edit page: Bitmap, blackouts: [Blackout]) {
-  for blackout in blackouts {
-    for run in blackout.bar.runs(page.width, page.height) { page.paint(run, true) }
+  claim page.width == old page.width and page.height == old page.height
+
+  // Pixels outside the blackouts never change.
+  claim every x in 0..page.width, y in 0..page.height {
+    if not is_covered(blackouts, x, y) { page.pixel(x, y) == (old page).pixel(x, y) }
   }
 
-  for blackout in blackouts {
-    for pixel in label.white_pixels(blackout.bar, blackout.code, page.width, page.height) {
-      page.paint(pixel, false)
+  // Under a blackout, a pixel is black unless it's part of a code, whatever the scan had there.
+  claim every x in 0..page.width, y in 0..page.height {
+    if is_covered(blackouts, x, y) {
+      page.pixel(x, y) == not is_in_code(blackouts, x, y, page.width, page.height)
     }
+  }
+
+  (width, height) = (page.width, page.height)
+  for at, blackout in blackouts {
+    invariant page.width == width and page.height == height
+    invariant every x in 0..width, y in 0..height {
+      page.pixel(x, y) == (is_covered(blackouts[..at], x, y) or (old page).pixel(x, y))
+    }
+
+    page.paint_all(blackout.bar.runs(width, height), true)
+  }
+
+  for at, blackout in blackouts {
+    invariant page.width == width and page.height == height
+    invariant every x in 0..width, y in 0..height {
+      page.pixel(x, y)
+        == if is_covered(blackouts, x, y) {
+          not is_in_code(blackouts[..at], x, y, width, height)
+        } else {
+          (old page).pixel(x, y)
+        }
+    }
+
+    page.paint_all(label.white_pixels(blackout.bar, blackout.code, width, height), false)
+  }
+}
+
+pub spec fn is_covered(blackouts: [Blackout], x: Int, y: Int) -> Bool {
+  any blackout in blackouts { blackout.bar.covers(x, y) }
+}
+
+spec fn is_in_code(blackouts: [Blackout], x: Int, y: Int, width: Side, height: Side) -> Bool {
+  any blackout in blackouts {
+    bitmap.in_runs(label.white_pixels(blackout.bar, blackout.code, width, height), x, y)
   }
 }
 

@@ -1,5 +1,7 @@
 // Slanted rectangles on a page. Once an angle has become a pair of integers all of the arithmetic
 // is exact, so every part of the program agrees on which pixels a bar has.
+part proofs/geometry
+
 import ./bitmap { Run, Side }
 
 // Clockwise, as the page is seen.
@@ -94,6 +96,9 @@ pub fn Frame.cells_around(self, runs: [Run]) -> Rect {
 
 // Returns the corner of a page pixel that's at or just before a corner of a cell.
 fn Frame.to_page(self, column: Int, row: Int) -> (Int, Int) {
+  claim result.0 == @x + corner(column, row, @cos, -@sin)
+  claim result.1 == @y + corner(column, row, @sin, @cos)
+
   norm = @cos * @cos + @sin * @sin
   x = ((column * @cos - row * @sin) * scale).floor_div(norm)
   y = ((column * @sin + row * @cos) * scale).floor_div(norm)
@@ -143,11 +148,29 @@ pub fn Bar.trimmed(self, width: Side, height: Side) -> Bar {
 
 // Returns the pixels that the bar covers on a page of this size, from the top down.
 pub fn Bar.runs(self, width: Side, height: Side) -> List<Run> {
+  claim every run in result { 0 <= run.y < height and 0 <= run.from < run.to <= width }
+  claim every x in 0..width, y in 0..height { bitmap.in_runs(result, x, y) == @covers(x, y) }
+
   bounds = @bounds()
+  prove every x in 0..width, y in 0..height {
+    if @covers(x, y) { bounds.top <= y < bounds.bottom }
+  } by {
+    inside_bounds(self, x, y)
+  }
+
   var runs = List<Run>()
   for y in max(bounds.top, 0)..min(bounds.bottom, height) {
+    invariant every run in runs { 0 <= run.y < height and 0 <= run.from < run.to <= width }
+    invariant every x in 0..width, row in 0..height {
+      bitmap.in_runs(runs, x, row) == (row < y and @covers(x, row))
+    }
+
     run = @run_in_row(y, width)
+    spec before = runs
     if run.from < run.to { runs.push(run) }
+    prove every x in 0..width, row in 0..height {
+      bitmap.in_runs(runs, x, row) == (run.has(x, row) or bitmap.in_runs(before, x, row))
+    }
   }
 
   runs
@@ -155,6 +178,9 @@ pub fn Bar.runs(self, width: Side, height: Side) -> List<Run> {
 
 // The run is empty if the bar misses the row.
 fn Bar.run_in_row(self, y: Int, width: Side) -> Run {
+  claim result.y == y and 0 <= result.from and result.to <= width
+  claim every x in 0..width { (result.from <= x < result.to) == @covers(x, y) }
+
   Rect { left, top, right, bottom } = @cells
   whole = Run { y, from: 0, to: width }
   between_ends = narrowed(whole, @frame.along(0, y), 2 * @frame.cos, left * unit, right * unit)
@@ -163,8 +189,13 @@ fn Bar.run_in_row(self, y: Int, width: Side) -> Run {
 
 // Keeps the part of a run in which `low <= start + step * x < high`.
 fn narrowed(run: Run, start: Int, step: Int, low: Int, high: Int) -> Run {
+  claim result.y == run.y and run.from <= result.from and result.to <= run.to
+  claim every x: Int {
+    (result.from <= x < result.to) == (run.from <= x < run.to and low <= start + step * x < high)
+  }
+
   if step == 0 {
-    return if low <= start < high { run } else { Run { ..run, to: run.from } }
+    return if low <= start < high { run } else { Run { ..run, from: max(run.from, run.to) } }
   }
 
   (from, to) = if step > 0 {

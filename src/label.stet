@@ -18,6 +18,10 @@ pub type Label { pub readonly area: Bar, dot: Int, glyphs: List<Glyph> }
 
 // Centers the code in the bar, as large as it fits. Returns none if it doesn't.
 pub fn Label.of(bar: Bar, code: Code) -> Label? {
+  claim if result is some(label) {
+    label.area.frame == bar.frame and bar.cells.union(label.area.cells) == bar.cells
+  }
+
   cells = bar.cells
   dot = min(min(cells.width() / label_width(code), cells.height() / label_height), largest_dot)
   if dot < 1 { return none }
@@ -51,13 +55,25 @@ pub fn Label.is_white(self, x: Int, y: Int) -> Bool {
 
 // Returns the code's white pixels on a page of this size, each as a run.
 pub fn white_pixels(bar: Bar, code: Code, width: Side, height: Side) -> List<Run> {
+  claim is_inside(result, bar, width, height)
+
   label = Label.of(bar, code) else return []
   var pixels = List<Run>()
   for run in label.area.runs(width, height) {
+    invariant is_inside(pixels, bar, width, height)
+
     for x in run.from..run.to {
+      invariant is_inside(pixels, bar, width, height)
+
       if label.is_white(x, run.y) { pixels.push(Run { y: run.y, from: x, to: x + 1 }) }
     }
   }
 
   pixels
+}
+
+pub spec fn is_inside(runs: [Run], bar: Bar, width: Int, height: Int) -> Bool {
+  every x in 0..width, y in 0..height {
+    if bitmap.in_runs(runs, x, y) { bar.covers(x, y) }
+  }
 }

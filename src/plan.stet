@@ -32,6 +32,9 @@ pub fn Redaction.needs_check(self) -> Bool { @notes.any(note => note.needs_check
 // Only the far end moves. A bar that was centered on its word would give away where the word's
 // middle is, and so its length, to anyone who can tell where it starts.
 fn rounded(cells: Rect, step: Side) -> Rect {
+  claim result.left == cells.left and result.top == cells.top and result.bottom == cells.bottom
+  claim result.width() % step == 0 and cells.width() <= result.width() < cells.width() + step
+
   Rect { ..cells, right: cells.left + cells.width().round_up(step) }
 }
 
@@ -56,11 +59,20 @@ fn plan(scan: Bitmap, box: DrawnBox, style: Style) -> Redaction {
 // Every box is planned before any is burned, since a bar would join the letters around it into one
 // large mark.
 pub fn redact(edit page: Bitmap, drawn: [DrawnBox], style: Style) -> List<Redaction> {
-  var redactions = drawn.map(box => plan(page, box, style))
-  burn.burn(edit page, redactions.map(redaction => redaction.blackout))
-  for edit redaction in redactions {
-    if not redaction.blackout.is_legible(page) { redaction.notes.insert(0, :code_unreadable) }
+  // Pixels outside the blackouts that it reports never change.
+  claim every x in 0..page.width, y in 0..page.height {
+    page.pixel(x, y) == (old page).pixel(x, y)
+      or any redaction in result { redaction.blackout.bar.covers(x, y) }
   }
 
-  redactions
+  redactions = drawn.map(box => plan(page, box, style))
+  burn.burn(edit page, redactions.map(redaction => redaction.blackout))
+  redactions.map(redaction => with_code_checked(redaction, page))
+}
+
+fn with_code_checked(take redaction: Redaction, page: Bitmap) -> Redaction {
+  claim result.blackout == old redaction.blackout
+
+  if not redaction.blackout.is_legible(page) { redaction.notes.insert(0, :code_unreadable) }
+  redaction
 }

@@ -1,5 +1,5 @@
 import ./geometry { Rect }
-import ./pictures { bar_at, stroke }
+import ./pictures { SmallBox, bar_at, every_pixel, noise, stroke }
 
 const small_print = Style { letter_size: 20 }
 
@@ -82,4 +82,23 @@ test "a box on a letter that's so large that it passes for a rule needs checking
   stroke(edit page, 110, 50, 12, 80)
   redactions = redact(edit page, [box_of(bar_at(100, 100, 50, 40))], small_print)
   expect redactions[0].notes == [:solid_black, :rule_left_out] and redactions[0].needs_check()
+}
+
+test "whatever the style, a blackout covers all that following the ink asked for" (
+  drawn: SmallBox,
+  margin: u8,
+  step: u8,
+  seed: u16,
+) {
+  (scan, box) = (noise(150, 100, seed, percent_black: 30), drawn.bar())
+  if box.runs(150, 100).is_empty() { return }
+
+  var page = copy scan
+  style = Style { ..small_print, margin: margin % 4, length_step: Int(step) + 1 }
+  bar = redact(edit page, [box_of(box)], style)[0].blackout.bar
+  needed = Bar { ..box, cells: follow.follow(scan, box, style.letter_size).cells }
+  expect every_pixel(
+    page,
+    (x, y) => bar.covers(x, y) or not (box.covers(x, y) or needed.covers(x, y)),
+  )
 }
