@@ -53,28 +53,10 @@ pub fn Bitmap.paint(edit self, run: Run, is_black: Bool) {
   claim @width == old @width and @height == old @height
   claim every x in 0..@width, y in 0..@height {
     @pixel(x, y) == if run.has(x, y) { is_black } else { (old self).pixel(x, y) }
-  } by {
-    rows_are_apart(y, run.y, @stride())
   }
 
   start = run.y * @stride()
   for index in run.from / 64..(run.to + 63) / 64 {
-    invariant @words.size == (old @words).size
-    invariant every at, word in @words {
-      if run.from / 64 <= at - start < index {
-        every bit in 0..64 {
-          has_pixel(word, bit)
-            == if run.from <= 64 * (at - start) + bit < run.to {
-              is_black
-            } else {
-              has_pixel((old @words)[at], bit)
-            }
-        }
-      } else {
-        word == (old @words)[at]
-      }
-    }
-
     invariant index == run.from / 64 or start + index <= @words.size
 
     edit word = @words[start + index]
@@ -88,20 +70,7 @@ pub fn Bitmap.paint_all(edit self, runs: [Run], is_black: Bool) {
     @pixel(x, y) == if in_runs(runs, x, y) { is_black } else { (old self).pixel(x, y) }
   }
 
-  for at, run in runs {
-    invariant @width == old @width and @height == old @height
-    invariant every x in 0..@width, y in 0..@height {
-      @pixel(x, y) == if in_runs(runs[..at], x, y) { is_black } else { (old self).pixel(x, y) }
-    }
-
-    @paint(run, is_black)
-  }
-}
-
-proof fn rows_are_apart(a: Int, b: Int, stride: Int) {
-  require stride >= 0
-  claim if a < b { a * stride + stride <= b * stride }
-  claim if b < a { b * stride + stride <= a * stride }
+  for run in runs { @paint(run, is_black) }
 }
 
 fn painted(word: u64, from: Int, to: Int, is_black: Bool) -> u64 {

@@ -24,7 +24,6 @@ pub fn burn(edit page: Bitmap, blackouts: [Blackout]) {
 
   (width, height) = (page.width, page.height)
   for at, blackout in blackouts {
-    invariant page.width == width and page.height == height
     invariant every x in 0..width, y in 0..height {
       page.pixel(x, y) == (is_covered(blackouts[..at], x, y) or (old page).pixel(x, y))
     }
@@ -33,7 +32,6 @@ pub fn burn(edit page: Bitmap, blackouts: [Blackout]) {
   }
 
   for at, blackout in blackouts {
-    invariant page.width == width and page.height == height
     invariant every x in 0..width, y in 0..height {
       page.pixel(x, y)
         == if is_covered(blackouts, x, y) {

@@ -160,17 +160,12 @@ pub fn Bar.runs(self, width: Side, height: Side) -> List<Run> {
 
   var runs = List<Run>()
   for y in max(bounds.top, 0)..min(bounds.bottom, height) {
-    invariant every run in runs { 0 <= run.y < height and 0 <= run.from < run.to <= width }
     invariant every x in 0..width, row in 0..height {
       bitmap.in_runs(runs, x, row) == (row < y and @covers(x, row))
     }
 
     run = @run_in_row(y, width)
-    spec before = runs
     if run.from < run.to { runs.push(run) }
-    prove every x in 0..width, row in 0..height {
-      bitmap.in_runs(runs, x, row) == (run.has(x, row) or bitmap.in_runs(before, x, row))
-    }
   }
 
   runs

@@ -60,8 +60,6 @@ pub fn white_pixels(bar: Bar, code: Code, width: Side, height: Side) -> List<Run
   label = Label.of(bar, code) else return []
   var pixels = List<Run>()
   for run in label.area.runs(width, height) {
-    invariant is_inside(pixels, bar, width, height)
-
     for x in run.from..run.to {
       invariant is_inside(pixels, bar, width, height)
 

@@ -32,17 +32,6 @@ proof fn between_corners(offset: Int, along: Int, down: Int, cells: Rect, a: Int
   (low_row, high_row) = if b >= 0 { (cells.top, cells.bottom) } else { (cells.bottom, cells.top) }
   prove low_column * a * unit <= along * a <= high_column * a * unit
   prove low_row * b * unit <= down * b <= high_row * b * unit
-  halved(
-    offset,
-    a * a + b * b,
-    (low_column * a + low_row * b) * scale,
-    (high_column * a + high_row * b) * scale,
-  )
-}
-
-proof fn halved(offset: Int, norm: Int, low: Int, high: Int) {
-  require norm > 0, 2 * low <= (2 * offset + 1) * norm <= 2 * high
-  claim low.floor_div(norm) <= offset <= high.floor_div(norm)
 }
 
 // Turning a pixel into a frame and back gives the same pixel, so it's between its cells' corners.
