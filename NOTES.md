@@ -4,10 +4,15 @@
 - **Which file formats?** The spec names none. Pages are read and written as PBM, the plain one-bit
   format that scanning and PDF tools convert to and from, and boxes come in a CSV file.
 - **How large is a letter, and how long is a rule?** A PBM has no resolution, so the clerk gives a
-  letter's size in pixels. A rule is ink that runs straight for twice that size.
+  letter's size in pixels. A rule is ink that spans twice that size, across or down, in a straight
+  line. A shorter dash, or a short piece of a broken rule, counts as ordinary ink.
 - **What of ink that is neither,** such as a signature or letters that have run together? Hiding too
   little is the worse mistake, so it's covered to one letter's size from the box, and the clerk is
   asked to check it if it goes on.
+- **What if a bar is too small for its code?** It's made taller, and longer at its far end, although
+  that may cover public text. The sheet says so.
+- **What if bars overlap?** All codes are printed after all bars, so a pixel there depends on each bar
+  that covers it, and on their codes. Codes that collide are reported for checking.
 
 ## Rules that must always hold
 1. Nothing of the scan survives under a blackout: each pixel there depends only on the bar and its
@@ -18,3 +23,22 @@
 5. With rounding, words that start at the same place and round to the same length get bars of the
    same length, in the same place.
 6. No box is ever skipped. Either every box is burned, or no pages are written.
+
+## Other rules
+- A box touches a mark if it covers one of its pixels. Pixels that meet at a corner are one mark.
+- Only ink that the box touches is followed, and not ink that the enlarged bar goes on to touch.
+- Ink within two pixels of a rule counts as part of it. A letter's stroke is followed straight
+  through a rule, so the bar may cover the rule there.
+- Solid black and dense shading count as rules. The clerk is asked to check solid black, which may be
+  large or white lettering.
+- The clerk is also asked to check a box that touches no ink, and a code that the page's edge cuts.
+- Rounding leaves a bar's height alone, so that still shows whether a word has tall letters or tails.
+- A bar stops at the page's edge, even if its length is then not a round one.
+- A code is as large as fits, up to letters 56 pixels tall. Room is made for letters 14 pixels tall at
+  the default letter size, and that scales with it.
+- The run is refused if there are no boxes, or a box is wholly off its page or names a missing page.
+- All seven columns of the boxes are required, in any order, and other columns are ignored.
+- A page's side or a box's is at most 100,000 pixels, an angle has at most six decimal places, and a
+  code at most 200 bytes.
+- A scan's comments, and the bits that pad its rows, are never written out.
+- In blackouts.csv, a code that a spreadsheet would run as a formula has a ' before it.
