@@ -49,7 +49,7 @@ pub spec fn is_covered(blackouts: [Blackout], x: Int, y: Int) -> Bool {
   any blackout in blackouts { blackout.bar.covers(x, y) }
 }
 
-spec fn is_in_code(blackouts: [Blackout], x: Int, y: Int, width: Side, height: Side) -> Bool {
+pub spec fn is_in_code(blackouts: [Blackout], x: Int, y: Int, width: Side, height: Side) -> Bool {
   any blackout in blackouts {
     bitmap.in_runs(label.white_pixels(blackout.bar, blackout.code, width, height), x, y)
   }

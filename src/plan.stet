@@ -65,9 +65,20 @@ pub fn redact(edit page: Bitmap, drawn: [DrawnBox], style: Style) -> List<Redact
       or any redaction in result { redaction.blackout.bar.covers(x, y) }
   }
 
+  // Nothing of the scan is left under a blackout that it reports.
+  claim every x in 0..page.width, y in 0..page.height {
+    if burn.is_covered(blackouts_of(result), x, y) {
+      page.pixel(x, y) == not burn.is_in_code(blackouts_of(result), x, y, page.width, page.height)
+    }
+  }
+
   redactions = drawn.map(box => plan(page, box, style))
   burn.burn(edit page, redactions.map(redaction => redaction.blackout))
   redactions.map(redaction => with_code_checked(redaction, page))
+}
+
+spec fn blackouts_of(redactions: [Redaction]) -> [Blackout] {
+  redactions.map(redaction => redaction.blackout)
 }
 
 fn with_code_checked(take redaction: Redaction, page: Bitmap) -> Redaction {
