@@ -5,7 +5,8 @@
   format that scanning and PDF tools convert to and from, and boxes come in a CSV file.
 - **How large is a letter, and how long is a rule?** A PBM has no resolution, so the clerk gives a
   letter's size in pixels. A rule is ink that spans twice that size, across or down, in a straight
-  line. A shorter dash, or a short piece of a broken rule, counts as ordinary ink.
+  line, or one that's a little bowed. A shorter dash, or a short piece of a broken rule, counts as
+  ordinary ink. So may a faint rule that wavers too much to have an unbroken core.
 - **What of ink that is neither,** such as a signature or letters that have run together? Hiding too
   little is the worse mistake, so it's covered to one letter's size from the box, and the clerk is
   asked to check it if it goes on.
@@ -29,6 +30,9 @@
 - Only ink that the box touches is followed, and not ink that the enlarged bar goes on to touch.
 - Ink within two pixels of a rule counts as part of it. A letter's stroke is followed straight
   through a rule, so the bar may cover the rule there.
+- Bumps that stick out up to two pixels more are the rule's ragged edge, unless they lead to a letter
+  or the box has other ink to follow there. They don't enlarge a bar, but the clerk is asked to check
+  them. That's one pixel at letter sizes under 64, and none under 32.
 - Solid black and dense shading count as rules. The clerk is asked to check solid black, which may be
   large or white lettering.
 - The clerk is also asked to check a box that touches no ink, and a code that the page's edge cuts.

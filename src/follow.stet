@@ -51,12 +51,13 @@ fn Findings.follow_large(edit self, large: Bitmap, box: Bar, letter: LetterSize)
   reach = box.grown(letter)
   keep_only(edit pieces, reach.grown(2))
 
-  var cells = box.cells
+  var cells = box.cells, is_only_edges = true
   var touched = box.runs(large.width, large.height)
   while not touched.is_empty() {
     var beyond_rules = List<Run>()
     marks.lift(edit pieces, touched, piece => {
       cells = cells.union(box.frame.cells_around(piece))
+      is_only_edges = is_only_edges and is_ragged_edge(piece, ruled, letter)
       each_way_into_rule(piece, ruled, stroke => {
         @is_joined_to_rule = true
         (last, beyond) = stroke.cross(ruled, thickest_crossing(letter))
@@ -68,11 +69,34 @@ fn Findings.follow_large(edit self, large: Bitmap, box: Bar, letter: LetterSize)
     touched = beyond_rules
   }
 
-  @cells = @cells.union(cells.intersection(reach.cells))
-  @runs_on = cells.union(reach.cells) != reach.cells
+  if not is_only_edges {
+    @cells = @cells.union(cells.intersection(reach.cells))
+    @runs_on = cells.union(reach.cells) != reach.cells
+  }
 
   keep_only(edit ruled, reach)
   @meets_solid = rules.has_solid_square(ruled, thickest_crossing(letter))
+}
+
+// Whether a piece is only a bit of a rule's edge. A rule is found to within a pixel or two, so a
+// ragged one leaves such bits behind. In small print, they could be most of a letter.
+fn is_ragged_edge(piece: [Run], ruled: Bitmap, letter: LetterSize) -> Bool {
+  depth = min(letter / 32, rules.fringe)
+  for run in piece {
+    for x in run.from..run.to {
+      if not has_black_near(ruled, x, run.y, depth) { return false }
+    }
+  }
+
+  true
+}
+
+fn has_black_near(ink: Bitmap, x: Int, y: Int, distance: Int) -> Bool {
+  for near_y in y - distance..=y + distance {
+    if ink.word_at(x - distance, near_y).leading_zeros() <= 2 * distance { return true }
+  }
+
+  false
 }
 
 // A letter's stroke is followed through a rule as thick as this, with its fringes.

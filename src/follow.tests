@@ -1,5 +1,6 @@
+import random
 import ./geometry { Degrees, Frame }
-import ./pictures { Angle, SmallBox, bar_at, noise, stroke }
+import ./pictures { Angle, SmallBox, bar_at, blacken, noise, stroke }
 
 // The plain version of a mark, found a pixel at a time on the whole page.
 fn mark_at(page: Bitmap, start: (Int, Int), edit seen: Set<(Int, Int)>) -> List<(Int, Int)> {
@@ -140,4 +141,131 @@ test "letters that stand on a rule or cross it are covered, but not their neighb
   cells = Rect { left: 0, top: -7, right: 60, bottom: 28 }
   expect follow(page, box, 32)
     == Findings { cells, has_ink: true, meets_rule: true, is_joined_to_rule: true }
+}
+
+// A rule as a scanner leaves it. Its core is unbroken, and bows by `bow` pixels over the width of a
+// page. Each edge has clumps of ink that stick out by as much as `raggedness`.
+data ScannedRule {
+  angle: Angle,
+  thickness: Thickness,
+  bow: Bow,
+  raggedness: Raggedness,
+  clump: Clump,
+  seed: u16,
+}
+
+type Bow = Int where -40 <= it <= 40
+type Raggedness = Int where 0 <= it <= 2
+type Clump = Int where 1 <= it <= 8
+
+fn ScannedRule.drift(self, slope: F64, distance: Int) -> Int {
+  drift = slope * F64(distance) + F64(@bow) * (F64(distance) / 1200.0).powi(2)
+  drift.floor().to_int() else panic("a rule is near its page")
+}
+
+// Draws the rule right across a square page, `offset` pixels from its middle.
+fn ScannedRule.draw(self, edit page: Bitmap, offset: Int = 0, is_turned: Bool = false) {
+  radians = (F64(@angle.degrees().units) / 1e6).to_radians()
+  is_steep = radians.sin().abs() > radians.cos().abs()
+  slope = if is_steep { radians.cos() / radians.sin() } else { radians.sin() / radians.cos() }
+  var rng = random.new(@seed), above = 0, below = 0
+  middle = page.width / 2
+  for along in 0..page.width {
+    if rng.below(@clump) == 0 { above = rng.below(@raggedness + 1) }
+    if rng.below(@clump) == 0 { below = rng.below(@raggedness + 1) }
+
+    // Where a bow takes the rule past 45 degrees, the core has to reach its next step.
+    (core, next) = (@drift(slope, along - middle), @drift(slope, along + 1 - middle))
+    for depth in min(core, next + 1) - above..max(core + @thickness, next) + below {
+      across = middle + offset + depth
+      (x, y) = if is_steep { (across, along) } else { (along, across) }
+      if is_turned { blacken(edit page, page.width - 1 - y, x) } else { blacken(edit page, x, y) }
+    }
+  }
+}
+
+// Boxes near the middle of a page, whose edges cut a level rule there at every depth.
+fn boxes_across(middle: Int, letter: Int) -> List<Bar> {
+  List.filled_by(8, at => {
+    top = middle - if at % 2 == 0 { letter / 2 } else { 0 }
+    bar_at(
+      middle - letter * at / 3,
+      top + at - 3,
+      3 * letter,
+      letter / 2,
+      Degrees.units(at * 400_000),
+    )
+  })
+}
+
+fn expect_no_growth(page: Bitmap, letter: LetterSize) {
+  found = boxes_across(page.width / 2, letter).map(box => (box, follow(page, box, letter)))
+  expect found.any(((_, findings)) => findings.meets_rule)
+  for (box, findings) in found { expect findings.cells == box.cells and not findings.runs_on }
+}
+
+test "a ragged, bowed rule doesn't enlarge a box at 300 or 600 dpi" (
+  rule: ScannedRule,
+  is_fine: Bool,
+) {
+  letter = if is_fine { 128 } else { 64 }
+  var page = Bitmap(12 * letter, 12 * letter)
+  rule.draw(edit page)
+  expect_no_growth(page, letter)
+}
+
+// Generated rules are seldom this bad, and it's these that left bits of their edges behind.
+test "a table of the thinnest and most ragged rules doesn't enlarge a box" {
+  (turn, clump) = (each(0, 1, 2, 11, 25, 33), each(1, 3, 8))
+  rule = ScannedRule {
+    angle: :odd(i16(turn)),
+    thickness: 1,
+    bow: 40,
+    raggedness: 2,
+    clump,
+    seed: 1,
+  }
+
+  var page = Bitmap(768, 768)
+  for offset in [-90, 0, 70] {
+    rule.draw(edit page, offset)
+    rule.draw(edit page, offset, is_turned: true)
+  }
+
+  expect_no_growth(page, 64)
+}
+
+test "a letter that crosses a ragged, bowed rule is covered, and has to be checked" (
+  drawn: ScannedRule,
+  tail: Tail,
+) {
+  var page = Bitmap(768, 768)
+  ScannedRule { ..drawn, angle: :odd(0) }.draw(edit page)
+  letter = bar_at(400, 344, 5, 40 + drawn.thickness + tail)
+  for run in letter.runs(768, 768) { page.paint(run, true) }
+
+  box = bar_at(340, 355, 120, 20)
+  found = follow(page, box, 64)
+  expect found.is_joined_to_rule
+  expect found.cells.top == -11 and found.cells.left == 0 and found.cells.right == 120
+  expect found.cells.bottom >= 29 + drawn.thickness + tail
+}
+
+type Tail = Int where 0 <= it <= 14
+
+test "a bump on a rule has to be checked, and is followed only if it's the tip of a letter" {
+  (top, covered_from) = each((386, 0), (350, -38))
+  var page = Bitmap(768, 768)
+  stroke(edit page, 0, 384, 768, 3)
+  stroke(edit page, 438, top, 5, 391 - top)
+  found = follow(page, bar_at(340, 388, 100, 30), 64)
+  expect found.is_joined_to_rule and found.cells.top == covered_from
+  expect (found.cells.right == 100) == (covered_from == 0)
+}
+
+test "in small print, letters that barely stick out of a rule are still followed" {
+  var page = Bitmap(300, 200)
+  stroke(edit page, 0, 100, 300, 1)
+  stroke(edit page, 120, 97, 2, 7)
+  expect follow(page, bar_at(100, 97, 50, 4), 20).cells.bottom == 7
 }
