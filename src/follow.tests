@@ -43,8 +43,11 @@ test "letter-sized marks are covered whole, by a bar that's no larger than they 
   density: Density,
   seed: u16,
 ) {
-  (page, box) = (noise(150, 100, seed, density), drawn.bar())
-  if box.runs(150, 100).is_empty() { return }
+  expect_plain_findings(noise(150, 100, seed, density), drawn.bar(), letter)
+}
+
+fn expect_plain_findings(page: Bitmap, box: Bar, letter: LetterSize) {
+  if box.runs(page.width, page.height).is_empty() { return }
 
   found = follow(page, box, letter)
   touched = touched_marks(page, box)
@@ -62,6 +65,62 @@ test "letter-sized marks are covered whole, by a bar that's no larger than they 
   if touched.all(mark => fits_in(mark, letter)) {
     expect found == Findings { cells: needed, has_ink: found.has_ink }
   }
+}
+
+// Draws a crooked line that wanders until it takes just this many columns and rows.
+fn scrawl(edit page: Bitmap, left: Int, top: Int, width: Int, height: Int, edit rng: random.Rng) {
+  var x = rng.below(width), y = rng.below(height)
+  ends = [
+    (0, rng.below(height)),
+    (rng.below(width), 0),
+    (width - 1, rng.below(height)),
+    (rng.below(width), height - 1),
+  ]
+  for (end_x, end_y) in ends {
+    while (x, y) != (end_x, end_y) {
+      x += (end_x - x).sign() * rng.below(2)
+      y += (end_y - y).sign() * rng.below(2)
+      blacken(edit page, left + x, top + y)
+    }
+  }
+}
+
+test "at 300 and 600 dpi, marks up to the letter size are covered whole" (
+  drawn: SmallBox,
+  is_fine: Bool,
+  has_oversized: Bool,
+  seed: u16,
+) {
+  // The page is larger than the part of it that's copied, and marks run off all of its edges.
+  letter = if is_fine { 128 } else { 64 }
+  var page = Bitmap(11 * letter + 7, 9 * letter), rng = random.new(seed)
+  sizes = [letter, letter, letter - 1, letter / 2, if has_oversized { letter + 1 } else { 3 }]
+  for top in -letter / 2..page.height by letter + 2 {
+    for left in -letter / 2..page.width by letter + 2 {
+      scrawl(edit page, left, top, sizes[rng.below(5)], sizes[rng.below(5)], edit rng)
+    }
+  }
+
+  (x, y) = (rng.below(page.width), rng.below(page.height))
+  box = bar_at(x, y, drawn.width * letter / 32, drawn.height * letter / 32, drawn.angle.degrees())
+  expect_plain_findings(page, box, letter)
+}
+
+test "a mark of just the letter size is covered when a box touches only its corner" {
+  (letter, angle) = (each(64, 128), each(Degrees.units(0), 2, 45, -90))
+  (dx, dy) = (each(-1, 1), each(-1, 1))
+  middle = 4 * letter + 30
+  var page = Bitmap(2 * middle, 2 * middle)
+  for step in 0..letter { blacken(edit page, middle + dx * step, middle + dy * step) }
+
+  frame = Frame(middle - 9, middle + 5, angle)
+  box = Bar { frame, cells: frame.cells_of(Run { y: middle, from: middle, to: middle + 1 }) }
+  found = follow(page, box, letter)
+  expect Bar { frame, cells: found.cells }.covers(
+    middle + dx * (letter - 1),
+    middle + dy * (letter - 1),
+  )
+  expect found == Findings { cells: found.cells, has_ink: true }
 }
 
 test "a mark that only the enlarged bar touches isn't followed" {
