@@ -20,6 +20,8 @@ pub data Findings {
 // Only the box's own ink is followed. If the enlarged bar's were too, it could spread through a
 // whole page of closely set lines.
 pub fn follow(page: Bitmap, box: Bar, letter: LetterSize) -> Findings {
+  claim result.cells.holds(box.cells)
+
   var (ink, local) = surroundings(page, box, letter)
   var found = Findings { cells: box.cells }
   var large = Bitmap(ink.width, ink.height), has_large = false
@@ -42,6 +44,8 @@ fn rule_length(letter: LetterSize) -> Int { 2 * letter }
 // Follows the marks that are too large for letters. Without their rules they fall into pieces, such
 // as letters that stood on a line, and those that the box touches are covered.
 fn Findings.follow_large(edit self, large: Bitmap, box: Bar, letter: LetterSize) {
+  claim @cells.holds(old @cells)
+
   var pieces = rules.remove(large, rule_length(letter))
   var ruled = copy large
   ruled.erase(pieces)

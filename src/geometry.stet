@@ -26,6 +26,10 @@ pub fn Rect.height(self) -> Int { @bottom - @top }
 
 pub fn Rect.has(self, x: Int, y: Int) -> Bool { @left <= x < @right and @top <= y < @bottom }
 
+pub spec fn Rect.holds(self, other: Rect) -> Bool {
+  @left <= other.left and @top <= other.top and other.right <= @right and other.bottom <= @bottom
+}
+
 pub fn Rect.grown(self, by: Int) -> Rect {
   Rect { left: @left - by, top: @top - by, right: @right + by, bottom: @bottom + by }
 }
@@ -77,6 +81,8 @@ pub fn Frame.row(self, x: Int, y: Int) -> Int { @down(x, y).floor_div(unit) }
 // Returns the smallest rectangle of cells that has all of a run. A run is straight, so its ends
 // decide.
 pub fn Frame.cells_of(self, run: Run) -> Rect {
+  claim every x in run.from..run.to { result.has(@column(x, run.y), @row(x, run.y)) }
+
   (first_column, last_column) = (@column(run.from, run.y), @column(run.to - 1, run.y))
   (first_row, last_row) = (@row(run.from, run.y), @row(run.to - 1, run.y))
   Rect {
@@ -89,8 +95,23 @@ pub fn Frame.cells_of(self, run: Run) -> Rect {
 
 // Returns the smallest rectangle of cells that has all of one or more runs.
 pub fn Frame.cells_around(self, runs: [Run]) -> Rect {
+  claim every x in 0..bitmap.max_side, y in 0..bitmap.max_side {
+    if bitmap.in_runs(runs, x, y) { result.has(@column(x, y), @row(x, y)) }
+  }
+
+  claim every other: Rect {
+    if every run in runs { other.holds(@cells_of(run)) } { other.holds(result) }
+  }
+
   var cells = @cells_of(runs[0])
-  for run in runs { cells = cells.union(@cells_of(run)) }
+  for at, run in runs {
+    invariant every x in 0..bitmap.max_side, y in 0..bitmap.max_side {
+      if bitmap.in_runs(runs[..at], x, y) { cells.has(@column(x, y), @row(x, y)) }
+    }
+
+    cells = cells.union(@cells_of(run))
+  }
+
   cells
 }
 
@@ -110,6 +131,12 @@ pub data Bar { frame: Frame, cells: Rect }
 
 pub fn Bar.covers(self, x: Int, y: Int) -> Bool {
   @cells.has(@frame.column(x, y), @frame.row(x, y))
+}
+
+// Whether a pixel is in the bar, or within `margin` of it along the bar's own sides.
+pub spec fn Bar.is_near(self, x: Int, y: Int, margin: Int) -> Bool {
+  @cells.left - margin <= @frame.column(x, y) < @cells.right + margin
+    and @cells.top - margin <= @frame.row(x, y) < @cells.bottom + margin
 }
 
 pub fn Bar.grown(self, by: Int) -> Bar { Bar { ..self, cells: @cells.grown(by) } }
@@ -142,8 +169,26 @@ pub fn Bar.is_within(self, width: Side, height: Side) -> Bool {
 // Cuts off the cells that hang past the page. The bar has to cover some of the page, and the result
 // covers the same pixels there.
 pub fn Bar.trimmed(self, width: Side, height: Side) -> Bar {
+  claim result.frame == @frame and @cells.holds(result.cells)
+  claim every x in 0..width, y in 0..height { result.covers(x, y) == @covers(x, y) }
+
   if @is_within(width, height) { return self }
-  Bar { ..self, cells: @frame.cells_around(@runs(width, height)) }
+  runs = @runs(width, height)
+  prove every run in runs { @cells.holds(@frame.cells_of(run)) } by {
+    prove bitmap.in_runs(runs, run.from, run.y) and bitmap.in_runs(runs, run.to - 1, run.y)
+    prove @covers(run.from, run.y) and @covers(run.to - 1, run.y)
+  }
+
+  cells = @frame.cells_around(runs)
+
+  // This only makes the proof quicker.
+  prove every x in 0..width, y in 0..height {
+    if @covers(x, y) { cells.has(@frame.column(x, y), @frame.row(x, y)) }
+  } by {
+    prove bitmap.in_runs(runs, x, y)
+  }
+
+  Bar { ..self, cells }
 }
 
 // Returns the pixels that the bar covers on a page of this size, from the top down.

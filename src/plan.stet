@@ -29,6 +29,18 @@ pub data Redaction { box: DrawnBox, blackout: Blackout, notes: List<Note> }
 
 pub fn Redaction.needs_check(self) -> Bool { @notes.any(note => note.needs_check) }
 
+// What a box is owed: a blackout with its own code and slant, which covers all of the box and its
+// margin that's on the page.
+pub spec fn Redaction.is_for(self, box: DrawnBox, scan: Bitmap, style: Style) -> Bool {
+  bar = @blackout.bar
+  @box == box
+    and @blackout.code == box.code
+    and bar.frame == box.bar.frame
+    and every x in 0..scan.width, y in 0..scan.height {
+      if box.bar.is_near(x, y, style.margin) { bar.covers(x, y) }
+    }
+}
+
 // Only the far end moves. A bar that was centered on its word would give away where the word's
 // middle is, and so its length, to anyone who can tell where it starts.
 fn rounded(cells: Rect, step: Side) -> Rect {
@@ -40,6 +52,8 @@ fn rounded(cells: Rect, step: Side) -> Rect {
 
 // The box has to cover some of the page.
 fn plan(scan: Bitmap, box: DrawnBox, style: Style) -> Redaction {
+  claim result.is_for(box, scan, style)
+
   findings = follow.follow(scan, box.bar, style.letter_size)
   padded = findings.cells.grown(style.margin)
   roomy = label.with_room(padded, box.code, style.smallest_dot())
@@ -59,6 +73,10 @@ fn plan(scan: Bitmap, box: DrawnBox, style: Style) -> Redaction {
 // Every box is planned before any is burned, since a bar would join the letters around it into one
 // large mark.
 pub fn redact(edit page: Bitmap, drawn: [DrawnBox], style: Style) -> List<Redaction> {
+  // Each box gets one blackout, in order.
+  claim result.size == drawn.size
+  claim every at, box in drawn { result[at].is_for(box, old page, style) }
+
   // Pixels outside the blackouts that it reports never change.
   claim every x in 0..page.width, y in 0..page.height {
     page.pixel(x, y) == (old page).pixel(x, y)
@@ -82,7 +100,7 @@ spec fn blackouts_of(redactions: [Redaction]) -> [Blackout] {
 }
 
 fn with_code_checked(take redaction: Redaction, page: Bitmap) -> Redaction {
-  claim result.blackout == old redaction.blackout
+  claim result.box == old redaction.box and result.blackout == old redaction.blackout
 
   if not redaction.blackout.is_legible(page) { redaction.notes.insert(0, :code_unreadable) }
   redaction
