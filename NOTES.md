@@ -12,6 +12,9 @@
   asked to check it if it goes on.
 - **What if a bar is too small for its code?** It's made taller, and longer at its far end, although
   that may cover public text. The sheet says so.
+- **Which length is rounded?** That of the box with the letters that it clips, and both margins. So
+  with `--round 100 --margin 5`, lengths up to 90 look alike, as do those from 91 to 190. A word
+  starts where its box does, or at a clipped letter before that.
 - **What if bars overlap?** All codes are printed after all bars, so a pixel there depends on each bar
   that covers it, and on their codes. Codes that collide are reported for checking.
 

@@ -11,7 +11,7 @@ pub const largest_dot = 8
 const advance = font.width + 1
 const label_height = font.height + 2
 
-fn label_width(code: Code) -> Int { advance * code.char_count() + 1 }
+pub fn label_width(code: Code) -> Int { advance * code.char_count() + 1 }
 
 // `area` is the part of the bar that the code takes, and `dot` is the side of a dot in pixels.
 pub type Label { pub readonly area: Bar, dot: Int, glyphs: List<Glyph> }

@@ -1,6 +1,6 @@
 // Decides on each box's blackout.
 import ./bitmap { Bitmap, Side }
-import ./boxes { DrawnBox }
+import ./boxes { Code, DrawnBox }
 import ./burn { Blackout }
 import ./follow { LetterSize }
 import ./geometry { Bar, Rect }
@@ -46,18 +46,83 @@ pub spec fn Redaction.is_for(self, box: DrawnBox, scan: Bitmap, style: Style) ->
 fn rounded(cells: Rect, step: Side) -> Rect {
   claim result.left == cells.left and result.top == cells.top and result.bottom == cells.bottom
   claim result.width() % step == 0 and cells.width() <= result.width() < cells.width() + step
+  claim result.width() == cells.width().ceil_div(step) * step
 
   Rect { ..cells, right: cells.left + cells.width().round_up(step) }
+}
+
+// Returns the cells of a word's bar, before the page's edges cut it.
+fn Style.cells_for(self, word: Rect, code: Code) -> Rect {
+  claim result.holds(word.grown(@margin))
+  claim result.left == word.left - @margin and result.right == result.left + @length_for(word, code)
+
+  rounded(label.with_room(word.grown(@margin), code, @smallest_dot()), @length_step)
+}
+
+// The first multiple of the step that holds the code, and the word with both its margins.
+spec fn Style.length_for(self, word: Rect, code: Code) -> Int {
+  steps_for_code = (@smallest_dot() * label.label_width(code)).ceil_div(@length_step)
+  max(@steps_for(word), steps_for_code) * @length_step
+}
+
+// Whether, all along a word's line, the blackout runs from the word's margin for a round length.
+pub spec fn Redaction.is_rounded(self, word: Rect, scan: Bitmap, style: Style) -> Bool {
+  Blackout { bar, code } = @blackout
+  start = word.left - style.margin
+  end = start + style.length_for(word, code)
+  every x in 0..scan.width, y in 0..scan.height {
+    if word.top <= bar.frame.row(x, y) < word.bottom {
+      bar.covers(x, y) == (start <= bar.frame.column(x, y) < end)
+    }
+  }
+}
+
+// The cells of a box and the letters that it clips.
+fn word_at(scan: Bitmap, box: DrawnBox, style: Style) -> Rect {
+  follow.follow(scan, box.bar, style.letter_size).cells
+}
+
+// Two words of the same height, that start at the same place and round to the same length, get the
+// very same blackout. That holds on any two scans, and where the page's edge cuts the bar.
+pub proof fn length_is_hidden(
+  scan: Bitmap,
+  box: DrawnBox,
+  other_scan: Bitmap,
+  other_box: DrawnBox,
+  style: Style,
+) {
+  require scan.width == other_scan.width, scan.height == other_scan.height
+  require box.bar.frame == other_box.bar.frame, box.code == other_box.code
+  claim if word_at(scan, box, style) returns word
+      and word_at(other_scan, other_box, style) returns other_word
+      and look_alike(word, other_word, style)
+      and plan(scan, box, style) returns one
+      and plan(other_scan, other_box, style) returns other {
+    one.blackout == other.blackout
+  }
+}
+
+spec fn look_alike(word: Rect, other: Rect, style: Style) -> Bool {
+  (word.left, word.top, word.bottom) == (other.left, other.top, other.bottom)
+    and style.steps_for(word) == style.steps_for(other)
+}
+
+spec fn Style.steps_for(self, word: Rect) -> Int {
+  (word.right - word.left + 2 * @margin).ceil_div(@length_step)
 }
 
 // The box has to cover some of the page.
 fn plan(scan: Bitmap, box: DrawnBox, style: Style) -> Redaction {
   claim result.is_for(box, scan, style)
+  claim result.is_rounded(word_at(scan, box, style), scan, style)
+  claim result.blackout.bar
+    == Bar { ..box.bar, cells: style.cells_for(word_at(scan, box, style), box.code) }.trimmed(
+      scan.width, scan.height,
+    )
 
   findings = follow.follow(scan, box.bar, style.letter_size)
-  padded = findings.cells.grown(style.margin)
-  roomy = label.with_room(padded, box.code, style.smallest_dot())
-  bar = Bar { ..box.bar, cells: rounded(roomy, style.length_step) }.trimmed(scan.width, scan.height)
+  whole = Bar { ..box.bar, cells: style.cells_for(findings.cells, box.code) }
+  bar = whole.trimmed(scan.width, scan.height)
 
   var notes = List<Note>()
   if findings.runs_on { notes.push(:runs_on) }
@@ -66,7 +131,11 @@ fn plan(scan: Bitmap, box: DrawnBox, style: Style) -> Redaction {
   if not findings.has_ink { notes.push(:no_ink) }
   if findings.cells != box.bar.cells { notes.push(:over_ink) }
   if findings.meets_rule { notes.push(:rule_left_out) }
-  if roomy != padded { notes.push(:room_for_code) }
+  padded = findings.cells.grown(style.margin)
+  if label.with_room(padded, box.code, style.smallest_dot()) != padded {
+    notes.push(:room_for_code)
+  }
+
   Redaction { box, blackout: Blackout { bar, code: box.code }, notes }
 }
 
@@ -76,6 +145,12 @@ pub fn redact(edit page: Bitmap, drawn: [DrawnBox], style: Style) -> List<Redact
   // Each box gets one blackout, in order.
   claim result.size == drawn.size
   claim every at, box in drawn { result[at].is_for(box, old page, style) }
+
+  // Each has a round length, and depends on no other box.
+  claim every at, box in drawn {
+    result[at].is_rounded(word_at(old page, box, style), old page, style)
+      and result[at].blackout == plan(old page, box, style).blackout
+  }
 
   // Pixels outside the blackouts that it reports never change.
   claim every x in 0..page.width, y in 0..page.height {

@@ -1,5 +1,5 @@
 import ./geometry { Rect }
-import ./pictures { SmallBox, bar_at, every_pixel, noise, stroke }
+import ./pictures { Angle, SmallBox, bar_at, every_pixel, noise, stroke }
 
 const small_print = Style { letter_size: 20 }
 
@@ -36,6 +36,44 @@ test "with rounding, a short word and a longer one leave the same page" {
 
   burn.burn(edit expected, [Blackout { bar: bar_at(100, 100, 100, 20), code: "B6" }])
   expect page == expected
+}
+
+type WordLength = Int where 12 <= it <= 450
+type SmallMargin = Int where 0 <= it <= 12
+
+// Burns a word, whose box starts where `place` does and clips its letters at both ends, above and
+// below. Returns the page and the bar.
+fn burn_word(place: Bar, length: Int, style: Style) -> (Bitmap, Bar) {
+  var page = Bitmap(700, 500)
+  for left in letter_starts(length) {
+    letter = Bar { ..place, cells: Rect { left, top: -9, right: left + 6, bottom: 37 } }
+    page.paint_all(letter.runs(700, 500), true)
+  }
+
+  box = Bar { ..place, cells: Rect { left: 0, top: 0, right: length - 6, bottom: 25 } }
+  bar = redact(edit page, [box_of(box, "(b)(6)")], style)[0].blackout.bar
+  (page, bar)
+}
+
+fn letter_starts(length: Int) -> List<Int> {
+  List.filled_by((length - 12) / 20 + 1, at => 20 * at - 3) + [length - 9]
+}
+
+test "slanted, clipped words that round alike leave the same page, and others don't" (
+  angle: Angle,
+  length: WordLength,
+  margin: SmallMargin,
+) {
+  // At most angles, the longer bars run off the page.
+  place = bar_at(350, 250, 1, 1, angle.degrees())
+  style = Style { letter_size: 64, margin, length_step: 150 }
+  longest = (length + 2 * margin).round_up(150) - 2 * margin
+  (page, bar) = burn_word(place, length, style)
+  expect (page, bar) == burn_word(place, longest, style)
+  if longest == 150 - 2 * margin {
+    expect bar.cells.left == -3 - margin and bar.cells.width() == 150
+    expect burn_word(place, longest + 2, style).1.cells.right > bar.cells.right
+  }
 }
 
 test "a margin covers the dot of an i, which isn't joined to its stem" {
