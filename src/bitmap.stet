@@ -1,4 +1,5 @@
 // One-bit pictures, packed 64 pixels to a word.
+part proofs/bitmap
 
 // Bounding a page's sides keeps the geometry of slanted bars exact in 64 bits.
 pub const max_side = 100_000
@@ -118,12 +119,20 @@ pub fn Bitmap.pack_row(self, y: Int, edit output: List<u8>) {
 // Copies a part of the picture. Its left edge has to start a word, so that no bits need shifting.
 pub fn Bitmap.crop(self, left: Size, top: Size, width: Side, height: Side) -> Bitmap {
   require left % 64 == 0, left + width <= @width, top + height <= @height
+  claim result.width == width and result.height == height
+  claim every x in 0..width, y in 0..height { result.pixel(x, y) == @pixel(left + x, top + y) }
 
   stride = width.ceil_div(64)
   var words = List<u64>()
   words.reserve(stride * height)
   for y in top..top + height {
+    invariant words.size == (y - top) * stride
+    invariant every row in 0..y - top, x in 0..width {
+      has_pixel(words.get(row * stride + x / 64) else 0, x % 64) == @pixel(left + x, top + row)
+    }
+
     words.extend(@row(y)[left / 64..left / 64 + stride])
+    proof keeps_start(words[words.size - 1], 64 * stride - width)
     words[words.size - 1] &= all_black <<% (64 * stride - width)
   }
 
@@ -133,12 +142,19 @@ pub fn Bitmap.crop(self, left: Size, top: Size, width: Side, height: Side) -> Bi
 // Returns the column of a run's first pixel that has this color, or the run's end if none has.
 pub fn Bitmap.find(self, run: Run, is_black: Bool) -> Int {
   require 0 <= run.y < @height, 0 <= run.from, run.to <= @width
+  claim min(run.from, run.to) <= result <= run.to
+  claim result == run.to or @pixel(result, run.y) == is_black
+  claim every x in run.from..result { @pixel(x, run.y) != is_black }
 
   row = @row(run.y)
   flip = if is_black { u64(0) } else { all_black }
   var x = run.from
   while x < run.to {
+    invariant run.from <= x
+    invariant every passed in run.from..min(x, run.to) { @pixel(passed, run.y) != is_black }
+
     ahead = (row[x / 64] ^ flip) <<% (x % 64)
+    proof first_ahead(row[x / 64], is_black, x % 64)
     if ahead != 0 { return min(x + ahead.leading_zeros(), run.to) }
     x += 64 - x % 64
   }
@@ -149,11 +165,17 @@ pub fn Bitmap.find(self, run: Run, is_black: Bool) -> Int {
 // Returns the whole run of black that has the black pixel (x, y).
 pub fn Bitmap.run_through(self, x: Int, y: Int) -> Run {
   require @is_black(x, y)
+  claim result.y == y and 0 <= result.from <= x < result.to <= @width
+  claim every inside in result.from..result.to { @pixel(inside, y) }
+  claim not @pixel(result.from - 1, y) and not @pixel(result.to, y)
 
   row = @row(y)
   to = @find(Run { y, from: x, to: @width }, false)
   var last = x
   while last >= 0 {
+    invariant -1 <= last <= x and every passed in last + 1..x + 1 { @pixel(passed, y) }
+
+    proof first_behind(row[last / 64], last % 64)
     white_behind = ~row[last / 64] >> (63 - last % 64)
     if white_behind != 0 {
       return Run { y, from: last + 1 - white_behind.trailing_zeros(), to }

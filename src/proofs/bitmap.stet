@@ -1,0 +1,33 @@
+// Shows which pixels the tricks with whole words find.
+part of bitmap
+
+proof fn first_ahead(word: u64, is_black: Bool, from: Int) {
+  require 0 <= from < 64
+
+  spec ahead = (word ^ if is_black { u64(0) } else { all_black }) <<% from
+  claim ahead == 0 or from + ahead.leading_zeros() < 64 by bits
+  claim every at in 0..64 {
+    if from <= at and (ahead == 0 or at <= from + ahead.leading_zeros()) {
+      (has_pixel(word, at) == is_black) == (ahead != 0 and at == from + ahead.leading_zeros())
+    }
+  } by bits
+}
+
+proof fn first_behind(word: u64, last: Int) {
+  require 0 <= last < 64
+
+  spec behind = ~word >> (63 - last)
+  claim behind == 0 or behind.trailing_zeros() <= last by bits
+  claim every at in 0..64 {
+    if at <= last and (behind == 0 or at >= last - behind.trailing_zeros()) {
+      has_pixel(word, at) == (behind == 0 or at != last - behind.trailing_zeros())
+    }
+  } by bits
+}
+
+proof fn keeps_start(word: u64, padding: Int) {
+  require 0 <= padding < 64
+  claim every at in 0..64 {
+    has_pixel(word & (all_black <<% padding), at) == (at < 64 - padding and has_pixel(word, at))
+  } by bits
+}
