@@ -1,6 +1,48 @@
 // A mark is a set of black pixels that are joined by their sides or corners. It's kept as its runs.
+part proofs/marks
+
 import ./bitmap { Bitmap, Run }
 import ./geometry { Rect }
+
+// Whether the runs are one whole mark of this ink. They can be in any order in which each meets an
+// earlier one.
+pub spec fn is_mark(runs: [Run], ink: Bitmap) -> Bool {
+  runs.size > 0 and is_black(runs, ink) and is_joined(runs) and is_whole(runs, ink)
+}
+
+spec fn is_black(runs: [Run], ink: Bitmap) -> Bool {
+  every run in runs {
+    run.from < run.to and every x in run.from..run.to { ink.pixel(x, run.y) }
+  }
+}
+
+spec fn is_joined(runs: [Run]) -> Bool {
+  every at in 1..runs.size {
+    any earlier in 0..at { meet(runs[at], runs[earlier]) }
+  }
+}
+
+spec fn meet(run: Run, other: Run) -> Bool {
+  -1 <= run.y - other.y <= 1 and run.from <= other.to and other.from <= run.to
+}
+
+// No other black pixel is beside the runs, or at one of their corners.
+spec fn is_whole(runs: [Run], ink: Bitmap) -> Bool {
+  every run in runs {
+    every x in run.from - 1..run.to + 1, y in run.y - 1..run.y + 2 {
+      if ink.pixel(x, y) { bitmap.in_runs(runs, x, y) }
+    }
+  }
+}
+
+// Whether `after` is `before` with these runs made white.
+pub spec fn is_erased(runs: [Run], before: Bitmap, after: Bitmap) -> Bool {
+  after.width == before.width
+    and after.height == before.height
+    and every x in 0..before.width, y in 0..before.height {
+      after.pixel(x, y) == (before.pixel(x, y) and not bitmap.in_runs(runs, x, y))
+    }
+}
 
 // Erases each mark that has a pixel in `touched`, and passes it to `visit`.
 pub fn lift(edit ink: Bitmap, touched: [Run], visit: fn([Run])) {
@@ -17,25 +59,58 @@ pub fn lift(edit ink: Bitmap, touched: [Run], visit: fn([Run])) {
 
 // The list of runs is also the queue of those whose neighbors haven't been searched.
 fn lift_one(edit ink: Bitmap, x: Int, y: Int, edit mark: List<Run>) {
+  claim is_mark(mark, old ink) and bitmap.in_runs(mark, x, y)
+  claim is_erased(mark, old ink, ink)
+
+  spec scan = ink
   mark.clear()
   mark.push(lift_run(edit ink, x, y))
   var searched = 0
   while searched < mark.size {
-    run = mark[searched]
+    invariant 0 <= searched <= mark.size and is_lifted(mark, scan, ink)
+    invariant mark.size > 0 and mark[0].has(x, y)
+    invariant every at in 0..searched { is_clear_beside(mark[at], mark[at].y - 1, ink) }
+    invariant every at in 0..searched { is_clear_beside(mark[at], mark[at].y + 1, ink) }
+
+    lift_beside(edit ink, searched, -1, edit mark, proof_only(scan))
+    lift_beside(edit ink, searched, 1, edit mark, proof_only(scan))
     searched += 1
-    for next_y in [run.y - 1, run.y + 1] {
-      if not (0 <= next_y < ink.height) { continue }
-      var beside = Run { y: next_y, from: max(run.from - 1, 0), to: min(run.to + 1, ink.width) }
-      loop {
-        beside.from = ink.find(beside, true)
-        if beside.from == beside.to { break }
-        mark.push(lift_run(edit ink, beside.from, next_y))
-      }
-    }
+  }
+
+  proof nothing_is_left(mark, scan, ink)
+}
+
+// Adds the runs that meet one of the mark's, in the row above it or below it.
+fn lift_beside(edit ink: Bitmap, at: Int, dy: Int, edit mark: List<Run>, scan: ProofOnly<Bitmap>) {
+  proved require 0 <= at < mark.size and -1 <= dy <= 1 and is_lifted(mark, scan, ink)
+  claim is_lifted(mark, scan, ink) and (old mark).is_prefix_of(mark)
+  claim is_clear_beside(mark[at], mark[at].y + dy, ink) and is_part_of(ink, old ink)
+
+  run = mark[at]
+  y = run.y + dy
+  if not (0 <= y < ink.height) { return }
+
+  var beside = Run { y, from: max(run.from - 1, 0), to: min(run.to + 1, ink.width) }
+  loop {
+    invariant is_lifted(mark, scan, ink)
+      and (old mark).is_prefix_of(mark)
+      and is_part_of(ink, old ink)
+    invariant beside.y == y and beside.to == min(run.to + 1, ink.width)
+    invariant max(run.from - 1, 0) <= beside.from <= beside.to
+    invariant every x in run.from - 1..beside.from { not ink.pixel(x, y) }
+
+    beside.from = ink.find(beside, true)
+    if beside.from == beside.to { return }
+    spec before = ink
+    next = lift_run(edit ink, beside.from, y)
+    proof one_more_run(mark, at, next, scan, before, ink)
+    mark.push(next)
   }
 }
 
 fn lift_run(edit ink: Bitmap, x: Int, y: Int) -> Run {
+  claim result.has(x, y) and is_lifted([result], old ink, ink)
+
   run = ink.run_through(x, y)
   ink.paint(run, false)
   run
