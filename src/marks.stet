@@ -35,6 +35,30 @@ spec fn is_whole(runs: [Run], ink: Bitmap) -> Bool {
   }
 }
 
+// Whether a mark takes at most this many columns, and as many rows.
+pub spec fn fits_in(mark: [Run], size: Int) -> Bool {
+  every run in mark, other in mark { run.to - other.from <= size and run.y - other.y < size }
+}
+
+// Two marks that share a pixel are the same mark. So lifting one takes all of another, or none.
+pub proof fn all_or_none(mark: [Run], lifted: [Run], before: Bitmap, after: Bitmap) {
+  require is_mark(mark, before), is_mark(lifted, before), is_erased(lifted, before, after)
+  claim is_mark(mark, after) or (is_within(mark, lifted) and is_within(lifted, mark))
+
+  if mark.first_where(run => has_some_of(lifted, run)) is some(run) {
+    prove every x in run.from..run.to {
+      if bitmap.in_runs(lifted, x, run.y) { is_within(mark, lifted) and is_within(lifted, mark) }
+    } by {
+      spreads(mark, lifted, before, x, run.y)
+      spreads(lifted, mark, before, x, run.y)
+    }
+  }
+}
+
+pub spec fn is_within(runs: [Run], others: [Run]) -> Bool {
+  every run in runs { has_all_of(others, run) }
+}
+
 // Whether `after` is `before` with these runs made white.
 pub spec fn is_erased(runs: [Run], before: Bitmap, after: Bitmap) -> Bool {
   after.width == before.width
@@ -118,6 +142,11 @@ fn lift_run(edit ink: Bitmap, x: Int, y: Int) -> Run {
 
 // Returns the smallest upright rectangle around a mark.
 pub fn bounds(mark: [Run]) -> Rect {
+  claim any run in mark { run.from == result.left }
+  claim any run in mark { run.to == result.right }
+  claim any run in mark { run.y == result.top }
+  claim any run in mark { run.y + 1 == result.bottom }
+
   var rect = bounds_of_run(mark[0])
   for run in mark { rect = rect.union(bounds_of_run(run)) }
   rect

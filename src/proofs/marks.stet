@@ -42,3 +42,75 @@ proof fn nothing_is_left(runs: [Run], scan: Bitmap, ink: Bitmap) {
 
   claim is_whole(runs, scan)
 }
+
+spec fn has_all_of(runs: [Run], run: Run) -> Bool {
+  every x in run.from..run.to { bitmap.in_runs(runs, x, run.y) }
+}
+
+spec fn has_some_of(runs: [Run], run: Run) -> Bool {
+  any x in run.from..run.to { bitmap.in_runs(runs, x, run.y) }
+}
+
+// What's whole and has one pixel of a black run has the rest, a pixel at a time.
+proof fn spreads_along(whole: [Run], ink: Bitmap, run: Run, x: Int, other_x: Int) {
+  require is_whole(whole, ink), is_black([run], ink)
+  require run.from <= x < run.to, run.from <= other_x < run.to, bitmap.in_runs(whole, x, run.y)
+  decreases (other_x - x).abs()
+  claim bitmap.in_runs(whole, other_x, run.y)
+
+  if x != other_x {
+    next = if x < other_x { x + 1 } else { x - 1 }
+    prove ink.pixel(next, run.y)
+    spreads_along(whole, ink, run, next, other_x)
+  }
+}
+
+proof fn spreads_across(whole: [Run], ink: Bitmap, run: Run, other: Run) {
+  require is_whole(whole, ink), is_black([run], ink), is_black([other], ink), meet(run, other)
+  require has_all_of(whole, run)
+  claim has_all_of(whole, other)
+
+  other_x = min(max(run.from, other.from), other.to - 1)
+  x = min(max(other_x, run.from), run.to - 1)
+  prove bitmap.in_runs(whole, x, run.y) and ink.pixel(other_x, other.y)
+  prove bitmap.in_runs(whole, other_x, other.y)
+  prove every each_x in other.from..other.to { bitmap.in_runs(whole, each_x, other.y) } by {
+    spreads_along(whole, ink, other, other_x, each_x)
+  }
+}
+
+proof fn like_the_first(joined: [Run], whole: [Run], ink: Bitmap, at: Int) {
+  require is_black(joined, ink), is_joined(joined), is_whole(whole, ink), 0 <= at < joined.size
+  decreases at
+  claim has_all_of(whole, joined[at]) == has_all_of(whole, joined[0])
+
+  prove every earlier in 0..at {
+    if meet(joined[at], joined[earlier]) {
+      has_all_of(whole, joined[at]) == has_all_of(whole, joined[0])
+    }
+  } by {
+    like_the_first(joined, whole, ink, earlier)
+    if has_all_of(whole, joined[at]) { spreads_across(whole, ink, joined[at], joined[earlier]) }
+    if has_all_of(whole, joined[earlier]) {
+      spreads_across(whole, ink, joined[earlier], joined[at])
+    }
+  }
+}
+
+proof fn spreads(mark: [Run], other: [Run], ink: Bitmap, x: Int, y: Int) {
+  require is_mark(mark, ink), is_mark(other, ink)
+  require bitmap.in_runs(mark, x, y), bitmap.in_runs(other, x, y)
+  claim is_within(mark, other)
+
+  prove every at in 0..mark.size { has_all_of(other, mark[at]) == has_all_of(other, mark[0]) } by {
+    like_the_first(mark, other, ink, at)
+  }
+
+  if mark.first_where(run => run.has(x, y)) is some(run) {
+    prove every each_x in run.from..run.to { bitmap.in_runs(other, each_x, y) } by {
+      spreads_along(other, ink, run, x, each_x)
+    }
+
+    prove has_all_of(other, run)
+  }
+}
