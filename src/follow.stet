@@ -1,4 +1,6 @@
 // Follows ink across a box's edge, to find how large its blackout has to be.
+part proofs/follow
+
 import ./bitmap { Bitmap, Run }
 import ./geometry { Bar, Rect }
 import ./marks
@@ -17,25 +19,70 @@ pub data Findings {
   runs_on: Bool = false,  // ink that the box touches goes on past those cells, and isn't a rule
 }
 
+// Whether a mark is letter-sized, and the box covers at least one of its pixels.
+pub spec fn is_touched_letter(mark: [Run], page: Bitmap, box: Bar, letter: Int) -> Bool {
+  marks.is_mark(mark, page)
+    and marks.fits_in(mark, letter)
+    and any x in 0..page.width, y in 0..page.height {
+      bitmap.in_runs(mark, x, y) and box.covers(x, y)
+    }
+}
+
+pub spec fn is_covered(mark: [Run], page: Bitmap, bar: Bar) -> Bool {
+  every x in 0..page.width, y in 0..page.height {
+    if bitmap.in_runs(mark, x, y) { bar.covers(x, y) }
+  }
+}
+
 // Only the box's own ink is followed. If the enlarged bar's were too, it could spread through a
 // whole page of closely set lines.
 pub fn follow(page: Bitmap, box: Bar, letter: LetterSize) -> Findings {
   claim result.cells.holds(box.cells)
 
-  var (ink, local) = surroundings(page, box, letter)
+  (ink, local) = surroundings(page, box, letter)
+  follow_on_copy(ink, local, letter)
+}
+
+fn follow_on_copy(take ink: Bitmap, box: Bar, letter: LetterSize) -> Findings {
+  claim result.cells.holds(box.cells)
+  claim every mark: List<Run> {
+    if is_touched_letter(mark, old ink, box, letter) {
+      is_covered(mark, old ink, Bar { ..box, cells: result.cells })
+    }
+  }
+
+  spec scan = ink
   var found = Findings { cells: box.cells }
   var large = Bitmap(ink.width, ink.height), has_large = false
-  marks.lift(edit ink, local.runs(ink.width, ink.height), mark => {
-    found.has_ink = true
-    if is_letter_sized(mark, letter) {
-      found.cells = found.cells.union(local.frame.cells_around(mark))
-    } else {
-      has_large = true
-      for run in mark { large.paint(run, true) }
-    }
-  })
+  var mark = List<Run>()
+  touched = box.runs(ink.width, ink.height)
+  for at, run in touched {
+    invariant is_on_course(scan, ink, box, letter, found.cells)
+    invariant is_white(touched[..at], ink)
 
-  if has_large { found.follow_large(large, local, letter) }
+    var rest = copy run
+    loop {
+      invariant is_on_course(scan, ink, box, letter, found.cells)
+      invariant is_white(touched[..at], ink) and rest.y == run.y and rest.to == run.to
+      invariant every x in run.from..rest.from { not ink.pixel(x, run.y) }
+
+      spec before = ink
+      spec cells_before = found.cells
+      if not marks.lift_next(edit ink, edit rest, edit mark) { break }
+      found.has_ink = true
+      if is_letter_sized(mark, letter) {
+        found.cells = found.cells.union(box.frame.cells_around(mark))
+      } else {
+        has_large = true
+        for each_run in mark { large.paint(each_run, true) }
+      }
+
+      proof stays_on_course(scan, before, ink, mark, box, letter, cells_before, found.cells)
+    }
+  }
+
+  proof none_is_left(scan, ink, touched, box, letter, found.cells)
+  if has_large { found.follow_large(large, box, letter) }
   found
 }
 
@@ -155,6 +202,8 @@ fn surroundings(page: Bitmap, box: Bar, letter: LetterSize) -> (Bitmap, Bar) {
 }
 
 fn is_letter_sized(mark: [Run], letter: LetterSize) -> Bool {
+  claim if marks.fits_in(mark, letter) { result }
+
   bounds = marks.bounds(mark)
   bounds.width() <= letter and bounds.height() <= letter
 }

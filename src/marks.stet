@@ -10,7 +10,7 @@ pub spec fn is_mark(runs: [Run], ink: Bitmap) -> Bool {
   runs.size > 0 and is_black(runs, ink) and is_joined(runs) and is_whole(runs, ink)
 }
 
-spec fn is_black(runs: [Run], ink: Bitmap) -> Bool {
+pub spec fn is_black(runs: [Run], ink: Bitmap) -> Bool {
   every run in runs {
     run.from < run.to and every x in run.from..run.to { ink.pixel(x, run.y) }
   }
@@ -72,13 +72,26 @@ pub spec fn is_erased(runs: [Run], before: Bitmap, after: Bitmap) -> Bool {
 pub fn lift(edit ink: Bitmap, touched: [Run], visit: fn([Run])) {
   var mark = List<Run>()
   for run in touched {
-    var x = ink.find(run, true)
-    while x < run.to {
-      lift_one(edit ink, x, run.y, edit mark)
-      visit(mark)
-      x = ink.find(Run { ..run, from: x }, true)
-    }
+    var rest = copy run
+    while lift_next(edit ink, edit rest, edit mark) { visit(mark) }
   }
+}
+
+// Moves the start of `rest` to its first black pixel, erases the mark there and puts it in `mark`.
+// Returns false if the rest is white.
+pub fn lift_next(edit ink: Bitmap, edit rest: Run, edit mark: List<Run>) -> Bool {
+  claim rest.y == old rest.y and rest.to == old rest.to
+  claim every x in old rest.from..rest.from { not ink.pixel(x, rest.y) }
+  claim if result {
+    is_mark(mark, old ink) and is_erased(mark, old ink, ink)
+  } else {
+    rest.from == rest.to and ink == old ink
+  }
+
+  rest.from = ink.find(rest, true)
+  if rest.from == rest.to { return false }
+  lift_one(edit ink, rest.from, rest.y, edit mark)
+  true
 }
 
 // The list of runs is also the queue of those whose neighbors haven't been searched.

@@ -1,7 +1,7 @@
 // Shows that the flood fill finds one whole mark.
 part of marks
 
-spec fn is_part_of(ink: Bitmap, more: Bitmap) -> Bool {
+pub spec fn is_part_of(ink: Bitmap, more: Bitmap) -> Bool {
   ink.width == more.width
     and ink.height == more.height
     and every x in 0..ink.width, y in 0..ink.height {
@@ -112,5 +112,14 @@ proof fn spreads(mark: [Run], other: [Run], ink: Bitmap, x: Int, y: Int) {
     }
 
     prove has_all_of(other, run)
+  }
+}
+
+pub proof fn part_fits(part: [Run], mark: [Run], ink: Bitmap, size: Int) {
+  require is_black(part, ink), is_within(part, mark), fits_in(mark, size)
+  claim fits_in(part, size)
+
+  prove every run in part {
+    bitmap.in_runs(mark, run.from, run.y) and bitmap.in_runs(mark, run.to - 1, run.y)
   }
 }
