@@ -19,8 +19,15 @@ pub data Findings {
   runs_on: Bool = false,  // ink that the box touches goes on past those cells, and isn't a rule
 }
 
+// Whether a bar covers the whole of each letter-sized mark that a box touches.
+pub spec fn covers_letters(bar: Bar, page: Bitmap, box: Bar, letter: Int) -> Bool {
+  every mark: List<Run> {
+    if is_touched_letter(mark, page, box, letter) { is_covered(mark, page, bar) }
+  }
+}
+
 // Whether a mark is letter-sized, and the box covers at least one of its pixels.
-pub spec fn is_touched_letter(mark: [Run], page: Bitmap, box: Bar, letter: Int) -> Bool {
+spec fn is_touched_letter(mark: [Run], page: Bitmap, box: Bar, letter: Int) -> Bool {
   marks.is_mark(mark, page)
     and marks.fits_in(mark, letter)
     and any x in 0..page.width, y in 0..page.height {
@@ -28,7 +35,7 @@ pub spec fn is_touched_letter(mark: [Run], page: Bitmap, box: Bar, letter: Int) 
     }
 }
 
-pub spec fn is_covered(mark: [Run], page: Bitmap, bar: Bar) -> Bool {
+spec fn is_covered(mark: [Run], page: Bitmap, bar: Bar) -> Bool {
   every x in 0..page.width, y in 0..page.height {
     if bitmap.in_runs(mark, x, y) { bar.covers(x, y) }
   }
@@ -38,18 +45,18 @@ pub spec fn is_covered(mark: [Run], page: Bitmap, bar: Bar) -> Bool {
 // whole page of closely set lines.
 pub fn follow(page: Bitmap, box: Bar, letter: LetterSize) -> Findings {
   claim result.cells.holds(box.cells)
+  claim covers_letters(Bar { ..box, cells: result.cells }, page, box, letter)
 
   (ink, local) = surroundings(page, box, letter)
-  follow_on_copy(ink, local, letter)
+  spec copied = ink
+  found = follow_on_copy(ink, local, letter)
+  proof back_on_page(page, box, copied, local, letter, found.cells)
+  found
 }
 
 fn follow_on_copy(take ink: Bitmap, box: Bar, letter: LetterSize) -> Findings {
   claim result.cells.holds(box.cells)
-  claim every mark: List<Run> {
-    if is_touched_letter(mark, old ink, box, letter) {
-      is_covered(mark, old ink, Bar { ..box, cells: result.cells })
-    }
-  }
+  claim covers_letters(Bar { ..box, cells: result.cells }, old ink, box, letter)
 
   spec scan = ink
   var found = Findings { cells: box.cells }
@@ -195,9 +202,18 @@ fn keep_only(edit ink: Bitmap, bar: Bar) {
 // That goes a rule's length past all that can be covered, so no letter or rule that matters is
 // mistaken for something else by being cut short.
 fn surroundings(page: Bitmap, box: Bar, letter: LetterSize) -> (Bitmap, Bar) {
+  claim is_copy_around(page, box, result.0, result.1, letter)
+
   whole = Rect { left: 0, top: 0, right: page.width, bottom: page.height }
   area = box.grown(letter + 2).bounds().grown(rule_length(letter)).intersection(whole)
   left = area.left - area.left % 64
+  spec reach = box.grown(letter + 2)
+  prove every x in 0..page.width, y in 0..page.height {
+    if box.covers(x, y) { reach.bounds().has(x, y) }
+  } by {
+    geometry.inside_bounds(reach, x, y)
+  }
+
   (page.crop(left, area.top, area.right - left, area.height()), box.on_crop(left, area.top))
 }
 

@@ -29,13 +29,14 @@ pub data Redaction { box: DrawnBox, blackout: Blackout, notes: List<Note> }
 
 pub fn Redaction.needs_check(self) -> Bool { @notes.any(note => note.needs_check) }
 
-// What a box is owed: a blackout with its own code and slant, which covers all of the box and its
-// margin that's on the page.
+// What a box is owed: a blackout with its own code and slant. That covers each letter-sized mark
+// that the box touches, and all of the box and its margin that's on the page.
 pub spec fn Redaction.is_for(self, box: DrawnBox, scan: Bitmap, style: Style) -> Bool {
   bar = @blackout.bar
   @box == box
     and @blackout.code == box.code
     and bar.frame == box.bar.frame
+    and follow.covers_letters(bar, scan, box.bar, style.letter_size)
     and every x in 0..scan.width, y in 0..scan.height {
       if box.bar.is_near(x, y, style.margin) { bar.covers(x, y) }
     }

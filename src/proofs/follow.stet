@@ -54,7 +54,67 @@ proof fn none_is_left(
     bitmap.in_runs(touched, x, y) == box.covers(x, y)
   }
 
-  claim every mark: List<Run> {
-    if is_touched_letter(mark, scan, box, letter) { is_covered(mark, scan, Bar { ..box, cells }) }
+  claim covers_letters(Bar { ..box, cells }, scan, box, letter)
+}
+
+// Whether `ink` is a crop that has all of the page within a letter of the box, and `local` is the
+// box's place on it.
+spec fn is_copy_around(page: Bitmap, box: Bar, ink: Bitmap, local: Bar, letter: Int) -> Bool {
+  (left, top) = (box.frame.x - local.frame.x, box.frame.y - local.frame.y)
+  marks.is_crop(ink, page, left, top)
+    and geometry.is_same_shape(box, local)
+    and every x in 0..page.width, y in 0..page.height {
+      if box.covers(x, y) { marks.has_room(ink, page, left, top, letter, x, y) }
+    }
+}
+
+// Each letter that the box touches on the page is one that it touches on the crop.
+proof fn back_on_page(page: Bitmap, box: Bar, ink: Bitmap, local: Bar, letter: Int, cells: Rect) {
+  require is_copy_around(page, box, ink, local, letter)
+  require covers_letters(Bar { ..local, cells }, ink, local, letter)
+  claim covers_letters(Bar { ..box, cells }, page, box, letter)
+
+  (left, top) = (box.frame.x - local.frame.x, box.frame.y - local.frame.y)
+  prove every mark: List<Run> {
+    if is_touched_letter(mark, page, box, letter) { is_covered(mark, page, Bar { ..box, cells }) }
+  } by {
+    moved = marks.moved(mark, left, top)
+    prove every x in 0..page.width, y in 0..page.height {
+      if bitmap.in_runs(mark, x, y) and box.covers(x, y) {
+        marks.is_moved(moved, ink, mark, page, left, top)
+          and is_touched_letter(moved, ink, local, letter)
+      }
+    } by {
+      marks.on_crop(mark, page, ink, left, top, letter, x, y)
+      geometry.moves_along(box, local, x, y)
+      prove bitmap.in_runs(moved, x - left, y - top)
+    }
+
+    prove is_touched_letter(moved, ink, local, letter)
+    covered_on_page(mark, page, Bar { ..box, cells }, moved, ink, Bar { ..local, cells })
+  }
+}
+
+proof fn covered_on_page(
+  mark: [Run],
+  page: Bitmap,
+  bar: Bar,
+  moved: [Run],
+  ink: Bitmap,
+  local: Bar,
+) {
+  spec left = bar.frame.x - local.frame.x
+  spec top = bar.frame.y - local.frame.y
+
+  require marks.is_moved(moved, ink, mark, page, left, top), geometry.is_same_shape(bar, local)
+  require is_covered(moved, ink, local)
+
+  claim is_covered(mark, page, bar)
+
+  prove every x in 0..page.width, y in 0..page.height {
+    if bitmap.in_runs(mark, x, y) { bar.covers(x, y) }
+  } by {
+    prove bitmap.in_runs(moved, x - left, y - top)
+    geometry.moves_along(bar, local, x, y)
   }
 }

@@ -51,8 +51,21 @@ proof fn turned_back(cos: Int, sin: Int, dx: Int, dy: Int, cells: Rect) {
   }
 }
 
-proof fn inside_bounds(bar: Bar, x: Position, y: Position) {
+pub proof fn inside_bounds(bar: Bar, x: Position, y: Position) {
   claim if bar.covers(x, y) { bar.bounds().has(x, y) }
 
   turned_back(bar.frame.cos, bar.frame.sin, x - bar.frame.x, y - bar.frame.y, bar.cells)
+}
+
+pub spec fn is_same_shape(bar: Bar, other: Bar) -> Bool {
+  bar.cells == other.cells and bar.frame.cos == other.frame.cos and bar.frame.sin == other.frame.sin
+}
+
+// A bar that's moved covers the pixels that move with it.
+pub proof fn moves_along(bar: Bar, moved: Bar, x: Position, y: Position) {
+  require is_same_shape(bar, moved)
+
+  spec moved_x = x - (bar.frame.x - moved.frame.x)
+  spec moved_y = y - (bar.frame.y - moved.frame.y)
+  claim bar.covers(x, y) == moved.covers(moved_x, moved_y)
 }

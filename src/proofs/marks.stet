@@ -123,3 +123,108 @@ pub proof fn part_fits(part: [Run], mark: [Run], ink: Bitmap, size: Int) {
     bitmap.in_runs(mark, run.from, run.y) and bitmap.in_runs(mark, run.to - 1, run.y)
   }
 }
+
+pub spec fn is_crop(part: Bitmap, page: Bitmap, left: Int, top: Int) -> Bool {
+  0 <= left
+    and left + part.width <= page.width
+    and 0 <= top
+    and top + part.height <= page.height
+    and every x in 0..part.width, y in 0..part.height {
+      part.pixel(x, y) == page.pixel(left + x, top + y)
+    }
+}
+
+// The runs on a crop that starts at (left, top).
+pub spec fn moved(runs: [Run], left: Int, top: Int) -> [Run] {
+  runs.map(run => Run {
+    y: on_page(run.y - top),
+    from: on_page(run.from - left),
+    to: on_page(run.to - left),
+  })
+}
+
+// A proof's numbers have no limit, and a Run's do.
+spec fn on_page(position: Int) -> Int { max(0, min(position, bitmap.max_side)) }
+
+// Whether a crop has all of the page that's within `size` of the pixel (x, y).
+pub spec fn has_room(
+  part: Bitmap,
+  page: Bitmap,
+  left: Int,
+  top: Int,
+  size: Int,
+  x: Int,
+  y: Int,
+) -> Bool {
+  left <= max(x - size, 0)
+    and min(x + size, page.width) <= left + part.width
+    and top <= max(y - size, 0)
+    and min(y + size, page.height) <= top + part.height
+}
+
+// Whether each pixel of a mark on the page is on the crop too, in the runs `there`.
+pub spec fn is_moved(
+  there: [Run],
+  part: Bitmap,
+  mark: [Run],
+  page: Bitmap,
+  left: Int,
+  top: Int,
+) -> Bool {
+  every x in 0..page.width, y in 0..page.height {
+    if bitmap.in_runs(mark, x, y) {
+      0 <= x - left < part.width
+        and 0 <= y - top < part.height
+        and bitmap.in_runs(there, x - left, y - top)
+    }
+  }
+}
+
+// A small mark is a mark on a crop too, if that has room around one of its pixels.
+pub proof fn on_crop(
+  mark: [Run],
+  page: Bitmap,
+  part: Bitmap,
+  left: Int,
+  top: Int,
+  size: Int,
+  at_x: Int,
+  at_y: Int,
+) {
+  require is_mark(mark, page), fits_in(mark, size), bitmap.in_runs(mark, at_x, at_y)
+  require is_crop(part, page, left, top), has_room(part, page, left, top, size, at_x, at_y)
+
+  spec there = moved(mark, left, top)
+  claim is_mark(there, part)
+    and fits_in(there, size)
+    and is_moved(there, part, mark, page, left, top)
+
+  stays_near(mark, page, size, at_x, at_y)
+  prove there.size == mark.size
+  prove every at in 0..mark.size {
+    there[at].y == mark[at].y - top
+      and there[at].from == mark[at].from - left
+      and there[at].to == mark[at].to - left
+  }
+
+  prove every x in 0..part.width, y in 0..part.height {
+    bitmap.in_runs(there, x, y) == bitmap.in_runs(mark, left + x, top + y)
+  }
+
+  prove is_black(there, part)
+  prove is_joined(there)
+  prove is_whole(there, part)
+}
+
+proof fn stays_near(mark: [Run], page: Bitmap, size: Int, x: Int, y: Int) {
+  require is_black(mark, page), fits_in(mark, size), bitmap.in_runs(mark, x, y)
+  claim every run in mark {
+    max(x - size, 0) <= run.from
+      and run.to <= min(x + size, page.width)
+      and max(y - size, 0) <= run.y < min(y + size, page.height)
+  }
+
+  prove every run in mark {
+    page.pixel(run.from, run.y) and page.pixel(run.to - 1, run.y)
+  }
+}
