@@ -87,32 +87,89 @@ fn painted(word: u64, from: Int, to: Int, is_black: Bool) -> u64 {
 // Returns how many bytes a row takes at eight pixels to a byte.
 pub fn packed_row_size(width: Side) -> Size { (width + 7) / 8 }
 
+// Whether these bytes are the picture's rows, at eight pixels to a byte.
+pub spec fn Bitmap.is_packed_as(self, packed: [u8]) -> Bool {
+  row_size = (@width + 7) / 8
+  packed.size == row_size * @height and every x in 0..@width, y in 0..@height {
+    @pixel(x, y) == packed_pixel(packed, y * row_size, x)
+  }
+}
+
+// A pixel of the row that starts at this byte. A byte's highest bit is its leftmost pixel.
+pub spec fn packed_pixel(packed: [u8], start: Int, x: Int) -> Bool {
+  x >= 0 and has_bit(packed.get(start + x / 8) else 0, x % 8)
+}
+
+spec fn has_bit(byte: u8, at: Int) -> Bool { 0 <= at < 8 and (byte >> (7 - at)) & 1 == 1 }
+
 // Reads rows of eight pixels to a byte. The bits that pad each row are dropped, since they could
 // carry data that no viewer shows.
 pub fn Bitmap.unpack(width: Side, height: Side, packed: [u8]) -> Bitmap {
   require packed.size == packed_row_size(width) * height
+  claim result.width == width and result.height == height and result.is_packed_as(packed)
 
   var bitmap = Bitmap(width, height)
   (stride, row_size) = (bitmap.stride(), packed_row_size(width))
-  last = stride - 1
   for y in 0..height {
-    bytes = packed[y * row_size..(y + 1) * row_size]
-    edit row = bitmap.words[y * stride..(y + 1) * stride]
-    for index in 0..last { row[index] = bytes.load_be64(8 * index) }
+    invariant bitmap.width == width and bitmap.height == height
+    invariant every x in 0..width, row in 0..y {
+      bitmap.pixel(x, row) == packed_pixel(packed, row * row_size, x)
+    }
 
-    var tail = u64(0)
-    for at, byte in bytes[8 * last..] { tail |= u64(byte) << (56 - 8 * at) }
-    row[last] = tail & (all_black <<% (64 * stride - width))
+    bytes = packed[y * row_size..(y + 1) * row_size]
+    unpack_row(bytes, width, edit bitmap.words[y * stride..(y + 1) * stride])
   }
 
   bitmap
 }
 
+fn unpack_row(bytes: [u8], width: Side, edit row: [u64]) {
+  proved require bytes.size == (width + 7) / 8 and row.size == (width + 63) / 64
+  claim every x in 0..width { has_pixel(row[x / 64], x % 64) == packed_pixel(bytes, 0, x) }
+
+  last = row.size - 1
+  for index in 0..last {
+    invariant every x in 0..64 * index {
+      has_pixel(row[x / 64], x % 64) == packed_pixel(bytes, 0, x)
+    }
+
+    row[index] = bytes.load_be64(8 * index)
+    proof same_pixels(bytes, 8 * index, row[index])
+  }
+
+  var tail = u64(0)
+  for at, byte in bytes[8 * last..] {
+    invariant every x in 0..64 {
+      has_pixel(tail, x) == (x < 8 * at and packed_pixel(bytes, 8 * last, x))
+    }
+
+    proof adds_byte(tail, byte, at)
+    tail |= u64(byte) << (56 - 8 * at)
+  }
+
+  proof keeps_start(tail, 64 * row.size - width)
+  row[last] = tail & (all_black <<% (64 * row.size - width))
+}
+
 // Appends a row at eight pixels to a byte.
 pub fn Bitmap.pack_row(self, y: Int, edit output: List<u8>) {
+  require 0 <= y < @height
+  claim output.size == old output.size + packed_row_size(@width)
+    and (old output).is_prefix_of(output)
+  claim every x in 0..@width { packed_pixel(output, old output.size, x) == @pixel(x, y) }
+
   start = output.size
   output.grow_by(8 * @stride(), 0)
-  for index, word in @row(y) { output.store_be64(start + 8 * index, word) }
+  for index, word in @row(y) {
+    invariant output.size == start + 8 * @stride() and (old output).is_prefix_of(output)
+    invariant every x in 0..min(64 * index, @width) {
+      packed_pixel(output, start, x) == @pixel(x, y)
+    }
+
+    output.store_be64(start + 8 * index, word)
+    proof same_pixels(output, start + 8 * index, word)
+  }
+
   output.truncate(start + packed_row_size(@width))
 }
 

@@ -17,6 +17,12 @@ const line_ends = ascii_set("\n\r")
 // Reads the page at the start of the input, and returns it with the number of bytes that it took.
 // If more input could complete the page, the failure is `cut_short`.
 pub fn decode(input: [u8]) -> (Bitmap, Size) fails Damage {
+  // A P4 page has the pixels of the last bytes that it took.
+  claim if succeeds and input[1] == '4' {
+    (page, end) = result
+    page.is_packed_as(input[end - bitmap.packed_row_size(page.width) * page.height..end])
+  }
+
   [letter, kind, ..] = input else fail Damage.cut_short
   if letter != 'P' or kind is not '1' | '4' { fail Damage.not_pbm }
 
@@ -40,11 +46,29 @@ pub fn decode(input: [u8]) -> (Bitmap, Size) fails Damage {
   (Bitmap.unpack(width, height, packed), end)
 }
 
+// Whether a file is the page's size and its pixels, and nothing more.
+pub spec fn shows(file: [u8], page: Bitmap) -> Bool {
+  header = "P4\n{page.width} {page.height}\n".bytes
+  header.is_prefix_of(file) and page.is_packed_as(file[header.size..])
+}
+
 // Writes nothing but the size and the pixels, so a scan's comments never reach the output.
 pub fn encode(page: Bitmap) -> List<u8> {
+  claim shows(result, page)
+
   var output = concat(["P4\n{page.width} {page.height}\n"])
   output.reserve(bitmap.packed_row_size(page.width) * page.height + 8)
-  for y in 0..page.height { page.pack_row(y, edit output) }
+  spec header = output
+  spec row_size = bitmap.packed_row_size(page.width)
+  for y in 0..page.height {
+    invariant header.is_prefix_of(output) and output.size == header.size + y * row_size
+    invariant every x in 0..page.width, row in 0..y {
+      page.pixel(x, row) == bitmap.packed_pixel(output, header.size + row * row_size, x)
+    }
+
+    page.pack_row(y, edit output)
+  }
+
   output
 }
 

@@ -31,3 +31,28 @@ proof fn keeps_start(word: u64, padding: Int) {
     has_pixel(word & (all_black <<% padding), at) == (at < 64 - padding and has_pixel(word, at))
   } by bits
 }
+
+// Eight bytes have the same pixels as the word that they spell.
+proof fn same_pixels(bytes: [u8], start: Int, word: u64) {
+  require 0 <= start, start + 8 <= bytes.size, bytes.load_be64(start) == word
+  claim every at in 0..64 { packed_pixel(bytes, start, at) == has_pixel(word, at) }
+
+  prove every index in 0..8 { bytes[start + index] == byte_of(word, index) } by { cases index }
+  prove every at in 0..64 {
+    has_bit(byte_of(word, at / 8), at % 8) == has_pixel(word, at)
+  } by bits
+}
+
+spec fn byte_of(word: u64, index: Int) -> u8 {
+  require 0 <= index < 8
+
+  u8.wrap(word >> (56 - 8 * index))
+}
+
+proof fn adds_byte(word: u64, byte: u8, index: Int) {
+  require 0 <= index < 8
+  claim every at in 0..64 {
+    has_pixel(word | (u64(byte) <<% (56 - 8 * index)), at)
+      == (has_pixel(word, at) or (at / 8 == index and has_bit(byte, at % 8)))
+  } by bits
+}
