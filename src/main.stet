@@ -31,6 +31,11 @@ Options is cli.Cli {
   scans as "SCAN", boxes as "-b --boxes FILE", out as "-o --out FOLDER"
 }
 
+// Nothing is written but the folder, and nothing gets into that but what the claims below describe.
+claim never uses files except [files.read, file_trees.save_tree_with, TreeWriter.add_folder, save]
+claim never uses TreeWriter.add_file except [save]
+claim never uses save except [run]
+
 // Why nothing was written.
 type Refusal { message: Text }
 
@@ -67,6 +72,29 @@ fn box_refusal(box: DrawnBox, problem: Str) -> Refusal {
   Refusal { message: "the box on line {box.line} {problem}" }
 }
 
+// Every file is written here.
+fn save(edit folder: TreeWriter, name: Str, contents: [u8]) {
+  folder.add_file(name, fill: add => add(contents))
+}
+
+fn page_name(number: Int) -> Text { "pages/{report.file_stem(number)}.pbm" }
+fn picture_name(number: Int) -> Text { "review/{report.file_stem(number)}.png" }
+
+fn save_page(edit folder: TreeWriter, number: Int, page: Bitmap, has_picture: Bool) {
+  // It saves this page's pixels under its number, and nothing else but a picture of them.
+  claim if succeeds {
+    any save(_, name, file) returned _ { name == page_name(number) and pbm.shows(file, page) }
+  }
+
+  claim before save(_, name, file) {
+    (name == page_name(number) and pbm.shows(file, page))
+      or (name == picture_name(number) and file == png.encode(page))
+  }
+
+  save(edit folder, page_name(number), pbm.encode(page))
+  if has_picture { save(edit folder, picture_name(number), png.encode(page)) }
+}
+
 fn write_page(
   edit folder: TreeWriter,
   number: Int,
@@ -74,24 +102,117 @@ fn write_page(
   drawn: [DrawnBox],
   style: Style,
 ) -> PageReport {
+  // The page is burned just as its report says, and it's only the burned page that's saved.
+  claim if succeeds {
+    result.number == number
+      and result.width == page.width
+      and result.height == page.height
+      and plan.is_redacted(old page, drawn, style, page, result.redactions)
+      and save_page called
+  }
+
+  claim every save_page(_, saved_number, saved, _) returned _ {
+    saved_number == number and saved == page
+  }
+
+  claim never uses save except [save_page]
+
   if drawn.first_where(box => box.bar.runs(page.width, page.height).is_empty()) is some(box) {
     fail box_refusal(box, "is outside page {number}, which is {page.width} by {page.height} pixels")
   }
 
   redactions = plan.redact(edit page, drawn, style)
-  stem = report.file_stem(number)
-  folder.add_file("pages/{stem}.pbm", fill: add => add(pbm.encode(page)))
-  if not drawn.is_empty() {
-    folder.add_file("review/{stem}.png", fill: add => add(png.encode(page)))
+  save_page(edit folder, number, page, has_picture: not drawn.is_empty())
+  PageReport { number, width: page.width, height: page.height, redactions }
+}
+
+fn write_pages(
+  edit folder: TreeWriter,
+  files: [cli.File],
+  drawn: [DrawnBox],
+  style: Style,
+) -> List<PageReport> {
+  // No box is skipped: each is burned into the page that it names.
+  claim if succeeds {
+    every box in drawn { box.page <= result.size and lists(result[box.page - 1], box) }
   }
 
-  PageReport { number, width: page.width, height: page.height, redactions }
+  claim if succeeds {
+    every page in result {
+      any write_page returned written { written == page }
+    }
+  }
+
+  claim never uses save except [write_page]
+
+  // Each page is burned as it was read, with its own boxes.
+  claim before write_page(_, number, scan, its_boxes, its_style) {
+    last scans.read_page returned read
+      and read == scan
+      and its_style == style
+      and every box in its_boxes { box.page == number and drawn.has(box) }
+  }
+
+  by_page = drawn.group_by(box => box.page)
+  var pages = List<PageReport>()
+  page_count = each_page(files, (number, edit page) => {
+    invariant number == pages.size + 1
+    invariant every box in drawn { box.page > pages.size or lists(pages[box.page - 1], box) }
+
+    pages.push(write_page(edit folder, number, edit page, by_page.get(number) else [], style))
+  })
+
+  if drawn.first_where(box => box.page > page_count) is some(box) {
+    fail box_refusal(box, "is for page {box.page}, but the last page is {page_count}")
+  }
+
+  pages
+}
+
+spec fn lists(page: PageReport, box: DrawnBox) -> Bool {
+  page.number == box.page and any redaction in page.redactions { redaction.box == box }
+}
+
+fn write_reports(edit folder: TreeWriter, pages: [PageReport]) {
+  claim if succeeds {
+    any save(_, name, file) returned _ {
+      name == "blackouts.csv" and file == report.table_of(pages).bytes
+    }
+  }
+
+  claim if succeeds {
+    any save(_, name, file) returned _ {
+      name == "review.html" and file == sheet.render(pages).text().bytes
+    }
+  }
+
+  claim save.calls.size <= 2
+
+  save(edit folder, "blackouts.csv", report.table_of(pages))
+  save(edit folder, "review.html", sheet.render(pages).text())
 }
 
 // The folder appears whole or not at all, so a run that stops can't leave pages that look finished.
 fn run(options: Options) -> List<PageReport> {
+  // It burns the boxes that it read, in the style that was asked for.
+  claim before write_pages(_, _, to_burn, style) {
+    last read_boxes returned listed
+      and listed == to_burn
+      and style.letter_size == options.letter_size
+      and style.margin == options.margin
+      and style.length_step == options.round
+  }
+
+  claim if succeeds {
+    write_reports called and last write_pages returned written and written == result
+  }
+
+  claim never uses save except [write_pages, write_reports]
+  claim before write_reports(_, reported) {
+    last write_pages returned written and written == reported
+  }
+
   drawn = read_boxes(options.boxes.path())
-  by_page = drawn.group_by(box => box.page)
   style = Style {
     letter_size: options.letter_size,
     margin: options.margin,
@@ -103,16 +224,8 @@ fn run(options: Options) -> List<PageReport> {
   file_trees.save_tree_with(options.out.path(), tree, (edit folder) => {
     folder.add_folder("pages")
     folder.add_folder("review")
-    page_count = each_page(options.scans, (number, edit page) => {
-      pages.push(write_page(edit folder, number, edit page, by_page.get(number) else [], style))
-    })
-
-    if drawn.first_where(box => box.page > page_count) is some(box) {
-      fail box_refusal(box, "is for page {box.page}, but the last page is {page_count}")
-    }
-
-    folder.add_file("blackouts.csv", fill: add => add(report.table_of(pages)))
-    folder.add_file("review.html", fill: add => add(sheet.render(pages).text()))
+    pages = write_pages(edit folder, options.scans, drawn, style)
+    write_reports(edit folder, pages)
   })
 
   pages

@@ -140,14 +140,36 @@ fn plan(scan: Bitmap, box: DrawnBox, style: Style) -> Redaction {
   Redaction { box, blackout: Blackout { bar, code: box.code }, notes }
 }
 
+// Whether `page` is the scan with these boxes burned in, and `redactions` says how. Each box has
+// one of them, in order.
+pub spec fn is_redacted(
+  scan: Bitmap,
+  drawn: [DrawnBox],
+  style: Style,
+  page: Bitmap,
+  redactions: [Redaction],
+) -> Bool {
+  blackouts = blackouts_of(redactions)
+  page.width == scan.width
+    and page.height == scan.height
+    and redactions.size == drawn.size
+    and (every at, box in drawn { redactions[at].is_for(box, scan, style) })
+    and every x in 0..scan.width, y in 0..scan.height {
+      page.pixel(x, y)
+        == if burn.is_covered(blackouts, x, y) {
+          not burn.is_in_code(blackouts, x, y, scan.width, scan.height)
+        } else {
+          scan.pixel(x, y)
+        }
+    }
+}
+
 // Every box is planned before any is burned, since a bar would join the letters around it into one
 // large mark.
 pub fn redact(edit page: Bitmap, drawn: [DrawnBox], style: Style) -> List<Redaction> {
-  // Each box gets one blackout, in order.
-  claim result.size == drawn.size
-  claim every at, box in drawn { result[at].is_for(box, old page, style) }
+  claim is_redacted(old page, drawn, style, page, result)
 
-  // Each has a round length, and depends on no other box.
+  // Each blackout has a round length, and depends on no other box.
   claim every at, box in drawn {
     result[at].is_rounded(word_at(old page, box, style), old page, style)
       and result[at].blackout == plan(old page, box, style).blackout
