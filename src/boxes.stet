@@ -26,6 +26,18 @@ Row is csv.Csv
 pub data DrawnBox { line: Size, page: PageNumber, bar: Bar, angle: Degrees, code: Code }
 
 pub fn parse(text: Str) -> List<DrawnBox> {
+  // The reports give a box's angle, so that has to be the one that its bar is turned by.
+  claim if succeeds {
+    every box in result {
+      box.bar.frame == Frame(box.bar.frame.x, box.bar.frame.y, box.angle)
+    }
+  }
+
+  // Each row becomes a box. The two other calls read the heading, and find the end.
+  claim if succeeds {
+    result.size >= csv.Reader.next.calls.size - 2 and last csv.Reader.next returned false
+  }
+
   var reader = csv.named_reader(text, ','), boxes = List<DrawnBox>()
   reader.rename_columns(name => name.trim().lower_ascii())
   while reader.next() {

@@ -53,8 +53,12 @@ fn read_boxes(file: Path) -> List<DrawnBox> {
 fn each_page<E>(files: [cli.File], handle: fn(Int, edit Bitmap) fails E) -> Int {
   var count = 0
   for file in files {
+    invariant scans.read_page.calls.size == count
+
     var input = io.reader(file.path())
     loop {
+      invariant scans.read_page.calls.size == count
+
       count += 1
       var page = scans.read_page(edit input) catch pbm.Damage(damage) {
         fail Refusal { message: "{file.path().text()}: page {count}: {damage.message}" }
@@ -149,6 +153,7 @@ fn write_pages(
   claim before write_page(_, number, scan, its_boxes, its_style) {
     last scans.read_page returned read
       and read == scan
+      and scans.read_page.calls.size == number
       and its_style == style
       and every box in its_boxes { box.page == number and drawn.has(box) }
   }

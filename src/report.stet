@@ -21,30 +21,57 @@ pub fn summary(pages: [PageReport]) -> Text {
 // Lists the blackouts as CSV. A bar's edges are measured from its box's corner and along its box's
 // sides, which gives them exactly.
 pub fn table_of(pages: [PageReport]) -> Text {
+  // Each blackout gets a row, and there are no others.
+  claim every page in pages, redaction in page.redactions {
+    any csv.Writer.write_row(_, row) returned _ { describes(row, page.number, redaction) }
+  }
+
+  claim if succeeds {
+    csv.Writer.write_row.calls.size == pages.sum(page => page.redactions.size)
+  }
+
   var rows = csv.Writer.for_people(',', line_ending: :lf)
   for heading in "page line code x y angle left top right bottom check notes".words() {
     rows.write_cell(heading)
   }
 
   for page in pages {
-    for redaction in page.redactions {
-      (frame, cells) = (redaction.blackout.bar.frame, redaction.blackout.bar.cells)
-      rows.write_row([
-        "{page.number}",
-        "{redaction.box.line}",
-        redaction.blackout.code,
-        "{frame.x}",
-        "{frame.y}",
-        redaction.box.angle.text().without_trailing_zeros(),
-        "{cells.left}",
-        "{cells.top}",
-        "{cells.right}",
-        "{cells.bottom}",
-        if redaction.needs_check() { "yes" } else { "no" },
-        redaction.notes.map(note => note.name).join(" "),
-      ])
-    }
+    for redaction in page.redactions { rows.write_row(row_of(page.number, redaction)) }
   }
 
   rows.take_text()
+}
+
+fn row_of(page_number: Int, redaction: Redaction) -> List<Text> {
+  claim describes(result, page_number, redaction)
+
+  (frame, cells) = (redaction.blackout.bar.frame, redaction.blackout.bar.cells)
+  [
+    "{page_number}",
+    "{redaction.box.line}",
+    redaction.blackout.code,
+    "{frame.x}",
+    "{frame.y}",
+    redaction.box.angle.text().without_trailing_zeros(),
+    "{cells.left}",
+    "{cells.top}",
+    "{cells.right}",
+    "{cells.bottom}",
+    if redaction.needs_check() { "yes" } else { "no" },
+    redaction.notes.map(note => note.name).join(" "),
+  ]
+}
+
+// Whether a row reads back as this blackout's page, code, corner and edges.
+spec fn describes(row: [Text], page_number: Int, redaction: Redaction) -> Bool {
+  bar = redaction.blackout.bar
+  row.size == 12
+    and parsed_int(row[0]) == page_number
+    and row[2] == redaction.blackout.code
+    and parsed_int(row[3]) == bar.frame.x
+    and parsed_int(row[4]) == bar.frame.y
+    and parsed_int(row[6]) == bar.cells.left
+    and parsed_int(row[7]) == bar.cells.top
+    and parsed_int(row[8]) == bar.cells.right
+    and parsed_int(row[9]) == bar.cells.bottom
 }
