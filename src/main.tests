@@ -5,7 +5,8 @@ import server/scenarios {
   write_file,
 }
 import ./burn
-import ./pictures { drawn, noise }
+import ./geometry { Bar, Degrees, Frame, Rect }
+import ./pictures { SmallBox, drawn, noise }
 
 const heading = "page,x,y,width,height,angle,code\n"
 const command = "-b boxes.csv -o out a.pbm b.pbm"
@@ -113,5 +114,88 @@ test "each blackout is reported, and one that needs checking sets the exit code"
     review = read_file("out/review.html") else panic("the sheet was written")
     expect review.contains("Pages to check: <a href='#page-3'>3</a>")
     expect review.contains("Check: The box touches no ink")
+  })
+}
+
+// A row of blackouts.csv, as someone who checks a filing would read it.
+data Reported {
+  page: Int,
+  line: Int,
+  code: boxes.Code,
+  x: geometry.Position,
+  y: geometry.Position,
+  angle: Degrees,
+  left: Int,
+  top: Int,
+  right: Int,
+  bottom: Int,
+  check: Text,
+}
+
+Reported is csv.Csv
+
+fn reported_rows() -> List<Reported> {
+  written = read_file("out/blackouts.csv") else panic("the table was written")
+  var reader = csv.named_reader(written, ','), rows = List<Reported>()
+  while reader.next() { rows.push(reader.decode<Reported>(csv.RecordOptions {})) }
+  rows
+}
+
+fn Reported.blackout(self) -> burn.Blackout {
+  cells = Rect { left: @left, top: @top, right: @right, bottom: @bottom }
+  burn.Blackout { bar: Bar { frame: Frame(@x, @y, @angle), cells }, code: @code }
+}
+
+// How the sheet should begin this row's outlines.
+fn Reported.outline(self) -> Text {
+  class = if @check == "yes" { "check" } else { "fine" }
+  """
+    <g transform="translate({@x} {@y}) rotate({@angle})"> <title>Line {@line}</title>
+    <rect class="{class}" x="{@left}" y="{@top}" width="{@right - @left}" height="{@bottom - @top}"/>
+    """
+}
+
+fn on_one_line(text: Str) -> Text { text.words().list().join(" ") }
+
+type FewBoxes = List<(SmallBox, u8)> where it.size <= 6
+
+test "the reports give just the bars that are in the written pages" (
+  drawn_boxes: FewBoxes,
+  margin: u8,
+  step: u8,
+) with scenarios {
+  // A box that's wholly off its page is refused, which another test covers.
+  on_page = drawn_boxes.filter(((box, _)) => not box.bar().runs(300, 100).is_empty())
+  var rows = "2,20,20,200,40,-0.000001,C2\n"
+  for at, (box, page) in on_page {
+    rows.add(
+      "{page % 3 + 1},{box.x},{box.y},{box.width},{box.height},{box.angle.degrees()},C{at + 3}\n"
+    )
+  }
+
+  with_boxes(rows, () => {
+    result = run_command("{command} --margin {margin % 8} --round {Int(step) + 1}")
+    reported = reported_rows()
+    expect result.exit_code == if reported.any(row => row.check == "yes") { 1 } else { 0 }
+    expect reported.map(row => row.line).sorted() == List.filled_by(on_page.size + 1, at => at + 2)
+    expect reported.all(row => row.code == "C{row.line}")
+
+    review = on_one_line(read_file("out/review.html") else panic("the sheet was written"))
+    for number in 1..=3 {
+      its_rows = reported.filter(row => row.page == number)
+      var expected = scan_page(u16(number))
+      burn.burn(edit expected, its_rows.map(row => row.blackout()))
+      expect written_page(number) == expected
+
+      section =
+        (review.cut_text("<section id=\"page-{number}\">").1 else "").cut_text("</section>").0
+      expect section.count("<g ") == its_rows.size
+      for row in its_rows { expect section.contains(on_one_line(row.outline())) }
+      if not its_rows.is_empty() {
+        expect section.contains("<img src=\"review/000{number}.png\"")
+        expect section.contains("<svg viewBox=\"0 0 300 100\">")
+        expect read_file_bytes("out/review/000{number}.png") == png.encode(expected)
+      }
+    }
   })
 }
