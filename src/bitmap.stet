@@ -111,7 +111,6 @@ pub fn Bitmap.unpack(width: Side, height: Side, packed: [u8]) -> Bitmap {
   var bitmap = Bitmap(width, height)
   (stride, row_size) = (bitmap.stride(), packed_row_size(width))
   for y in 0..height {
-    invariant bitmap.width == width and bitmap.height == height
     invariant every x in 0..width, row in 0..y {
       bitmap.pixel(x, row) == packed_pixel(packed, row * row_size, x)
     }
@@ -161,7 +160,6 @@ pub fn Bitmap.pack_row(self, y: Int, edit output: List<u8>) {
   start = output.size
   output.grow_by(8 * @stride(), 0)
   for index, word in @row(y) {
-    invariant output.size == start + 8 * @stride() and (old output).is_prefix_of(output)
     invariant every x in 0..min(64 * index, @width) {
       packed_pixel(output, start, x) == @pixel(x, y)
     }
@@ -189,7 +187,6 @@ pub fn Bitmap.crop(self, left: Size, top: Size, width: Side, height: Side) -> Bi
     }
 
     words.extend(@row(y)[left / 64..left / 64 + stride])
-    proof keeps_start(words[words.size - 1], 64 * stride - width)
     words[words.size - 1] &= all_black <<% (64 * stride - width)
   }
 

@@ -64,13 +64,12 @@ fn follow_on_copy(take ink: Bitmap, box: Bar, letter: LetterSize) -> Findings {
   var mark = List<Run>()
   touched = box.runs(ink.width, ink.height)
   for at, run in touched {
-    invariant is_on_course(scan, ink, box, letter, found.cells)
+    // No ink is left in the box at the end, so by then each of its letters has been covered.
     invariant is_white(touched[..at], ink)
 
     var rest = copy run
     loop {
       invariant is_on_course(scan, ink, box, letter, found.cells)
-      invariant is_white(touched[..at], ink) and rest.y == run.y and rest.to == run.to
       invariant every x in run.from..rest.from { not ink.pixel(x, run.y) }
 
       spec before = ink

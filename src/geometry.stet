@@ -176,7 +176,6 @@ pub fn Bar.trimmed(self, width: Side, height: Side) -> Bar {
   runs = @runs(width, height)
   prove every run in runs { @cells.holds(@frame.cells_of(run)) } by {
     prove bitmap.in_runs(runs, run.from, run.y) and bitmap.in_runs(runs, run.to - 1, run.y)
-    prove @covers(run.from, run.y) and @covers(run.to - 1, run.y)
   }
 
   cells = @frame.cells_around(runs)
@@ -184,8 +183,6 @@ pub fn Bar.trimmed(self, width: Side, height: Side) -> Bar {
   // This only makes the proof quicker.
   prove every x in 0..width, y in 0..height {
     if @covers(x, y) { cells.has(@frame.column(x, y), @frame.row(x, y)) }
-  } by {
-    prove bitmap.in_runs(runs, x, y)
   }
 
   Bar { ..self, cells }

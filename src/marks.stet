@@ -10,7 +10,7 @@ pub spec fn is_mark(runs: [Run], ink: Bitmap) -> Bool {
   runs.size > 0 and is_black(runs, ink) and is_joined(runs) and is_whole(runs, ink)
 }
 
-pub spec fn is_black(runs: [Run], ink: Bitmap) -> Bool {
+spec fn is_black(runs: [Run], ink: Bitmap) -> Bool {
   every run in runs {
     run.from < run.to and every x in run.from..run.to { ink.pixel(x, run.y) }
   }
@@ -38,25 +38,6 @@ spec fn is_whole(runs: [Run], ink: Bitmap) -> Bool {
 // Whether a mark takes at most this many columns, and as many rows.
 pub spec fn fits_in(mark: [Run], size: Int) -> Bool {
   every run in mark, other in mark { run.to - other.from <= size and run.y - other.y < size }
-}
-
-// Two marks that share a pixel are the same mark. So lifting one takes all of another, or none.
-pub proof fn all_or_none(mark: [Run], lifted: [Run], before: Bitmap, after: Bitmap) {
-  require is_mark(mark, before), is_mark(lifted, before), is_erased(lifted, before, after)
-  claim is_mark(mark, after) or (is_within(mark, lifted) and is_within(lifted, mark))
-
-  if mark.first_where(run => has_some_of(lifted, run)) is some(run) {
-    prove every x in run.from..run.to {
-      if bitmap.in_runs(lifted, x, run.y) { is_within(mark, lifted) and is_within(lifted, mark) }
-    } by {
-      spreads(mark, lifted, before, x, run.y)
-      spreads(lifted, mark, before, x, run.y)
-    }
-  }
-}
-
-pub spec fn is_within(runs: [Run], others: [Run]) -> Bool {
-  every run in runs { has_all_of(others, run) }
 }
 
 // Whether `after` is `before` with these runs made white.
@@ -104,8 +85,8 @@ fn lift_one(edit ink: Bitmap, x: Int, y: Int, edit mark: List<Run>) {
   mark.push(lift_run(edit ink, x, y))
   var searched = 0
   while searched < mark.size {
-    invariant 0 <= searched <= mark.size and is_lifted(mark, scan, ink)
-    invariant mark.size > 0 and mark[0].has(x, y)
+    // The runs are joined and erased, and no ink is left beside those that have been searched.
+    invariant is_lifted(mark, scan, ink)
     invariant every at in 0..searched { is_clear_beside(mark[at], mark[at].y - 1, ink) }
     invariant every at in 0..searched { is_clear_beside(mark[at], mark[at].y + 1, ink) }
 
@@ -129,10 +110,6 @@ fn lift_beside(edit ink: Bitmap, at: Int, dy: Int, edit mark: List<Run>, scan: P
 
   var beside = Run { y, from: max(run.from - 1, 0), to: min(run.to + 1, ink.width) }
   loop {
-    invariant is_lifted(mark, scan, ink)
-      and (old mark).is_prefix_of(mark)
-      and is_part_of(ink, old ink)
-    invariant beside.y == y and beside.to == min(run.to + 1, ink.width)
     invariant max(run.from - 1, 0) <= beside.from <= beside.to
     invariant every x in run.from - 1..beside.from { not ink.pixel(x, y) }
 

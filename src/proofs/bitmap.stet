@@ -37,7 +37,6 @@ proof fn same_pixels(bytes: [u8], start: Int, word: u64) {
   require 0 <= start, start + 8 <= bytes.size, bytes.load_be64(start) == word
   claim every at in 0..64 { packed_pixel(bytes, start, at) == has_pixel(word, at) }
 
-  prove every index in 0..8 { bytes[start + index] == byte_of(word, index) } by { cases index }
   prove every at in 0..64 {
     has_bit(byte_of(word, at / 8), at % 8) == has_pixel(word, at)
   } by bits

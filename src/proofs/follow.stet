@@ -90,7 +90,6 @@ proof fn back_on_page(page: Bitmap, box: Bar, ink: Bitmap, local: Bar, letter: I
       prove bitmap.in_runs(moved, x - left, y - top)
     }
 
-    prove is_touched_letter(moved, ink, local, letter)
     covered_on_page(mark, page, Bar { ..box, cells }, moved, ink, Bar { ..local, cells })
   }
 }
@@ -110,11 +109,4 @@ proof fn covered_on_page(
   require is_covered(moved, ink, local)
 
   claim is_covered(mark, page, bar)
-
-  prove every x in 0..page.width, y in 0..page.height {
-    if bitmap.in_runs(mark, x, y) { bar.covers(x, y) }
-  } by {
-    prove bitmap.in_runs(moved, x - left, y - top)
-    geometry.moves_along(bar, local, x, y)
-  }
 }

@@ -1,4 +1,5 @@
-// Shows that the flood fill finds one whole mark.
+// Shows that the flood fill finds one whole mark, and what that means for other marks and on a
+// crop.
 part of marks
 
 pub spec fn is_part_of(ink: Bitmap, more: Bitmap) -> Bool {
@@ -43,6 +44,26 @@ proof fn nothing_is_left(runs: [Run], scan: Bitmap, ink: Bitmap) {
   claim is_whole(runs, scan)
 }
 
+// Two marks that share a pixel are the same mark. So lifting one takes all of another, or none.
+pub proof fn all_or_none(mark: [Run], lifted: [Run], before: Bitmap, after: Bitmap) {
+  require is_mark(mark, before), is_mark(lifted, before), is_erased(lifted, before, after)
+  claim is_mark(mark, after) or (is_within(mark, lifted) and is_within(lifted, mark))
+
+  if mark.first_where(run => has_some_of(lifted, run)) is some(run) {
+    prove every x in run.from..run.to {
+      if bitmap.in_runs(lifted, x, run.y) { is_within(mark, lifted) and is_within(lifted, mark) }
+    } by {
+      // Each mark has all of the other.
+      spreads(mark, lifted, before, x, run.y)
+      spreads(lifted, mark, before, x, run.y)
+    }
+  }
+}
+
+pub spec fn is_within(runs: [Run], others: [Run]) -> Bool {
+  every run in runs { has_all_of(others, run) }
+}
+
 spec fn has_all_of(runs: [Run], run: Run) -> Bool {
   every x in run.from..run.to { bitmap.in_runs(runs, x, run.y) }
 }
@@ -60,7 +81,6 @@ proof fn spreads_along(whole: [Run], ink: Bitmap, run: Run, x: Int, other_x: Int
 
   if x != other_x {
     next = if x < other_x { x + 1 } else { x - 1 }
-    prove ink.pixel(next, run.y)
     spreads_along(whole, ink, run, next, other_x)
   }
 }
@@ -73,7 +93,6 @@ proof fn spreads_across(whole: [Run], ink: Bitmap, run: Run, other: Run) {
   other_x = min(max(run.from, other.from), other.to - 1)
   x = min(max(other_x, run.from), run.to - 1)
   prove bitmap.in_runs(whole, x, run.y) and ink.pixel(other_x, other.y)
-  prove bitmap.in_runs(whole, other_x, other.y)
   prove every each_x in other.from..other.to { bitmap.in_runs(whole, each_x, other.y) } by {
     spreads_along(whole, ink, other, other_x, each_x)
   }
@@ -90,6 +109,8 @@ proof fn like_the_first(joined: [Run], whole: [Run], ink: Bitmap, at: Int) {
     }
   } by {
     like_the_first(joined, whole, ink, earlier)
+
+    // It spreads in both directions.
     if has_all_of(whole, joined[at]) { spreads_across(whole, ink, joined[at], joined[earlier]) }
     if has_all_of(whole, joined[earlier]) {
       spreads_across(whole, ink, joined[earlier], joined[at])
@@ -110,18 +131,12 @@ proof fn spreads(mark: [Run], other: [Run], ink: Bitmap, x: Int, y: Int) {
     prove every each_x in run.from..run.to { bitmap.in_runs(other, each_x, y) } by {
       spreads_along(other, ink, run, x, each_x)
     }
-
-    prove has_all_of(other, run)
   }
 }
 
 pub proof fn part_fits(part: [Run], mark: [Run], ink: Bitmap, size: Int) {
   require is_black(part, ink), is_within(part, mark), fits_in(mark, size)
   claim fits_in(part, size)
-
-  prove every run in part {
-    bitmap.in_runs(mark, run.from, run.y) and bitmap.in_runs(mark, run.to - 1, run.y)
-  }
 }
 
 pub spec fn is_crop(part: Bitmap, page: Bitmap, left: Int, top: Int) -> Bool {
@@ -200,7 +215,6 @@ pub proof fn on_crop(
     and is_moved(there, part, mark, page, left, top)
 
   stays_near(mark, page, size, at_x, at_y)
-  prove there.size == mark.size
   prove every at in 0..mark.size {
     there[at].y == mark[at].y - top
       and there[at].from == mark[at].from - left
@@ -212,7 +226,6 @@ pub proof fn on_crop(
   }
 
   prove is_black(there, part)
-  prove is_joined(there)
   prove is_whole(there, part)
 }
 
@@ -222,9 +235,5 @@ proof fn stays_near(mark: [Run], page: Bitmap, size: Int, x: Int, y: Int) {
     max(x - size, 0) <= run.from
       and run.to <= min(x + size, page.width)
       and max(y - size, 0) <= run.y < min(y + size, page.height)
-  }
-
-  prove every run in mark {
-    page.pixel(run.from, run.y) and page.pixel(run.to - 1, run.y)
   }
 }
