@@ -40,6 +40,8 @@ claim never uses save except [run]
 type Refusal { message: Text }
 
 fn read_boxes(file: Path) -> List<DrawnBox> {
+  claim if succeeds { last boxes.parse returned parsed and parsed == result }
+
   text = io.read_text(file)
   drawn = boxes.parse(text) catch e { fail Refusal { message: "{file.text()}: {e}" } }
   if drawn.is_empty() {
@@ -115,6 +117,13 @@ fn write_page(
       and save_page called
   }
 
+  // So the report's bars have the lengths that `redact` claims.
+  claim if succeeds {
+    any plan.redact(_, _, its_style) returned redactions {
+      its_style == style and redactions == result.redactions
+    }
+  }
+
   claim every save_page(_, saved_number, saved, _) returned _ {
     saved_number == number and saved == page
   }
@@ -141,6 +150,8 @@ fn write_pages(
     every box in drawn { box.page <= result.size and lists(result[box.page - 1], box) }
   }
 
+  // Nor is a page, whether or not it has boxes.
+  claim if succeeds { result.size == scans.read_page.calls.size }
   claim if succeeds {
     every page in result {
       any write_page returned written { written == page }
