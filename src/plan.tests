@@ -140,3 +140,14 @@ test "whatever the style, a blackout covers all that following the ink asked for
     (x, y) => bar.covers(x, y) or not (box.covers(x, y) or needed.covers(x, y)),
   )
 }
+
+test "a letter that a box clips in a shaded cell needs checking" {
+  var page = Bitmap(500, 300)
+  for y in 100..190 {
+    for x in y % 2..500 by 2 { pictures.blacken(edit page, x, y) }
+  }
+
+  stroke(edit page, 210, 125, 5, 36)
+  redactions = redact(edit page, [box_of(bar_at(200, 140, 80, 25))], Style { letter_size: 64 })
+  expect redactions[0].needs_check()
+}
