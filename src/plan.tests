@@ -1,4 +1,6 @@
-import ./geometry { Rect }
+import random
+import ./font
+import ./geometry { Frame, Rect }
 import ./pictures { Angle, SmallBox, bar_at, every_pixel, noise, stroke }
 
 const small_print = Style { letter_size: 20 }
@@ -150,4 +152,73 @@ test "a letter that a box clips in a shaded cell needs checking" {
   stroke(edit page, 210, 125, 5, 36)
   redactions = redact(edit page, [box_of(bar_at(200, 140, 80, 25))], Style { letter_size: 64 })
   expect redactions[0].needs_check()
+}
+
+// A capital or a digit, in strokes that are `weight` pixels thick at 300 dpi.
+data BlockLetter { at: LetterIndex, weight: Weight }
+
+const capitals = "ABCDEFGHIJKLMNOPQRSTUVWXYZ0123456789"
+type LetterIndex = Int where 0 <= it < 36
+type Weight = Int where 3 <= it <= 7
+
+// Returns the letter's strokes, with its top left corner at the frame's.
+fn BlockLetter.strokes(self, frame: Frame, letter_size: Int) -> List<Bar> {
+  glyph = font.glyph(Char(capitals[@at])) else panic("the font has capitals and digits")
+  dot = @weight * letter_size / 64
+  var strokes = List<Bar>()
+  for y in 0..font.height {
+    for x in 0..font.width {
+      cells = Rect { left: x * dot, top: y * dot, right: (x + 1) * dot, bottom: (y + 1) * dot }
+      if glyph.has_dot(x, y) { strokes.push(Bar { frame, cells }) }
+    }
+  }
+
+  strokes
+}
+
+// The ways in which a scanner turns gray into black and white.
+type Shading = checks(side: Pitch) | hatching(gap: Pitch, slant: Slant) | speckle(Percent, u16)
+type Pitch = Int where 1 <= it <= 8
+type Slant = level | upright | diagonal
+type Percent = Int where 0 <= it <= 100
+
+fn Shading.band(self, width: Int, height: Int, top: Int, bottom: Int, scale: Int) -> Bitmap {
+  var page = Bitmap(width, height)
+  var rng = random.new(if self is :speckle(_, seed) { seed } else { 0 })
+  for y in top..bottom {
+    for x in 0..width {
+      (column, row) = (x / scale, y / scale)
+      is_black = match self {
+        :checks(side) => (column / side + row / side) % 2 == 0
+        :hatching(gap, :level) => row % (gap + 1) == 0
+        :hatching(gap, :upright) => column % (gap + 1) == 0
+        :hatching(gap, :diagonal) => (column + row) % (gap + 1) == 0
+        :speckle(percent, _) => rng.below(100) < percent
+      }
+
+      if is_black { pictures.blacken(edit page, x, y) }
+    }
+  }
+
+  page
+}
+
+test "on any shading, a clipped letter is covered or the clerk is asked to check it" (
+  shading: Shading,
+  letter: BlockLetter,
+  is_fine: Bool,
+) {
+  (size, scale) = if is_fine { (128, 2) } else { (64, 1) }
+  var page = shading.band(5 * size, 4 * size, size, 3 * size + 9, scale)
+  frame = Frame(2 * size, 3 * size / 2, 1)
+  ink = letter.strokes(frame, size).flat_map(bar => bar.runs(page.width, page.height))
+  page.paint_all(ink, true)
+
+  // The box misses the letter's top two rows of dots.
+  dot = letter.weight * scale
+  box = Bar { frame, cells: Rect { left: -9, top: 2 * dot, right: size, bottom: 8 * dot } }
+  redaction = redact(edit page, [box_of(box)], Style { letter_size: size })[0]
+  bar = redaction.blackout.bar
+  expect redaction.needs_check()
+    or ink.all(run => bar.covers(run.from, run.y) and bar.covers(run.to - 1, run.y))
 }
