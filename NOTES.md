@@ -36,8 +36,8 @@
 - Bumps that stick out up to two pixels more are the rule's ragged edge, unless they lead to a letter
   or the box has other ink to follow there. They don't enlarge a bar, but the clerk is asked to check
   them. That's one pixel at letter sizes under 64, and none under 32.
-- Solid black and dense shading count as rules. The clerk is asked to check solid black, which may be
-  large or white lettering.
+- Solid black and dense shading count as rules, so they don't enlarge a bar, and neither do the letters
+  in them. The clerk is asked to check both. Lines with gaps of up to an eighth of a letter are shading.
 - The clerk is also asked to check a box that touches no ink, and a code that the page's edge cuts.
 - Rounding leaves a bar's height alone, so that still shows whether a word has tall letters or tails.
 - A bar stops at the page's edge, even if its length is then not a round one.

@@ -15,6 +15,7 @@ pub data Findings {
   has_ink: Bool = false,
   meets_rule: Bool = false,  // its ink includes a rule, which was left out
   meets_solid: Bool = false,  // some of what was left out is too thick to be a table's rule
+  meets_shading: Bool = false,  // or it's among other lines, with only narrow gaps between them
   is_joined_to_rule: Bool = false,  // some of the covered ink had to be told apart from a rule
   runs_on: Bool = false,  // ink that the box touches goes on past those cells, and isn't a rule
 }
@@ -48,9 +49,9 @@ pub fn follow(page: Bitmap, box: Bar, letter: LetterSize) -> Findings {
   claim covers_letters(Bar { ..box, cells: result.cells }, page, box, letter)
 
   (ink, local) = surroundings(page, box, letter)
-  spec copied = ink
-  found = follow_on_copy(ink, local, letter)
-  proof back_on_page(page, box, copied, local, letter, found.cells)
+  var found = follow_on_copy(ink, local, letter)
+  proof back_on_page(page, box, ink, local, letter, found.cells)
+  found.meets_shading = found.meets_rule and not found.meets_solid and is_shaded(ink, local, letter)
   found
 }
 
@@ -158,6 +159,24 @@ fn has_black_near(ink: Bitmap, x: Int, y: Int, distance: Int) -> Bool {
 
 // A letter's stroke is followed through a rule as thick as this, with its fringes.
 fn thickest_crossing(letter: LetterSize) -> Int { letter / 5 + 2 * rules.fringe + 2 }
+
+// Whether the rules near a box lie so close together that letters could be lost among them. The
+// lines of hatching aren't joined, so this looks at those that the box doesn't touch too.
+fn is_shaded(take ink: Bitmap, box: Bar, letter: LetterSize) -> Bool {
+  (side, widest_gap) = (thickest_crossing(letter), max(letter / 8, 2 * rules.fringe))
+  var large = Bitmap(ink.width, ink.height)
+  marks.lift(edit ink, box.grown(side).runs(ink.width, ink.height), mark => {
+    if not is_letter_sized(mark, letter) { large.paint_all(mark, true) }
+  })
+
+  // Finding rules is slow, and most boxes can do without it.
+  var near = copy large
+  keep_only(edit near, box.grown(letter))
+  if not rules.has_shaded_square(near, side, widest_gap) { return false }
+
+  near.erase(rules.remove(large, rule_length(letter)))
+  rules.has_shaded_square(near, side, widest_gap)
+}
 
 // A pixel of a piece, and the step that leads from it into a rule.
 data Stroke { x: Int, y: Int, dx: Int, dy: Int }

@@ -18,6 +18,7 @@ pub table Note    | needs_check: Bool | message: Str {
   runs_on         | true              | "Ink that the box touches goes on past the bar."
   joined_to_rule  | true              | "Letters touch a rule here, so look for parts of them along it."
   solid_black     | true              | "Solid black wasn't followed. It may be large or white lettering."
+  shading         | true              | "Shading wasn't followed, so look for parts of letters in it."
   no_ink          | true              | "The box touches no ink, so it may be in the wrong place."
   code_unreadable | true              | "The code is cut off by the page's edge, or overlaps another."
   over_ink        | false             | "Enlarged over ink that the box clipped."
@@ -129,6 +130,7 @@ fn plan(scan: Bitmap, box: DrawnBox, style: Style) -> Redaction {
   if findings.runs_on { notes.push(:runs_on) }
   if findings.is_joined_to_rule { notes.push(:joined_to_rule) }
   if findings.meets_solid { notes.push(:solid_black) }
+  if findings.meets_shading { notes.push(:shading) }
   if not findings.has_ink { notes.push(:no_ink) }
   if findings.cells != box.bar.cells { notes.push(:over_ink) }
   if findings.meets_rule { notes.push(:rule_left_out) }

@@ -154,14 +154,15 @@ test "a letter that a box clips in a shaded cell needs checking" {
   expect redactions[0].needs_check()
 }
 
-// A capital or a digit, in strokes that are `weight` pixels thick at 300 dpi.
+// A capital or a digit, in dots of `weight` pixels at 300 dpi.
 data BlockLetter { at: LetterIndex, weight: Weight }
 
 const capitals = "ABCDEFGHIJKLMNOPQRSTUVWXYZ0123456789"
 type LetterIndex = Int where 0 <= it < 36
-type Weight = Int where 3 <= it <= 7
+type Weight = Int where 2 <= it <= 7
 
-// Returns the letter's strokes, with its top left corner at the frame's.
+// Returns the letter's strokes, from the frame's corner. They overlap, since dots that only met at
+// their corners would come apart at a slant.
 fn BlockLetter.strokes(self, frame: Frame, letter_size: Int) -> List<Bar> {
   glyph = font.glyph(Char(capitals[@at])) else panic("the font has capitals and digits")
   dot = @weight * letter_size / 64
@@ -169,7 +170,7 @@ fn BlockLetter.strokes(self, frame: Frame, letter_size: Int) -> List<Bar> {
   for y in 0..font.height {
     for x in 0..font.width {
       cells = Rect { left: x * dot, top: y * dot, right: (x + 1) * dot, bottom: (y + 1) * dot }
-      if glyph.has_dot(x, y) { strokes.push(Bar { frame, cells }) }
+      if glyph.has_dot(x, y) { strokes.push(Bar { frame, cells }.grown(1)) }
     }
   }
 

@@ -103,6 +103,30 @@ pub fn has_solid_square(ink: Bitmap, side: Int) -> Bool {
   false
 }
 
+// Whether the ink has a square of this side whose gaps are all narrow, as shading does.
+pub fn has_shaded_square(ink: Bitmap, side: Int, widest_gap: Int) -> Bool {
+  // Spreading the ink fills its gaps, and makes a line thicker by just as much as the square grows.
+  spread = widest_gap / 2
+  has_solid_square(thickened(ink, spread), side + 2 * spread)
+}
+
+// Spreads the black by this many pixels in every direction.
+fn thickened(picture: Bitmap, by: Int) -> Bitmap {
+  var thick = Bitmap(picture.width, picture.height)
+  for y in 0..picture.height {
+    for x in 0..picture.width by 64 {
+      var wide = u64(0)
+      for dx in -by..=by { wide |= picture.word_at(x + dx, y) }
+      if wide == 0 { continue }
+      for near_y in max(y - by, 0)..min(y + by + 1, picture.height) {
+        thick.add_word(x, near_y, wide)
+      }
+    }
+  }
+
+  thick
+}
+
 // Returns which of the 64 pixels from (x, y) are the top left corner of a black square.
 fn square_corners(ink: Bitmap, x: Int, y: Int, side: Int) -> u64 {
   // The far corner rules out most places at once.

@@ -47,7 +47,7 @@ rows = [(bytes([length % 256]) * length).ljust(400, b"\x55") for length in range
 Path("scan.pbm").write_bytes(b"P4 3200 400\n" + b"".join(rows) + b"P1 1 1 0")
 Path("boxes.csv").write_text("page,x,y,width,height,angle,code\n1,2900,20,200,40,2,<b>&\n")
 command = [os.environ["PROGRAM"], "-b", "boxes.csv", "-o", "out", "scan.pbm"]
-assert subprocess.run(command).returncode == 0
+assert subprocess.run(command).returncode == 1  # The box is on stripes, which count as shading.
 
 # The picture is of the burned page, and not of the scan.
 assert read_png("out/review/0001.png") == Path("out/pages/0001.pbm").read_bytes()
