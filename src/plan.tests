@@ -223,3 +223,12 @@ test "on any shading, a clipped letter is covered or the clerk is asked to check
   expect redaction.needs_check()
     or ink.all(run => bar.covers(run.from, run.y) and bar.covers(run.to - 1, run.y))
 }
+
+test "an L whose stem lies along a rule needs checking, if a box misses its foot" {
+  var page = Bitmap(500, 400)
+  stroke(edit page, 200, 0, 3, 400)
+  stroke(edit page, 201, 180, 4, 36)
+  stroke(edit page, 201, 212, 24, 4)
+  redactions = redact(edit page, [box_of(bar_at(198, 184, 40, 24))], Style { letter_size: 64 })
+  expect redactions[0].needs_check()
+}
