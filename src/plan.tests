@@ -1,4 +1,5 @@
 import random
+import ./bitmap { Run }
 import ./font
 import ./geometry { Frame, Rect }
 import ./pictures { Angle, SmallBox, bar_at, every_pixel, noise, stroke }
@@ -161,9 +162,9 @@ const capitals = "ABCDEFGHIJKLMNOPQRSTUVWXYZ0123456789"
 type LetterIndex = Int where 0 <= it < 36
 type Weight = Int where 2 <= it <= 7
 
-// Returns the letter's strokes, from the frame's corner. They overlap, since dots that only met at
-// their corners would come apart at a slant.
-fn BlockLetter.strokes(self, frame: Frame, letter_size: Int) -> List<Bar> {
+// Returns the letter's pixels, from the frame's corner. Its dots overlap, since those that only met
+// at their corners would come apart at a slant.
+fn BlockLetter.ink(self, frame: Frame, letter_size: Int, page: Bitmap) -> List<Run> {
   glyph = font.glyph(Char(capitals[@at])) else panic("the font has capitals and digits")
   dot = @weight * letter_size / 64
   var strokes = List<Bar>()
@@ -174,7 +175,7 @@ fn BlockLetter.strokes(self, frame: Frame, letter_size: Int) -> List<Bar> {
     }
   }
 
-  strokes
+  strokes.flat_map(bar => bar.runs(page.width, page.height))
 }
 
 // The ways in which a scanner turns gray into black and white.
@@ -212,7 +213,7 @@ test "on any shading, a clipped letter is covered or the clerk is asked to check
   (size, scale) = if is_fine { (128, 2) } else { (64, 1) }
   var page = shading.band(5 * size, 4 * size, size, 3 * size + 9, scale)
   frame = Frame(2 * size, 3 * size / 2, 1)
-  ink = letter.strokes(frame, size).flat_map(bar => bar.runs(page.width, page.height))
+  ink = letter.ink(frame, size, page)
   page.paint_all(ink, true)
 
   // The box misses the letter's top two rows of dots.
@@ -231,4 +232,39 @@ test "an L whose stem lies along a rule needs checking, if a box misses its foot
   stroke(edit page, 201, 212, 24, 4)
   redactions = redact(edit page, [box_of(bar_at(198, 184, 40, 24))], Style { letter_size: 64 })
   expect redactions[0].needs_check()
+}
+
+// A rule through a letter, or just beside it. It passes a point that's some percent of the way
+// across the letter and down it.
+data RuleByLetter { across: Percent, down: Percent, angle: Angle, thickness: RuleThickness }
+type RuleThickness = Int where 1 <= it <= 6
+
+test "however a rule meets a clipped letter, it's covered or the clerk is asked to check it" (
+  rule: RuleByLetter,
+  letter: BlockLetter,
+  is_fine: Bool,
+) {
+  (size, scale) = if is_fine { (128, 2) } else { (64, 1) }
+  (corner, dot) = (4 * size, letter.weight * scale)
+  var page = Bitmap(9 * size, 9 * size)
+  ink = letter.ink(Frame(corner, corner, 0), size, page)
+  page.paint_all(ink, true)
+
+  x = corner + rule.across * font.width * dot / 100
+  y = corner + rule.down * font.height * dot / 100
+  cells = Rect { left: -page.width, top: 0, right: page.width, bottom: rule.thickness * scale }
+  line = Bar { frame: Frame(x, y, rule.angle.degrees()), cells }
+  page.paint_all(line.runs(page.width, page.height), true)
+
+  // The box has only the rule and what lies along it, and ink that near can't be told from the
+  // rule.
+  box = Bar { ..line, cells: Rect { ..cells, left: -2 * dot, right: 2 * dot } }
+  if every run in ink, at in run.from..run.to { not box.covers(at, run.y) } { return }
+  redaction = redact(edit page, [box_of(box)], Style { letter_size: size })[0]
+  if redaction.needs_check() { return }
+  for run in ink {
+    for at in run.from..run.to {
+      expect redaction.blackout.bar.covers(at, run.y) or line.grown(size / 6).covers(at, run.y)
+    }
+  }
 }
