@@ -33,6 +33,8 @@
 - Only ink that the box touches is followed, and not ink that the enlarged bar goes on to touch.
 - Ink within two pixels of a rule counts as part of it. A letter's stroke is followed straight
   through a rule, so the bar may cover the rule there.
+- If a box touches a rule, the clerk is asked to check any letter on that rule within a letter's size of
+  the box, since the box may have touched a stroke of it that lies along the rule.
 - Bumps that stick out up to two pixels more are the rule's ragged edge, unless they lead to a letter
   or the box has other ink to follow there. They don't enlarge a bar, but the clerk is asked to check
   them. That's one pixel at letter sizes under 64, and none under 32.

@@ -16,7 +16,7 @@ pub data Findings {
   meets_rule: Bool = false,  // its ink includes a rule, which was left out
   meets_solid: Bool = false,  // some of what was left out is too thick to be a table's rule
   meets_shading: Bool = false,  // or it's among other lines, with only narrow gaps between them
-  is_joined_to_rule: Bool = false,  // some of the covered ink had to be told apart from a rule
+  is_joined_to_rule: Bool = false,  // ink in or near the box had to be told apart from a rule
   runs_on: Bool = false,  // ink that the box touches goes on past those cells, and isn't a rule
 }
 
@@ -131,6 +131,15 @@ fn Findings.follow_large(edit self, large: Bitmap, box: Bar, letter: LetterSize)
     @cells = @cells.union(cells.intersection(reach.cells))
     @runs_on = cells.union(reach.cells) != reach.cells
   }
+
+  // The box may have touched only a stroke that lies along a rule, and was taken for part of it.
+  // The rest of that letter can't be told from a neighbor on the same rule, so it's left to the
+  // clerk.
+  marks.lift(edit pieces, reach.runs(large.width, large.height), piece => {
+    if not is_ragged_edge(piece, ruled, letter) {
+      each_way_into_rule(piece, ruled, _ => { @is_joined_to_rule = true })
+    }
+  })
 
   keep_only(edit ruled, reach)
   @meets_solid = rules.has_solid_square(ruled, thickest_crossing(letter))

@@ -261,10 +261,10 @@ test "however a rule meets a clipped letter, it's covered or the clerk is asked 
   box = Bar { ..line, cells: Rect { ..cells, left: -2 * dot, right: 2 * dot } }
   if every run in ink, at in run.from..run.to { not box.covers(at, run.y) } { return }
   redaction = redact(edit page, [box_of(box)], Style { letter_size: size })[0]
-  if redaction.needs_check() { return }
-  for run in ink {
-    for at in run.from..run.to {
-      expect redaction.blackout.bar.covers(at, run.y) or line.grown(size / 6).covers(at, run.y)
-    }
+
+  // Ink that's right beside a rule can't be told from it.
+  (bar, beside_rule) = (redaction.blackout.bar, line.grown(size / 6))
+  expect redaction.needs_check() or every run in ink, at in run.from..run.to {
+    bar.covers(at, run.y) or beside_rule.covers(at, run.y)
   }
 }
