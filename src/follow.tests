@@ -328,3 +328,12 @@ test "in small print, letters that barely stick out of a rule are still followed
   stroke(edit page, 120, 97, 2, 7)
   expect follow(page, bar_at(100, 97, 50, 4), 20).cells.bottom == 7
 }
+
+test "a bump on a rule doesn't enlarge a box that also has letters that have run together" {
+  var page = Bitmap(768, 768)
+  stroke(edit page, 0, 384, 768, 3)
+  stroke(edit page, 438, 386, 5, 5)
+  scribble(edit page, 345, 425, 398)
+  box = bar_at(340, 388, 100, 30)
+  expect follow(page, box, 64).cells == box.cells
+}
