@@ -273,6 +273,34 @@ test "a ragged, bowed rule doesn't enlarge a box at 300 or 600 dpi" (
   expect_no_growth(page, letter)
 }
 
+// A clump of ink on a rule, which sticks out on both sides by as much as a ragged edge may.
+data Bump { x: BumpPlace, width: Clump, above: BumpDepth, below: BumpDepth }
+
+type BumpPlace = Int where 340 <= it <= 470
+type BumpDepth = Int where 0 <= it <= 4
+type WordLength = Int where 0 <= it <= 250
+
+test "a rule's bumps add nothing to the bar that the box's other ink needs" (
+  bumps: List<Bump>,
+  thickness: Thickness,
+  length: WordLength,
+  has_letter_on_rule: Bool,
+) {
+  var smooth = Bitmap(768, 768)
+  stroke(edit smooth, 0, 384 - thickness, 768, thickness)
+  scribble(edit smooth, 320, 320 + length, 400)
+  if has_letter_on_rule { stroke(edit smooth, 298, 384, 5, 40) }
+
+  var bumpy = copy smooth
+  for bump in bumps.first_items(6) {
+    top = 384 - thickness - bump.above
+    stroke(edit bumpy, bump.x, top, bump.width, bump.above + thickness + bump.below)
+  }
+
+  box = bar_at(300, 384, 150, 36)
+  expect follow(bumpy, box, 64).cells == follow(smooth, box, 64).cells
+}
+
 // Generated rules are seldom this bad, and it's these that left bits of their edges behind.
 test "a table of the thinnest and most ragged rules doesn't enlarge a box" {
   (turn, clump) = (each(0, 1, 2, 11, 25, 33), each(1, 3, 8))
