@@ -7,6 +7,9 @@
   letter's size in pixels. A rule is ink that spans twice that size, across or down, in a straight
   line, or one that's a little bowed. A shorter dash, or a short piece of a broken rule, counts as
   ordinary ink. So may a faint rule that wavers too much to have an unbroken core.
+- **May a rule's ragged edge enlarge a bar that has oversized ink to follow too?** It does, against
+  rule 4, and the clerk is asked to check it. A bump looks just like the stem of a letter that lies
+  along the rule, so ignoring bumps there would leave parts of some letters showing.
 - **What of ink that is neither,** such as a signature or letters that have run together? Hiding too
   little is the worse mistake, so it's covered to one letter's size from the box, and the clerk is
   asked to check it if it goes on.
@@ -37,7 +40,7 @@
   the box, since the box may have touched a stroke of it that lies along the rule.
 - Bumps that stick out up to two pixels more are the rule's ragged edge, unless they lead to a letter
   or the box has other ink to follow there. They don't enlarge a bar, but the clerk is asked to check
-  them. That's one pixel at letter sizes under 64, and none under 32.
+  those that a box touches. That's one pixel at letter sizes under 64, and none under 32.
 - Solid black and dense shading count as rules, so they don't enlarge a bar, and neither do the letters
   in them. The clerk is asked to check both. Lines with gaps of up to an eighth of a letter are shading.
 - The clerk is also asked to check a box that touches no ink, and a code that the page's edge cuts.

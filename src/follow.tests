@@ -280,7 +280,7 @@ type BumpPlace = Int where 340 <= it <= 470
 type BumpDepth = Int where 0 <= it <= 4
 type WordLength = Int where 0 <= it <= 250
 
-test "a rule's bumps add nothing to the bar that the box's other ink needs" (
+test "a rule's bumps enlarge a bar only beside oversized ink, and then it has to be checked" (
   bumps: List<Bump>,
   thickness: Thickness,
   length: WordLength,
@@ -298,7 +298,10 @@ test "a rule's bumps add nothing to the bar that the box's other ink needs" (
   }
 
   box = bar_at(300, 384, 150, 36)
-  expect follow(bumpy, box, 64).cells == follow(smooth, box, 64).cells
+  found = follow(bumpy, box, 64)
+  if found.cells != follow(smooth, box, 64).cells {
+    expect (length > 64 or has_letter_on_rule) and found.is_joined_to_rule
+  }
 }
 
 // Generated rules are seldom this bad, and it's these that left bits of their edges behind.
@@ -357,11 +360,13 @@ test "in small print, letters that barely stick out of a rule are still followed
   expect follow(page, bar_at(100, 97, 50, 4), 20).cells.bottom == 7
 }
 
-test "a bump on a rule doesn't enlarge a box that also has letters that have run together" {
+test "a stem that looks like a bump on a rule is covered with the rest of its letter" {
+  // The rule runs down the stem of an L, and cuts it off from its foot.
   var page = Bitmap(768, 768)
-  stroke(edit page, 0, 384, 768, 3)
-  stroke(edit page, 438, 386, 5, 5)
-  scribble(edit page, 345, 425, 398)
-  box = bar_at(340, 388, 100, 30)
-  expect follow(page, box, 64).cells == box.cells
+  stroke(edit page, 384, 0, 3, 768)
+  stroke(edit page, 387, 360, 4, 14)
+  stroke(edit page, 387, 374, 2, 18)
+  stroke(edit page, 387, 392, 20, 4)
+  found = follow(page, bar_at(386, 368, 30, 30), 64)
+  expect found.is_joined_to_rule and found.cells.top <= -8
 }
