@@ -32,3 +32,13 @@ test "a row that makes no sense is refused with its line" {
 test "a misspelled heading is refused" {
   expect complaint("page,x,y,width,height,angel,code\n1,1,1,1,1,5,A").contains("angle")
 }
+
+test "ditto marks in a column of remarks don't swallow a box" {
+  text = """
+    page,x,y,width,height,angle,code,why
+    1,10,10,50,20,0,B6,a name
+    1,10,40,50,20,0,B6,"
+    1,10,70,50,20,0,B6,"
+    """
+  expect complaint(text).contains("line 3")
+}
