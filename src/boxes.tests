@@ -42,3 +42,41 @@ test "ditto marks in a column of remarks don't swallow a box" {
     """
   expect complaint(text).contains("line 3")
 }
+
+// What a clerk might type, with no thought for how CSV uses quotes.
+table Remark | typed: Str {
+  blank      | ""
+  plain      | "a name"
+  ditto      | "\""
+  unclosed   | "\"Jane"
+  inches     | "5'10\""
+  quoted     | "\"Roe, Jane\""
+}
+
+type RemarkColumn = Int where 0 <= it <= 7
+
+test "whatever the remarks, each line's box is read or the file is refused" (
+  first: Remark,
+  remarks: List<Remark>,
+  column: RemarkColumn,
+) {
+  // The first remark is the column's heading.
+  var text = ""
+  for at, remark in [first] + remarks.first_items(4) {
+    var cells = (if at == 0 { heading.trim() } else { "{at},1,1,9,9,0,B6" }).split(',').list()
+    cells.insert(column, remark.typed)
+    text.add("{cells.join(",")}\n")
+  }
+
+  drawn = parse(text) catch _ {
+    expect ([first] + remarks).any(remark => remark is :ditto | :unclosed | :inches)
+    return
+  }
+
+  expect drawn.map(box => box.page) == List.filled_by(min(remarks.size, 4), at => at + 1)
+}
+
+test "a remark may take several lines, as a spreadsheet writes it" {
+  text = "why,{heading}\"Roe, Jane,\na minor\",1,1,1,9,9,0,B6\n,2,1,1,9,9,0,B6\n"
+  expect parse(text).map(box => (box.line, box.page)) == [(2, 1), (4, 2)]
+}
