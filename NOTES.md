@@ -50,6 +50,8 @@
   the default letter size, and that scales with it.
 - The run is refused if there are no boxes, or a box is wholly off its page or names a missing page.
 - All seven columns of the boxes are required, in any order, and other columns are ignored.
+- The boxes are refused if a row's cells of several lines have six commas or more, since that's how a
+  box looks between two stray quotes.
 - A page's side or a box's is at most 100,000 pixels, an angle has at most six decimal places, and a
   code at most 200 bytes.
 - A scan's comments, and the bits that pad its rows, are never written out.

@@ -22,8 +22,24 @@ data Row {
 
 Row is csv.Csv
 
+const commas_in_box = 6
+
 // A box as the clerk drew it. `line` is where the file has it.
 pub data DrawnBox { line: Size, page: PageNumber, bar: Bar, angle: Degrees, code: Code }
+
+pub type StrayQuotes { line: Size }
+
+pub StrayQuotes is Shown {
+  fn text(self) -> Text {
+    "a quote on line {@line} isn't closed until a later line, and may have swallowed a box"
+  }
+}
+
+// Two stray quotes, such as ditto marks, make one cell of all that's between them. That's valid
+// CSV, so it's told from a remark of several lines by having as many commas as a box does.
+fn may_hide_box(cells: [Text]) -> Bool {
+  cells.sum(cell => if cell.has('\n') { cell.count(",") } else { 0 }) >= commas_in_box
+}
 
 pub fn parse(text: Str) -> List<DrawnBox> {
   // The reports give a box's angle, so that has to be the one that its bar is turned by.
@@ -39,8 +55,10 @@ pub fn parse(text: Str) -> List<DrawnBox> {
   }
 
   var reader = csv.named_reader(text, ','), boxes = List<DrawnBox>()
+  if may_hide_box(reader.names) { fail StrayQuotes { line: reader.line } }
   reader.rename_columns(name => name.trim().lower_ascii())
   while reader.next() {
+    if may_hide_box(reader.row) { fail StrayQuotes { line: reader.line } }
     row = reader.decode<Row>(csv.RecordOptions { trim_cells: true })
     cells = Rect { left: 0, top: 0, right: row.width, bottom: row.height }
     bar = Bar { frame: Frame(row.x, row.y, row.angle), cells }
