@@ -268,3 +268,10 @@ test "however a rule meets a clipped letter, it's covered or the clerk is asked 
     bar.covers(at, run.y) or beside_rule.covers(at, run.y)
   }
 }
+
+test "a code that the page's edge shrinks to a speck needs checking" {
+  var page = Bitmap(400, 200)
+  stroke(edit page, 350, 100, 3, 20)
+  box = box_of(bar_at(340, 95, 50, 30), "(b)(6)")
+  expect redact(edit page, [box], Style { letter_size: 64 })[0].notes.has(:code_unreadable)
+}
