@@ -275,3 +275,26 @@ test "a code that the page's edge shrinks to a speck needs checking" {
   box = box_of(bar_at(340, 95, 50, 30), "(b)(6)")
   expect redact(edit page, [box], Style { letter_size: 64 })[0].notes.has(:code_unreadable)
 }
+
+test "a code is as tall as its resolution needs, or the clerk is asked to check it" (
+  drawn: SmallBox,
+  is_fine: Bool,
+) {
+  (size, shortest) = if is_fine { (128, 28) } else { (64, 14) }
+  var page = Bitmap(150, 100)
+  if drawn.bar().runs(150, 100).is_empty() { return }
+
+  redaction = redact(edit page, [box_of(drawn.bar(), "HH")], Style { letter_size: size })[0]
+  if redaction.notes.has(:code_unreadable) { return }
+
+  // The page was blank, so what's white in the bar is the code. A slant may cost it a row or two.
+  bar = redaction.blackout.bar
+  var rows = Set<Int>()
+  for run in bar.runs(150, 100) {
+    for x in run.from..run.to {
+      if not page.is_black(x, run.y) { rows.add(bar.frame.row(x, run.y)) }
+    }
+  }
+
+  expect rows.size >= shortest - 2
+}
