@@ -43,7 +43,8 @@
   those that a box touches. That's one pixel at letter sizes under 64, and none under 32.
 - Solid black and dense shading count as rules, so they don't enlarge a bar, and neither do the letters
   in them. The clerk is asked to check both. Lines with gaps of up to an eighth of a letter are shading.
-- The clerk is also asked to check a box that touches no ink, and a code that the page's edge cuts.
+- The clerk is also asked to check a box that touches no ink, and a code that the page's edge cuts
+  or shrinks.
 - Rounding leaves a bar's height alone, so that still shows whether a word has tall letters or tails.
 - A bar stops at the page's edge, even if its length is then not a round one.
 - A code is as large as fits, up to letters 56 pixels tall. Room is made for letters 14 pixels tall at

@@ -55,9 +55,11 @@ pub spec fn is_in_code(blackouts: [Blackout], x: Int, y: Int, width: Side, heigh
   }
 }
 
-// Whether a burned page has the whole code, with no other code printed over it.
-pub fn Blackout.is_legible(self, page: Bitmap) -> Bool {
+// Whether a burned page has the whole code, in dots of at least this size, with no other code
+// printed over it.
+pub fn Blackout.is_legible(self, page: Bitmap, smallest_dot: Int) -> Bool {
   printed = Label.of(@bar, @code) else return false
+  if printed.dot < smallest_dot { return false }
   if not printed.area.grown(-1).is_within(page.width, page.height) { return false }
 
   for run in printed.area.runs(page.width, page.height) {

@@ -14,7 +14,7 @@ const label_height = font.height + 2
 pub fn label_width(code: Code) -> Int { advance * code.char_count() + 1 }
 
 // `area` is the part of the bar that the code takes, and `dot` is the side of a dot in pixels.
-pub type Label { pub readonly area: Bar, dot: Int, glyphs: List<Glyph> }
+pub type Label { pub readonly area: Bar, pub readonly dot: Int, glyphs: List<Glyph> }
 
 // Centers the code in the bar, as large as it fits. Returns none if it doesn't.
 pub fn Label.of(bar: Bar, code: Code) -> Label? {

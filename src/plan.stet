@@ -20,7 +20,7 @@ pub table Note    | needs_check: Bool | message: Str {
   solid_black     | true              | "Solid black wasn't followed. It may be large or white lettering."
   shading         | true              | "Shading wasn't followed, so look for parts of letters in it."
   no_ink          | true              | "The box touches no ink, so it may be in the wrong place."
-  code_unreadable | true              | "The code is cut off by the page's edge, or overlaps another."
+  code_unreadable | true              | "The code is cut or shrunk by the page's edge, or overlaps another."
   over_ink        | false             | "Enlarged over ink that the box clipped."
   rule_left_out   | false             | "A rule wasn't followed."
   room_for_code   | false             | "Enlarged to hold the code."
@@ -192,16 +192,19 @@ pub fn redact(edit page: Bitmap, drawn: [DrawnBox], style: Style) -> List<Redact
 
   redactions = drawn.map(box => plan(page, box, style))
   burn.burn(edit page, redactions.map(redaction => redaction.blackout))
-  redactions.map(redaction => with_code_checked(redaction, page))
+  redactions.map(redaction => with_code_checked(redaction, page, style))
 }
 
 spec fn blackouts_of(redactions: [Redaction]) -> [Blackout] {
   redactions.map(redaction => redaction.blackout)
 }
 
-fn with_code_checked(take redaction: Redaction, page: Bitmap) -> Redaction {
+fn with_code_checked(take redaction: Redaction, page: Bitmap, style: Style) -> Redaction {
   claim result.box == old redaction.box and result.blackout == old redaction.blackout
 
-  if not redaction.blackout.is_legible(page) { redaction.notes.insert(0, :code_unreadable) }
+  if not redaction.blackout.is_legible(page, style.smallest_dot()) {
+    redaction.notes.insert(0, :code_unreadable)
+  }
+
   redaction
 }

@@ -25,7 +25,7 @@ test "a box that's tiny, or hangs off the page, still shows its code" {
   var page = Bitmap(400, 200)
   bar = each(bar_at(100, 100, 1, 1), bar_at(-900, -50, 1000, 80), bar_at(0, 0, 400, 200))
   redactions = redact(edit page, [box_of(bar, "(b)(7)(C)")], small_print)
-  expect redactions[0].blackout.is_legible(page)
+  expect redactions[0].blackout.is_legible(page, smallest_dot: 1)
 }
 
 test "with rounding, a short word and a longer one leave the same page" {
