@@ -54,6 +54,14 @@ pub fn parse(text: Str) -> List<DrawnBox> {
     result.size >= csv.Reader.next.calls.size - 2 and last csv.Reader.next returned false
   }
 
+  // A box is where its row says, and has its row's code.
+  claim if succeeds { result.size == csv.Reader.decode.calls.size }
+  claim if succeeds {
+    every csv.Reader.decode<Row> returned row {
+      any box in result { row.describes(box) }
+    }
+  }
+
   var reader = csv.named_reader(text, ','), boxes = List<DrawnBox>()
   if may_hide_box(reader.names) { fail StrayQuotes { line: reader.line } }
   reader.rename_columns(name => name.trim().lower_ascii())
@@ -72,4 +80,10 @@ pub fn parse(text: Str) -> List<DrawnBox> {
   }
 
   boxes
+}
+
+spec fn Row.describes(self, box: DrawnBox) -> Bool {
+  (box.page, box.bar.frame.x, box.bar.frame.y, box.angle) == (@page, @x, @y, @angle)
+    and box.bar.cells == Rect { left: 0, top: 0, right: @width, bottom: @height }
+    and box.code == @code
 }
