@@ -5,8 +5,16 @@
   format that scanning and PDF tools convert to and from, and boxes come in a CSV file.
 - **How large is a letter, and how long is a rule?** A PBM has no resolution, so the clerk gives a
   letter's size in pixels. A rule is ink that spans twice that size, across or down, in a straight
-  line, or one that's a little bowed. A shorter dash, or a short piece of a broken rule, counts as
-  ordinary ink. So may a faint rule that wavers too much to have an unbroken core.
+  line, or one that's a little bowed. A shorter line counts as ordinary ink, even if it's the divider
+  of a table with one row.
+- **Is a piece of a broken rule a letter or a rule?** The spec has letter-sized marks covered whole and
+  rules left alone, and such a piece is both. It's covered, as is any piece under twice a letter's
+  size, or a faint rule with no unbroken core. That can enlarge a bar by up to a letter's size, over
+  public text, and usually with no request to check. The alternatives are to bridge small gaps, which
+  could take a dash or a tall l for a rule, or to ask for a check whenever a bar grows that far.
+- **Should a bar grow over letters in dense shading?** They can't be told from the shading, so it
+  doesn't, and the clerk is asked to check it. `--margin` covers them. The alternative is to add a
+  letter's size on every side there, which would hide the neighboring words.
 - **May a rule's ragged edge enlarge a bar that has oversized ink to follow too?** It does, against
   rule 4, and the clerk is asked to check it. A bump looks just like the stem of a letter that lies
   along the rule, so ignoring bumps there would leave parts of some letters showing.
@@ -41,8 +49,8 @@
 - Bumps that stick out up to two pixels more are the rule's ragged edge, unless they lead to a letter
   or the box has other ink to follow there. They don't enlarge a bar, but the clerk is asked to check
   those that a box touches. That's one pixel at letter sizes under 64, and none under 32.
-- Solid black and dense shading count as rules, so they don't enlarge a bar, and neither do the letters
-  in them. The clerk is asked to check both. Lines with gaps of up to an eighth of a letter are shading.
+- Solid black and dense shading count as rules, and the clerk is asked to check both. Rules count as
+  shading where they fill a band more than about a quarter of a letter wide, with gaps of up to an eighth.
 - The clerk is also asked to check a box that touches no ink, and a code that the page's edge cuts
   or shrinks.
 - Rounding leaves a bar's height alone, so that still shows whether a word has tall letters or tails.
@@ -57,3 +65,5 @@
   code at most 200 bytes.
 - A scan's comments, and the bits that pad its rows, are never written out.
 - In blackouts.csv, a code that a spreadsheet would run as a formula has a ' before it.
+- A page's file has at least four digits in its name, so past 9,999 pages, sort the names as numbers.
+- A run that's killed leaves a hidden folder, .partial-tree-of-NAME, until the next run into NAME.
