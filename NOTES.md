@@ -50,7 +50,8 @@
   or the box has other ink to follow there. They don't enlarge a bar, but the clerk is asked to check
   those that a box touches. That's one pixel at letter sizes under 64, and none under 32.
 - Solid black and dense shading count as rules, and the clerk is asked to check both. Rules count as
-  shading where they fill a band more than about a quarter of a letter wide, with gaps of up to an eighth.
+  shading where they fill a band more than about a quarter of a letter wide, with gaps of up to an
+  eighth of a letter.
 - The clerk is also asked to check a box that touches no ink, and a code that the page's edge cuts
   or shrinks.
 - Rounding leaves a bar's height alone, so that still shows whether a word has tall letters or tails.
