@@ -130,6 +130,7 @@ data Reported {
   right: Int,
   bottom: Int,
   check: Text,
+  notes: Text,
 }
 
 Reported is csv.Csv
@@ -197,5 +198,64 @@ test "the reports give just the bars that are in the written pages" (
         expect read_file_bytes("out/review/000{number}.png") == png.encode(expected)
       }
     }
+  })
+}
+
+// A letter like an o, 6 pixels wide.
+fn draw_letter(edit page: Bitmap, left: Int, top: Int, height: Int = 8) {
+  pictures.stroke(edit page, left, top, 6, height)
+  for y in top + 1..top + height - 1 {
+    page.paint(bitmap.Run { y, from: left + 1, to: left + 5 }, false)
+  }
+}
+
+fn line_of_letters(lefts: [Int]) -> Bitmap {
+  var page = Bitmap(64, 32)
+  for left in lefts { draw_letter(edit page, left, 10) }
+  page
+}
+
+// The rule's pieces are 14 pixels long, so at letter size 16 they pass for letters.
+fn above_broken_rule(lefts: [Int]) -> Bitmap {
+  var page = line_of_letters(lefts)
+  for left in 0..64 by 15 { pictures.stroke(edit page, left, 20, 14, 1) }
+  page
+}
+
+// Runs at letter size 16, and expects this summary and these notes on the blackouts.
+fn expect_notes(pages: [Bitmap], rows: Str, summary: Str, notes: [Text], options: Str = "") {
+  write_file("scan.pbm", pages.flat_map(page => pbm.encode(page)))
+  write_file("boxes.csv", "{heading}{rows}")
+  exit_code = if summary.ends_with(" 0 to check") { 0 } else { 1 }
+  expect run_command("--boxes boxes.csv --out out --letter-size 16 {options} scan.pbm")
+    == CommandResult { exit_code, stdout: "{summary}\n" }
+  expect reported_rows().map(row => row.notes) == notes
+}
+
+const over_neighbor = "covers_neighbor over_ink"
+
+test "a bar that follows a broken rule over the next word needs checking" with scenarios {
+  scenarios.run(main, autostart: false, () => {
+    page = above_broken_rule([18, 36])
+    expect_notes([page], "1,16,8,16,14,0,A", "1 page, 1 blackout, 1 to check", [over_neighbor])
+    expect reported_rows()[0].blackout().bar.cells
+      == Rect { left: -1, top: 0, right: 28, bottom: 14 }
+    review = read_file("out/review.html") else panic("the sheet was written")
+    expect review.contains(
+      "Check: Enlarged over a letter that no box touches, so public text may be hidden."
+    )
+  })
+}
+
+test "a bar that follows a tail into the line above needs checking" with scenarios {
+  var page = Bitmap(64, 32)
+  for left in [18, 26] {
+    draw_letter(edit page, left, 2, height: 6)
+    draw_letter(edit page, left, 15)
+  }
+
+  pictures.stroke(edit page, 23, 8, 1, 5)
+  scenarios.run(main, autostart: false, () => {
+    expect_notes([page], "1,16,12,18,12,0,A", "1 page, 1 blackout, 1 to check", [over_neighbor])
   })
 }
