@@ -1,41 +1,8 @@
 import random
 import ./geometry { Degrees, Frame }
-import ./pictures { Angle, SmallBox, bar_at, blacken, noise, stroke }
-
-// The plain version of a mark, found a pixel at a time on the whole page.
-fn mark_at(page: Bitmap, start: (Int, Int), edit seen: Set<(Int, Int)>) -> List<(Int, Int)> {
-  var mark = List<(Int, Int)>(), waiting: List<(Int, Int)> = [start]
-  while waiting.pop() is some((x, y)) {
-    if not page.is_black(x, y) or seen.has((x, y)) { continue }
-    seen.add((x, y))
-    mark.push((x, y))
-    for dy in -1..=1 {
-      for dx in -1..=1 { waiting.push((x + dx, y + dy)) }
-    }
-  }
-
-  mark
+import ./pictures {
+  Angle, Density, SmallBox, SmallLetter, bar_at, blacken, fits_in, noise, stroke, touched_marks,
 }
-
-fn touched_marks(page: Bitmap, box: Bar) -> List<List<(Int, Int)>> {
-  var found = List<List<(Int, Int)>>(), seen = Set<(Int, Int)>()
-  for y in 0..page.height {
-    for x in 0..page.width {
-      if page.is_black(x, y) and box.covers(x, y) { found.push(mark_at(page, (x, y), edit seen)) }
-    }
-  }
-
-  found.filter(mark => not mark.is_empty())
-}
-
-fn fits_in(mark: [(Int, Int)], size: Int) -> Bool {
-  (xs, ys) = (mark.map(pixel => pixel.0).sorted(), mark.map(pixel => pixel.1).sorted())
-  xs[mark.size - 1] - xs[0] < size and ys[mark.size - 1] - ys[0] < size
-}
-
-// At about 40%, random specks start to join into marks that span the page.
-type Density = Int where 5 <= it <= 45
-type SmallLetter = Int where 4 <= it <= 30
 
 test "letter-sized marks are covered whole, by a bar that's no larger than they need" (
   drawn: SmallBox,

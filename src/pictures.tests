@@ -79,3 +79,38 @@ pub fn stroke(edit picture: Bitmap, x: Int, y: Int, width: Int, height: Int, ang
     picture.paint(run, true)
   }
 }
+
+// The plain version of a mark, found a pixel at a time on the whole page.
+fn mark_at(page: Bitmap, start: (Int, Int), edit seen: Set<(Int, Int)>) -> List<(Int, Int)> {
+  var mark = List<(Int, Int)>(), waiting: List<(Int, Int)> = [start]
+  while waiting.pop() is some((x, y)) {
+    if not page.is_black(x, y) or seen.has((x, y)) { continue }
+    seen.add((x, y))
+    mark.push((x, y))
+    for dy in -1..=1 {
+      for dx in -1..=1 { waiting.push((x + dx, y + dy)) }
+    }
+  }
+
+  mark
+}
+
+pub fn touched_marks(page: Bitmap, box: Bar) -> List<List<(Int, Int)>> {
+  var found = List<List<(Int, Int)>>(), seen = Set<(Int, Int)>()
+  for y in 0..page.height {
+    for x in 0..page.width {
+      if page.is_black(x, y) and box.covers(x, y) { found.push(mark_at(page, (x, y), edit seen)) }
+    }
+  }
+
+  found.filter(mark => not mark.is_empty())
+}
+
+pub fn fits_in(mark: [(Int, Int)], size: Int) -> Bool {
+  (xs, ys) = (mark.map(pixel => pixel.0).sorted(), mark.map(pixel => pixel.1).sorted())
+  xs[mark.size - 1] - xs[0] < size and ys[mark.size - 1] - ys[0] < size
+}
+
+// At about 40%, random specks start to join into marks that span the page.
+pub type Density = Int where 5 <= it <= 45
+pub type SmallLetter = Int where 4 <= it <= 30

@@ -2,7 +2,7 @@ import random
 import ./bitmap { Run }
 import ./font
 import ./geometry { Frame, Rect }
-import ./pictures { Angle, SmallBox, bar_at, every_pixel, noise, stroke }
+import ./pictures { Angle, Density, SmallBox, SmallLetter, bar_at, every_pixel, noise, stroke }
 
 const small_print = Style { letter_size: 20 }
 
@@ -297,4 +297,88 @@ test "a code is as tall as its resolution needs, or the clerk is asked to check 
   }
 
   expect rows.size >= shortest - 2
+}
+
+// Sets close lines of letters, short and tall and with tails, and underlines some with a broken
+// rule. Returns the letters, none of which touches other ink.
+fn set_lines(edit page: Bitmap, frame: Frame, edit rng: random.Rng) -> List<Bar> {
+  var letters = List<Bar>()
+  for base in -50..=50 by 25 {
+    for left in -60..60 by 10 {
+      (top, bottom) = (base - 8 - 4 * rng.below(2), base + 5 * rng.below(2))
+      letters.push(Bar { frame, cells: Rect { left, top, right: left + 3 + rng.below(5), bottom } })
+    }
+
+    if rng.below(2) == 0 { continue }
+    length = 6 + rng.below(30)
+    for left in -60..60 by length + 3 {
+      cells = Rect { left, top: base + 8, right: left + length, bottom: base + 10 }
+      page.paint_all(Bar { frame, cells }.runs(page.width, page.height), true)
+    }
+  }
+
+  for letter in letters { page.paint_all(letter.runs(page.width, page.height), true) }
+  letters
+}
+
+fn share_a_pixel(bar: Bar, other: Bar, page: Bitmap) -> Bool {
+  any run in bar.runs(page.width, page.height), x in run.from..run.to { other.covers(x, run.y) }
+}
+
+test "following ink never hides a public letter without a request to check" (
+  angle: Angle,
+  seed: u16,
+) {
+  var page = Bitmap(300, 300), rng = random.new(seed)
+  frame = Frame(150, 150, angle.degrees())
+  letters = set_lines(edit page, frame, edit rng)
+
+  // The boxes are careless, but have room for their codes.
+  drawn = List.filled_by(1 + rng.below(3), _ => {
+    (left, top) = (rng.below(80) - 60, rng.below(100) - 60)
+    cells = Rect { left, top, right: left + 16 + rng.below(30), bottom: top + 9 + rng.below(9) }
+    box_of(Bar { frame, cells }, "A")
+  })
+
+  public = letters.filter(letter => not drawn.any(box => share_a_pixel(letter, box.bar, page)))
+  for redaction in redact(edit page, drawn, small_print) {
+    expect redaction.needs_check()
+      or not public.any(letter => share_a_pixel(letter, redaction.blackout.bar, page))
+  }
+}
+
+// The plain version of the rule on neighbors, a pixel at a time on the whole page.
+fn has_neighbor_in(word: Bar, scan: Bitmap, drawn: [DrawnBox], letter: Int) -> Bool {
+  pictures.touched_marks(scan, word).any(mark => {
+    pictures.fits_in(mark, letter)
+      and not pictures.fits_in(mark, letter / 4)
+      and not mark.any(((x, y)) => drawn.any(box => box.bar.covers(x, y)))
+  })
+}
+
+fn expect_plain_neighbors(scan: Bitmap, bars: [Bar], style: Style) {
+  drawn =
+    bars.filter(bar => not bar.runs(scan.width, scan.height).is_empty()).map(bar => box_of(bar))
+  var page = copy scan
+  for redaction in redact(edit page, drawn, style) {
+    box = redaction.box.bar
+    word = Bar { ..box, cells: follow.follow(scan, box, style.letter_size).cells }
+    names = redaction.notes.map(note => note.name)
+    is_owed = has_neighbor_in(word, scan, drawn, style.letter_size)
+    expect names.count(name => name == "covers_neighbor") == if is_owed { 1 } else { 0 }
+    if is_owed { expect names.join(" ").contains("covers_neighbor over_ink") }
+  }
+}
+
+test "whatever the style, a blackout has covers_neighbor just when its word covers a neighbor" (
+  drawn: List<SmallBox>,
+  letter: SmallLetter,
+  density: Density,
+  margin: SmallMargin,
+  step: u8,
+  seed: u16,
+) {
+  style = Style { letter_size: letter, margin, length_step: Int(step) + 1 }
+  bars = drawn.first_items(5).map(box => box.bar())
+  expect_plain_neighbors(noise(150, 100, seed, density), bars, style)
 }
