@@ -10,8 +10,8 @@
 - **Is a piece of a broken rule a letter or a rule?** The spec has letter-sized marks covered whole and
   rules left alone, and such a piece is both. It's covered, as is any piece under twice a letter's
   size, or a faint rule with no unbroken core. That can enlarge a bar by up to a letter's size, over
-  public text, and usually with no request to check. The alternatives are to bridge small gaps, which
-  could take a dash or a tall l for a rule, or to ask for a check whenever a bar grows that far.
+  public text, and the clerk is asked to check it if it covers a neighbor. The alternative is to bridge
+  small gaps, which could take a dash or a tall l for a rule.
 - **Should a bar grow over letters in dense shading?** They can't be told from the shading, so it
   doesn't, and the clerk is asked to check it. `--margin` covers them. The alternative is to add a
   letter's size on every side there, which would hide the neighboring words.
@@ -38,10 +38,13 @@
 5. With rounding, words that start at the same place and round to the same length get bars of the
    same length, in the same place.
 6. No box is ever skipped. Either every box is burned, or no pages are written.
+7. A blackout has the note `covers_neighbor`, and so needs checking, exactly when its word covers some
+   of a neighbor. README.md defines both.
 
 ## Other rules
 - A box touches a mark if it covers one of its pixels. Pixels that meet at a corner are one mark.
 - Only ink that the box touches is followed, and not ink that the enlarged bar goes on to touch.
+- `covers_neighbor` changes no bar. A blackout has it at most once, just before `over_ink`.
 - Ink within two pixels of a rule counts as part of it. A letter's stroke is followed straight
   through a rule, so the bar may cover the rule there.
 - If a box touches a rule, the clerk is asked to check any letter on that rule within a letter's size of

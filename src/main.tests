@@ -259,3 +259,68 @@ test "a bar that follows a tail into the line above needs checking" with scenari
     expect_notes([page], "1,16,12,18,12,0,A", "1 page, 1 blackout, 1 to check", [over_neighbor])
   })
 }
+
+test "a letter that another box touches is no neighbor, unless that box is on another page"
+    with scenarios {
+  page = above_broken_rule([18, 36])
+  (first, second) = ("1,16,8,16,14,0,A", "40,9,16,10,0,B")
+  (pages, rows, summary, notes) = each(
+    (1, "{first}\n1,{second}", "1 page, 2 blackouts, 0 to check", "over_ink"),
+    (1, "1,{second}\n{first}", "1 page, 2 blackouts, 0 to check", "over_ink"),
+    (2, "{first}\n2,{second}", "2 pages, 2 blackouts, 1 to check", over_neighbor),
+  )
+  scenarios.run(main, autostart: false, () => {
+    expect_notes(List.filled(pages, page), rows, summary, [notes, "over_ink"])
+  })
+}
+
+// Adds a mark beside the first letter, whose box follows the rule as far as column 43.
+fn beside_word(left: Int, top: Int, width: Int, height: Int) -> Bitmap {
+  var page = above_broken_rule([18])
+  pictures.stroke(edit page, left, top, width, height)
+  page
+}
+
+test "a speck, a mark that's too large and a letter just past the word need no check"
+    with scenarios {
+  pages = [beside_word(36, 10, 4, 4), beside_word(43, 12, 17, 1), above_broken_rule([18, 44])]
+  rows = "1,16,8,16,14,0,A\n2,16,8,16,14,0,A\n3,16,8,16,14,0,A"
+  scenarios.run(main, autostart: false, () => {
+    expect_notes(pages, rows, "3 pages, 3 blackouts, 0 to check", List.filled(3, "over_ink"))
+  })
+}
+
+test "one pixel of the smallest neighbor or the largest needs checking" with scenarios {
+  pages = [beside_word(43, 4, 1, 5), beside_word(43, 12, 16, 1)]
+  rows = "1,16,8,16,14,0,A\n2,16,8,16,14,0,A"
+  scenarios.run(main, autostart: false, () => {
+    expect_notes(pages, rows, "2 pages, 2 blackouts, 2 to check", [over_neighbor, over_neighbor])
+  })
+}
+
+test "letters under only the margin, the room for the code or rounding need no check"
+    with scenarios {
+  scenarios.run(main, autostart: false, () => {
+    expect_notes(
+      [line_of_letters([8, 18, 34, 52])],
+      "1,16,12,9,5,0,(b)(6)",
+      "1 page, 1 blackout, 0 to check",
+      ["over_ink room_for_code"],
+      options: "--margin 3 --round 45",
+    )
+  })
+}
+
+test "a neighbor is found along a box that's turned" with scenarios {
+  level = above_broken_rule([18, 36])
+  var page = Bitmap(32, 64)
+  for y in 0..32 {
+    for x in 0..64 {
+      if level.is_black(x, y) { pictures.blacken(edit page, 31 - y, x) }
+    }
+  }
+
+  scenarios.run(main, autostart: false, () => {
+    expect_notes([page], "1,24,16,16,14,90,A", "1 page, 1 blackout, 1 to check", [over_neighbor])
+  })
+}

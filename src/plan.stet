@@ -5,6 +5,7 @@ import ./burn { Blackout }
 import ./follow { LetterSize }
 import ./geometry { Bar, Rect }
 import ./label
+import ./neighbors
 
 pub type Margin = Int where 0 <= it <= bitmap.max_side
 
@@ -21,6 +22,7 @@ pub table Note    | needs_check: Bool | message: Str {
   shading         | true              | "Shading wasn't followed, so look for parts of letters in it."
   no_ink          | true              | "The box touches no ink, so it may be in the wrong place."
   code_unreadable | true              | "The code is cut or shrunk by the page's edge, or overlaps another."
+  covers_neighbor | true              | "Enlarged over a letter that no box touches, so public text may be hidden."
   over_ink        | false             | "Enlarged over ink that the box clipped."
   rule_left_out   | false             | "A rule wasn't followed."
   room_for_code   | false             | "Enlarged to hold the code."
@@ -84,6 +86,12 @@ fn word_at(scan: Bitmap, box: DrawnBox, style: Style) -> Rect {
   follow.follow(scan, box.bar, style.letter_size).cells
 }
 
+// A box's blackout, which no other box has a say in.
+spec fn blackout_for(scan: Bitmap, box: DrawnBox, style: Style) -> Blackout {
+  whole = Bar { ..box.bar, cells: style.cells_for(word_at(scan, box, style), box.code) }
+  Blackout { bar: whole.trimmed(scan.width, scan.height), code: box.code }
+}
+
 // Two words of the same height, that start at the same place and round to the same length, get the
 // very same blackout. That holds on any two scans, and where the page's edge cuts the bar.
 pub proof fn length_is_hidden(
@@ -98,9 +106,9 @@ pub proof fn length_is_hidden(
   claim if word_at(scan, box, style) returns word
       and word_at(other_scan, other_box, style) returns other_word
       and look_alike(word, other_word, style)
-      and plan(scan, box, style) returns one
-      and plan(other_scan, other_box, style) returns other {
-    one.blackout == other.blackout
+      and blackout_for(scan, box, style) returns one
+      and blackout_for(other_scan, other_box, style) returns other {
+    one == other
   }
 }
 
@@ -113,14 +121,11 @@ spec fn Style.steps_for(self, word: Rect) -> Int {
   (word.right - word.left + 2 * @margin).ceil_div(@length_step)
 }
 
-// The box has to cover some of the page.
-fn plan(scan: Bitmap, box: DrawnBox, style: Style) -> Redaction {
+// The box has to cover some of the page. `boxed` is black wherever the page has a box.
+fn plan(scan: Bitmap, boxed: Bitmap, box: DrawnBox, style: Style) -> Redaction {
   claim result.is_for(box, scan, style)
   claim result.is_rounded(word_at(scan, box, style), scan, style)
-  claim result.blackout.bar
-    == Bar { ..box.bar, cells: style.cells_for(word_at(scan, box, style), box.code) }.trimmed(
-      scan.width, scan.height,
-    )
+  claim result.blackout == blackout_for(scan, box, style)
 
   findings = follow.follow(scan, box.bar, style.letter_size)
   whole = Bar { ..box.bar, cells: style.cells_for(findings.cells, box.code) }
@@ -132,7 +137,12 @@ fn plan(scan: Bitmap, box: DrawnBox, style: Style) -> Redaction {
   if findings.meets_solid { notes.push(:solid_black) }
   if findings.meets_shading { notes.push(:shading) }
   if not findings.has_ink { notes.push(:no_ink) }
-  if findings.cells != box.bar.cells { notes.push(:over_ink) }
+  if findings.cells != box.bar.cells {
+    word = Bar { ..box.bar, cells: findings.cells }
+    if neighbors.is_under(word, scan, boxed, style.letter_size) { notes.push(:covers_neighbor) }
+    notes.push(:over_ink)
+  }
+
   if findings.meets_rule { notes.push(:rule_left_out) }
   padded = findings.cells.grown(style.margin)
   if label.with_room(padded, box.code, style.smallest_dot()) != padded {
@@ -174,7 +184,7 @@ pub fn redact(edit page: Bitmap, drawn: [DrawnBox], style: Style) -> List<Redact
   // Each blackout has a round length, and depends on no other box.
   claim every at, box in drawn {
     result[at].is_rounded(word_at(old page, box, style), old page, style)
-      and result[at].blackout == plan(old page, box, style).blackout
+      and result[at].blackout == blackout_for(old page, box, style)
   }
 
   // Pixels outside the blackouts that it reports never change.
@@ -190,7 +200,8 @@ pub fn redact(edit page: Bitmap, drawn: [DrawnBox], style: Style) -> List<Redact
     }
   }
 
-  redactions = drawn.map(box => plan(page, box, style))
+  boxed = neighbors.boxed_pixels(page, drawn.map(box => box.bar))
+  redactions = drawn.map(box => plan(page, boxed, box, style))
   burn.burn(edit page, redactions.map(redaction => redaction.blackout))
   redactions.map(redaction => with_code_checked(redaction, page, style))
 }

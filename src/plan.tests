@@ -363,10 +363,11 @@ fn expect_plain_neighbors(scan: Bitmap, bars: [Bar], style: Style) {
   for redaction in redact(edit page, drawn, style) {
     box = redaction.box.bar
     word = Bar { ..box, cells: follow.follow(scan, box, style.letter_size).cells }
-    names = redaction.notes.map(note => note.name)
     is_owed = has_neighbor_in(word, scan, drawn, style.letter_size)
-    expect names.count(name => name == "covers_neighbor") == if is_owed { 1 } else { 0 }
-    if is_owed { expect names.join(" ").contains("covers_neighbor over_ink") }
+    expect redaction.notes.count(note => note == :covers_neighbor) == if is_owed { 1 } else { 0 }
+    if redaction.notes.find(:covers_neighbor) is some(at) {
+      expect redaction.notes[at + 1] == :over_ink and redaction.needs_check()
+    }
   }
 }
 
