@@ -66,7 +66,7 @@ fn follow_on_copy(take ink: Bitmap, box: Bar, letter: LetterSize) -> Findings {
   touched = box.runs(ink.width, ink.height)
   for at, run in touched {
     // No ink is left in the box at the end, so by then each of its letters has been covered.
-    invariant is_white(touched[..at], ink)
+    invariant marks.is_white(touched[..at], ink)
 
     var rest = copy run
     loop {

@@ -64,7 +64,10 @@ pub fn lift_next(edit ink: Bitmap, edit rest: Run, edit mark: List<Run>) -> Bool
   claim rest.y == old rest.y and rest.to == old rest.to
   claim every x in old rest.from..rest.from { not ink.pixel(x, rest.y) }
   claim if result {
-    is_mark(mark, old ink) and is_erased(mark, old ink, ink)
+    is_mark(mark, old ink)
+      and is_erased(mark, old ink, ink)
+      and old rest.from <= rest.from < rest.to
+      and bitmap.in_runs(mark, rest.from, rest.y)
   } else {
     rest.from == rest.to and ink == old ink
   }
@@ -132,6 +135,7 @@ fn lift_run(edit ink: Bitmap, x: Int, y: Int) -> Run {
 
 // Returns the smallest upright rectangle around a mark.
 pub fn bounds(mark: [Run]) -> Rect {
+  claim every run in mark { result.holds(bounds_of_run(run)) }
   claim any run in mark { run.from == result.left }
   claim any run in mark { run.to == result.right }
   claim any run in mark { run.y == result.top }

@@ -1,37 +1,124 @@
 // A neighbor is a letter that no box on its page touches, so it's probably public. Following ink
 // can enlarge a bar over one.
+part proofs/neighbors
+
 import ./bitmap { Bitmap, Run }
+import ./boxes { DrawnBox }
 import ./follow { LetterSize }
 import ./geometry { Bar, Rect }
 import ./marks
 
+// Whether a word covers at least one pixel of a neighbor. `boxed` is black where the boxes are.
+pub spec fn covers_one(word: Bar, page: Bitmap, boxed: Bitmap, letter: Int) -> Bool {
+  any mark: List<Run> { is_covered_neighbor(mark, word, page, boxed, letter) }
+}
+
+spec fn is_covered_neighbor(
+  mark: [Run],
+  word: Bar,
+  page: Bitmap,
+  boxed: Bitmap,
+  letter: Int,
+) -> Bool {
+  marks.is_mark(mark, page)
+    and counts_as_neighbor(mark, boxed, letter)
+    and any x in 0..page.width, y in 0..page.height {
+      bitmap.in_runs(mark, x, y) and word.covers(x, y)
+    }
+}
+
+// Dots and specks don't count.
+spec fn counts_as_neighbor(mark: [Run], boxed: Bitmap, letter: Int) -> Bool {
+  marks.fits_in(mark, letter)
+    and not marks.fits_in(mark, letter / 4)
+    and every x in 0..boxed.width, y in 0..boxed.height {
+      not (bitmap.in_runs(mark, x, y) and boxed.pixel(x, y))
+    }
+}
+
 // Returns a picture of the page's size that's black wherever there's a box.
-pub fn boxed_pixels(page: Bitmap, boxes: [Bar]) -> Bitmap {
+pub fn boxed_pixels(page: Bitmap, drawn: [DrawnBox]) -> Bitmap {
+  claim result.width == page.width and result.height == page.height
+  claim every x in 0..page.width, y in 0..page.height {
+    result.pixel(x, y) == any box in drawn { box.bar.covers(x, y) }
+  }
+
   var boxed = Bitmap(page.width, page.height)
-  for box in boxes { boxed.paint_all(box.runs(page.width, page.height), true) }
+  for at, box in drawn {
+    invariant every x in 0..page.width, y in 0..page.height {
+      boxed.pixel(x, y) == any earlier in drawn[..at] { earlier.bar.covers(x, y) }
+    }
+
+    boxed.paint_all(box.bar.runs(page.width, page.height), true)
+  }
+
   boxed
 }
 
 // Whether a word covers some of a neighbor. The word has to cover some of the page.
 pub fn is_under(word: Bar, page: Bitmap, boxed: Bitmap, letter: LetterSize) -> Bool {
+  require boxed.width == page.width, boxed.height == page.height
+  claim result == covers_one(word, page, boxed, letter)
+
   // Any mark that this crop cuts short is still too large for a letter.
   whole = Rect { left: 0, top: 0, right: page.width, bottom: page.height }
   area = word.bounds().grown(letter + 1).intersection(whole)
   left = area.left - area.left % 64
-  var ink = page.crop(left, area.top, area.right - left, area.height())
+  ink = page.crop(left, area.top, area.right - left, area.height())
   boxed_here = boxed.crop(left, area.top, ink.width, ink.height)
+  local = word.on_crop(left, area.top)
+  prove every x in 0..page.width, y in 0..page.height {
+    if word.covers(x, y) { marks.has_room(ink, page, left, area.top, letter + 1, x, y) }
+  } by {
+    geometry.inside_bounds(word, x, y)
+  }
 
-  var is_found = false
-  marks.lift(edit ink, word.on_crop(left, area.top).runs(ink.width, ink.height), mark => {
-    if is_neighbor(mark, boxed_here, letter) { is_found = true }
-  })
-
-  is_found
+  proof same_on_crop(word, page, boxed, local, ink, boxed_here, letter)
+  is_under_on_copy(local, ink, boxed_here, letter)
 }
 
-// Dots and specks don't count.
+fn is_under_on_copy(word: Bar, take ink: Bitmap, boxed: Bitmap, letter: LetterSize) -> Bool {
+  require boxed.width == ink.width, boxed.height == ink.height
+  claim result == covers_one(word, old ink, boxed, letter)
+
+  spec scan = ink
+  var mark = List<Run>()
+  covered = word.runs(ink.width, ink.height)
+  for at, run in covered {
+    // No ink is left in the word at the end, so if its neighbors are all still there, it has none.
+    invariant marks.is_white(covered[..at], ink)
+    invariant keeps_neighbors(scan, ink, boxed, letter)
+
+    var rest = copy run
+    loop {
+      invariant marks.is_white(covered[..at], ink)
+      invariant keeps_neighbors(scan, ink, boxed, letter)
+      invariant rest.y == run.y and rest.to == run.to and run.from <= rest.from <= rest.to
+      invariant every x in run.from..rest.from { not ink.pixel(x, run.y) }
+
+      spec before = ink
+      if not marks.lift_next(edit ink, edit rest, edit mark) { break }
+      proof marks.lifts_whole(mark, scan, before, ink)
+      if is_neighbor(mark, boxed, letter) {
+        prove bitmap.in_runs(covered, rest.from, rest.y)
+        prove is_covered_neighbor(mark, word, scan, boxed, letter)
+        return true
+      }
+
+      proof still_keeps_neighbors(scan, before, ink, mark, boxed, letter)
+    }
+  }
+
+  proof none_is_left(word, scan, ink, covered, boxed, letter)
+  false
+}
+
 fn is_neighbor(mark: [Run], boxed: Bitmap, letter: LetterSize) -> Bool {
+  claim result == counts_as_neighbor(mark, boxed, letter)
+
   bounds = marks.bounds(mark)
-  letter / 4 < max(bounds.width(), bounds.height()) <= letter
-    and mark.all(run => boxed.find(run, true) == run.to)
+  side = max(bounds.width(), bounds.height())
+  prove marks.fits_in(mark, letter) == (side <= letter)
+  prove marks.fits_in(mark, letter / 4) == (side <= letter / 4)
+  letter / 4 < side <= letter and mark.all(run => boxed.find(run, true) == run.to)
 }

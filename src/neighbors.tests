@@ -16,6 +16,7 @@ test "a mark that a word covers only the tip of is measured whole, and so are th
       == (length == letter / 4 + 1 or length == letter)
 
     far_end = pictures.bar_at(middle + dx * (length - 1), middle + dy * (length - 1), 1, 1)
-    expect not is_under(word, page, boxed_pixels(page, [far_end]), letter)
+    box = DrawnBox { line: 2, page: 1, bar: far_end, angle: 0, code: "A" }
+    expect not is_under(word, page, boxed_pixels(page, [box]), letter)
   }
 }

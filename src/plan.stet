@@ -121,11 +121,22 @@ spec fn Style.steps_for(self, word: Rect) -> Int {
   (word.right - word.left + 2 * @margin).ceil_div(@length_step)
 }
 
+spec fn is_over_neighbor(scan: Bitmap, boxed: Bitmap, box: DrawnBox, style: Style) -> Bool {
+  word = Bar { ..box.bar, cells: word_at(scan, box, style) }
+  neighbors.covers_one(word, scan, boxed, style.letter_size)
+}
+
 // The box has to cover some of the page. `boxed` is black wherever the page has a box.
 fn plan(scan: Bitmap, boxed: Bitmap, box: DrawnBox, style: Style) -> Redaction {
+  proved require boxed.width == scan.width and boxed.height == scan.height
+  proved require every x in 0..scan.width, y in 0..scan.height {
+    if box.bar.covers(x, y) { boxed.pixel(x, y) }
+  }
+
   claim result.is_for(box, scan, style)
   claim result.is_rounded(word_at(scan, box, style), scan, style)
   claim result.blackout == blackout_for(scan, box, style)
+  claim result.notes.has(:covers_neighbor) == is_over_neighbor(scan, boxed, box, style)
 
   findings = follow.follow(scan, box.bar, style.letter_size)
   whole = Bar { ..box.bar, cells: style.cells_for(findings.cells, box.code) }
@@ -137,6 +148,7 @@ fn plan(scan: Bitmap, boxed: Bitmap, box: DrawnBox, style: Style) -> Redaction {
   if findings.meets_solid { notes.push(:solid_black) }
   if findings.meets_shading { notes.push(:shading) }
   if not findings.has_ink { notes.push(:no_ink) }
+  proof neighbors.none_in_box(box.bar, scan, boxed, style.letter_size)
   if findings.cells != box.bar.cells {
     word = Bar { ..box.bar, cells: findings.cells }
     if neighbors.is_under(word, scan, boxed, style.letter_size) { notes.push(:covers_neighbor) }
@@ -187,6 +199,16 @@ pub fn redact(edit page: Bitmap, drawn: [DrawnBox], style: Style) -> List<Redact
       and result[at].blackout == blackout_for(old page, box, style)
   }
 
+  // A blackout has `covers_neighbor` exactly when its word covers some of a neighbor.
+  claim every at, box in drawn {
+    result[at].notes.has(:covers_neighbor)
+      == is_over_neighbor(old page, neighbors.boxed_pixels(old page, drawn), box, style)
+  }
+
+  claim every redaction in result {
+    if redaction.notes.has(:covers_neighbor) { redaction.needs_check() }
+  }
+
   // Pixels outside the blackouts that it reports never change.
   claim every x in 0..page.width, y in 0..page.height {
     page.pixel(x, y) == (old page).pixel(x, y)
@@ -200,7 +222,7 @@ pub fn redact(edit page: Bitmap, drawn: [DrawnBox], style: Style) -> List<Redact
     }
   }
 
-  boxed = neighbors.boxed_pixels(page, drawn.map(box => box.bar))
+  boxed = neighbors.boxed_pixels(page, drawn)
   redactions = drawn.map(box => plan(page, boxed, box, style))
   burn.burn(edit page, redactions.map(redaction => redaction.blackout))
   redactions.map(redaction => with_code_checked(redaction, page, style))
@@ -212,6 +234,7 @@ spec fn blackouts_of(redactions: [Redaction]) -> [Blackout] {
 
 fn with_code_checked(take redaction: Redaction, page: Bitmap, style: Style) -> Redaction {
   claim result.box == old redaction.box and result.blackout == old redaction.blackout
+  claim result.notes.has(:covers_neighbor) == (old redaction.notes).has(:covers_neighbor)
 
   if not redaction.blackout.is_legible(page, style.smallest_dot()) {
     redaction.notes.insert(0, :code_unreadable)

@@ -1,12 +1,6 @@
 // Shows that following the ink covers each letter-sized mark that a box touches.
 part of follow
 
-spec fn is_white(runs: [Run], ink: Bitmap) -> Bool {
-  every x in 0..ink.width, y in 0..ink.height {
-    if bitmap.in_runs(runs, x, y) { not ink.pixel(x, y) }
-  }
-}
-
 // Whether each letter that the box touches is either covered already, or still whole in the ink.
 spec fn is_on_course(scan: Bitmap, ink: Bitmap, box: Bar, letter: Int, cells: Rect) -> Bool {
   marks.is_part_of(ink, scan) and cells.holds(box.cells) and every mark: List<Run> {
@@ -49,7 +43,7 @@ proof fn none_is_left(
   letter: Int,
   cells: Rect,
 ) {
-  require is_on_course(scan, ink, box, letter, cells), is_white(touched, ink)
+  require is_on_course(scan, ink, box, letter, cells), marks.is_white(touched, ink)
   require every x in 0..scan.width, y in 0..scan.height {
     bitmap.in_runs(touched, x, y) == box.covers(x, y)
   }

@@ -10,6 +10,12 @@ pub spec fn is_part_of(ink: Bitmap, more: Bitmap) -> Bool {
     }
 }
 
+pub spec fn is_white(runs: [Run], ink: Bitmap) -> Bool {
+  every x in 0..ink.width, y in 0..ink.height {
+    if bitmap.in_runs(runs, x, y) { not ink.pixel(x, y) }
+  }
+}
+
 spec fn is_clear_beside(run: Run, y: Int, ink: Bitmap) -> Bool {
   every x in run.from - 1..run.to + 1 { not ink.pixel(x, y) }
 }
@@ -213,14 +219,10 @@ pub proof fn on_crop(
   claim is_mark(there, part)
     and fits_in(there, size)
     and is_moved(there, part, mark, page, left, top)
+    and is_shifted(there, part, mark, left, top)
 
   stays_near(mark, page, size, at_x, at_y)
-  prove every at in 0..mark.size {
-    there[at].y == mark[at].y - top
-      and there[at].from == mark[at].from - left
-      and there[at].to == mark[at].to - left
-  }
-
+  prove is_shifted(there, part, mark, left, top)
   prove every x in 0..part.width, y in 0..part.height {
     bitmap.in_runs(there, x, y) == bitmap.in_runs(mark, left + x, top + y)
   }
@@ -235,5 +237,94 @@ proof fn stays_near(mark: [Run], page: Bitmap, size: Int, x: Int, y: Int) {
     max(x - size, 0) <= run.from
       and run.to <= min(x + size, page.width)
       and max(y - size, 0) <= run.y < min(y + size, page.height)
+  }
+}
+
+// Whether `there` is on a crop that starts at (left, top), and has the mark's runs, in order.
+pub spec fn is_shifted(there: [Run], part: Bitmap, mark: [Run], left: Int, top: Int) -> Bool {
+  there.size == mark.size and every at in 0..mark.size {
+    there[at].y == mark[at].y - top
+      and there[at].from == mark[at].from - left
+      and there[at].to == mark[at].to - left
+      and 0 <= there[at].y < part.height
+      and 0 <= there[at].from
+      and there[at].to <= part.width
+  }
+}
+
+pub proof fn same_when_shifted(
+  there: [Run],
+  part: Bitmap,
+  mark: [Run],
+  left: Int,
+  top: Int,
+  size: Int,
+) {
+  require is_shifted(there, part, mark, left, top)
+  claim fits_in(there, size) == fits_in(mark, size)
+  claim every x in 0..part.width, y in 0..part.height {
+    bitmap.in_runs(there, x, y) == bitmap.in_runs(mark, left + x, top + y)
+  }
+}
+
+// A small mark on a crop is whole on the page too, if the crop has a pixel to spare around it.
+pub proof fn off_crop(
+  there: [Run],
+  part: Bitmap,
+  page: Bitmap,
+  left: Int,
+  top: Int,
+  size: Int,
+  at_x: Int,
+  at_y: Int,
+) {
+  require is_mark(there, part), fits_in(there, size), bitmap.in_runs(there, at_x, at_y)
+  require is_crop(part, page, left, top),
+    has_room(part, page, left, top, size + 1, left + at_x, top + at_y)
+
+  spec mark = moved(there, -left, -top)
+  claim is_mark(mark, page) and is_shifted(there, part, mark, left, top)
+
+  stays_near(there, part, size, at_x, at_y)
+  prove is_shifted(there, part, mark, left, top)
+  same_when_shifted(there, part, mark, left, top, size)
+  prove every at in 0..mark.size, x in mark[at].from..mark[at].to { page.pixel(x, mark[at].y) } by {
+    prove part.pixel(x - left, there[at].y)
+  }
+
+  prove is_black(mark, page)
+  prove is_joined(mark)
+  prove every at in 0..mark.size, x in mark[at].from - 1..mark[at].to + 1, y in mark[at].y - 1
+      ..mark[at].y + 2 {
+    if page.pixel(x, y) { bitmap.in_runs(mark, x, y) }
+  } by {
+    prove 0 <= x - left < part.width and 0 <= y - top < part.height
+    prove part.pixel(x - left, y - top)
+    prove bitmap.in_runs(there, x - left, y - top)
+  }
+
+  prove is_whole(mark, page)
+}
+
+// Whether the ink has each of the scan's marks either whole or not at all.
+pub spec fn has_whole_marks_of(ink: Bitmap, scan: Bitmap) -> Bool {
+  is_part_of(ink, scan) and every x in 0..ink.width, y in 0..ink.height {
+    every near_x in x - 1..x + 2, near_y in y - 1..y + 2 {
+      if ink.pixel(x, y) and scan.pixel(near_x, near_y) { ink.pixel(near_x, near_y) }
+    }
+  }
+}
+
+// So a mark that's lifted after others is still one of the scan's.
+pub proof fn lifts_whole(lifted: [Run], scan: Bitmap, before: Bitmap, after: Bitmap) {
+  require has_whole_marks_of(before, scan),
+    is_mark(lifted, before),
+    is_erased(lifted, before, after)
+  claim is_mark(lifted, scan) and has_whole_marks_of(after, scan)
+
+  prove every run in lifted, x in run.from - 1..run.to + 1, y in run.y - 1..run.y + 2 {
+    if scan.pixel(x, y) { before.pixel(x, y) }
+  } by {
+    prove before.pixel(min(max(x, run.from), run.to - 1), run.y)
   }
 }

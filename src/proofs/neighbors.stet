@@ -1,0 +1,156 @@
+// Shows that the search under a word finds a neighbor just when there is one.
+part of neighbors
+
+// Whether only whole marks have been lifted from the scan, and none of them was a neighbor.
+spec fn keeps_neighbors(scan: Bitmap, ink: Bitmap, boxed: Bitmap, letter: Int) -> Bool {
+  marks.has_whole_marks_of(ink, scan) and every mark: List<Run> {
+    if marks.is_mark(mark, scan) and counts_as_neighbor(mark, boxed, letter) {
+      marks.is_mark(mark, ink)
+    }
+  }
+}
+
+proof fn still_keeps_neighbors(
+  scan: Bitmap,
+  before: Bitmap,
+  after: Bitmap,
+  lifted: [Run],
+  boxed: Bitmap,
+  letter: Int,
+) {
+  require keeps_neighbors(scan, before, boxed, letter), marks.has_whole_marks_of(after, scan)
+  require marks.is_mark(lifted, before), marks.is_erased(lifted, before, after)
+  require not counts_as_neighbor(lifted, boxed, letter)
+  claim keeps_neighbors(scan, after, boxed, letter)
+
+  prove every mark: List<Run> {
+    if marks.is_mark(mark, before) and counts_as_neighbor(mark, boxed, letter) {
+      marks.is_mark(mark, after)
+    }
+  } by {
+    marks.all_or_none(mark, lifted, before, after)
+    if marks.is_within(lifted, mark) and marks.is_within(mark, lifted) {
+      marks.part_fits(lifted, mark, before, letter)
+      if marks.fits_in(lifted, letter / 4) { marks.part_fits(mark, lifted, before, letter / 4) }
+      prove counts_as_neighbor(lifted, boxed, letter)
+    }
+  }
+}
+
+proof fn none_is_left(
+  word: Bar,
+  scan: Bitmap,
+  ink: Bitmap,
+  covered: [Run],
+  boxed: Bitmap,
+  letter: Int,
+) {
+  require keeps_neighbors(scan, ink, boxed, letter), marks.is_white(covered, ink)
+  require every x in 0..scan.width, y in 0..scan.height {
+    bitmap.in_runs(covered, x, y) == word.covers(x, y)
+  }
+
+  claim not covers_one(word, scan, boxed, letter)
+}
+
+// A box touches every mark that it covers some of, so a word that's just its box has no neighbor.
+pub proof fn none_in_box(box: Bar, page: Bitmap, boxed: Bitmap, letter: Int) {
+  require boxed.width == page.width, boxed.height == page.height
+  require every x in 0..page.width, y in 0..page.height {
+    if box.covers(x, y) { boxed.pixel(x, y) }
+  }
+
+  claim not covers_one(box, page, boxed, letter)
+}
+
+// A word has the same neighbors under it on a crop, if that goes past it by more than a letter.
+proof fn same_on_crop(
+  word: Bar,
+  page: Bitmap,
+  boxed: Bitmap,
+  local: Bar,
+  ink: Bitmap,
+  boxed_here: Bitmap,
+  letter: LetterSize,
+) {
+  spec left = word.frame.x - local.frame.x
+  spec top = word.frame.y - local.frame.y
+
+  require geometry.is_same_shape(word, local)
+  require marks.is_crop(ink, page, left, top), marks.is_crop(boxed_here, boxed, left, top)
+  require boxed_here.width == ink.width, boxed_here.height == ink.height
+  require every x in 0..page.width, y in 0..page.height {
+    if word.covers(x, y) { marks.has_room(ink, page, left, top, letter + 1, x, y) }
+  }
+
+  claim covers_one(word, page, boxed, letter) == covers_one(local, ink, boxed_here, letter)
+
+  prove every mark: List<Run> {
+    if is_covered_neighbor(mark, word, page, boxed, letter) {
+      covers_one(local, ink, boxed_here, letter)
+    }
+  } by {
+    there = marks.moved(mark, left, top)
+    prove every x in 0..page.width, y in 0..page.height {
+      if bitmap.in_runs(mark, x, y) and word.covers(x, y) {
+        is_covered_neighbor(there, local, ink, boxed_here, letter)
+      }
+    } by {
+      prove marks.has_room(ink, page, left, top, letter + 1, x, y)
+      prove marks.has_room(ink, page, left, top, letter, x, y)
+      marks.on_crop(mark, page, ink, left, top, letter, x, y)
+      counts_alike(mark, boxed, there, boxed_here, left, top, letter)
+      geometry.moves_along(word, local, x, y)
+      prove bitmap.in_runs(there, x - left, y - top)
+    }
+  }
+
+  prove every there: List<Run> {
+    if is_covered_neighbor(there, local, ink, boxed_here, letter) {
+      covers_one(word, page, boxed, letter)
+    }
+  } by {
+    mark = marks.moved(there, -left, -top)
+    prove every x in 0..ink.width, y in 0..ink.height {
+      if bitmap.in_runs(there, x, y) and local.covers(x, y) {
+        is_covered_neighbor(mark, word, page, boxed, letter)
+      }
+    } by {
+      geometry.moves_along(word, local, left + x, top + y)
+      prove word.covers(left + x, top + y)
+      marks.off_crop(there, ink, page, left, top, letter, x, y)
+      counts_alike(mark, boxed, there, boxed_here, left, top, letter)
+      prove bitmap.in_runs(mark, left + x, top + y)
+    }
+  }
+}
+
+proof fn counts_alike(
+  mark: [Run],
+  boxed: Bitmap,
+  there: [Run],
+  boxed_here: Bitmap,
+  left: Int,
+  top: Int,
+  letter: Int,
+) {
+  require marks.is_shifted(there, boxed_here, mark, left, top),
+    marks.is_crop(boxed_here, boxed, left, top)
+  claim counts_as_neighbor(mark, boxed, letter) == counts_as_neighbor(there, boxed_here, letter)
+
+  marks.same_when_shifted(there, boxed_here, mark, left, top, letter)
+  marks.same_when_shifted(there, boxed_here, mark, left, top, letter / 4)
+  prove every x in 0..boxed.width, y in 0..boxed.height {
+    if bitmap.in_runs(mark, x, y) {
+      bitmap.in_runs(there, x - left, y - top)
+        and boxed.pixel(x, y) == boxed_here.pixel(x - left, y - top)
+    }
+  }
+
+  prove every x in 0..boxed_here.width, y in 0..boxed_here.height {
+    if bitmap.in_runs(there, x, y) {
+      bitmap.in_runs(mark, left + x, top + y)
+        and boxed.pixel(left + x, top + y) == boxed_here.pixel(x, y)
+    }
+  }
+}
