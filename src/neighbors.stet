@@ -85,14 +85,15 @@ fn is_under_on_copy(word: Bar, take ink: Bitmap, boxed: Bitmap, letter: LetterSi
   var mark = List<Run>()
   covered = word.runs(ink.width, ink.height)
   for at, run in covered {
-    // No ink is left in the word at the end, so if its neighbors are all still there, it has none.
+    // No ink is left in the word at the end, so any neighbor under it would have been lifted.
     invariant marks.is_white(covered[..at], ink)
+
+    // Only marks that aren't neighbors are lifted without ending the search.
     invariant keeps_neighbors(scan, ink, boxed, letter)
 
     var rest = copy run
     loop {
       invariant marks.is_white(covered[..at], ink)
-      invariant keeps_neighbors(scan, ink, boxed, letter)
       invariant rest.y == run.y and rest.to == run.to and run.from <= rest.from <= rest.to
       invariant every x in run.from..rest.from { not ink.pixel(x, run.y) }
 
@@ -101,7 +102,6 @@ fn is_under_on_copy(word: Bar, take ink: Bitmap, boxed: Bitmap, letter: LetterSi
       proof marks.lifts_whole(mark, scan, before, ink)
       if is_neighbor(mark, boxed, letter) {
         prove bitmap.in_runs(covered, rest.from, rest.y)
-        prove is_covered_neighbor(mark, word, scan, boxed, letter)
         return true
       }
 
@@ -117,8 +117,6 @@ fn is_neighbor(mark: [Run], boxed: Bitmap, letter: LetterSize) -> Bool {
   claim result == counts_as_neighbor(mark, boxed, letter)
 
   bounds = marks.bounds(mark)
-  side = max(bounds.width(), bounds.height())
-  prove marks.fits_in(mark, letter) == (side <= letter)
-  prove marks.fits_in(mark, letter / 4) == (side <= letter / 4)
-  letter / 4 < side <= letter and mark.all(run => boxed.find(run, true) == run.to)
+  letter / 4 < max(bounds.width(), bounds.height()) <= letter
+    and mark.all(run => boxed.find(run, true) == run.to)
 }

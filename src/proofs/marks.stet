@@ -227,7 +227,6 @@ pub proof fn on_crop(
     bitmap.in_runs(there, x, y) == bitmap.in_runs(mark, left + x, top + y)
   }
 
-  prove is_black(there, part)
   prove is_whole(there, part)
 }
 
@@ -286,24 +285,14 @@ pub proof fn off_crop(
   claim is_mark(mark, page) and is_shifted(there, part, mark, left, top)
 
   stays_near(there, part, size, at_x, at_y)
-  prove is_shifted(there, part, mark, left, top)
   same_when_shifted(there, part, mark, left, top, size)
-  prove every at in 0..mark.size, x in mark[at].from..mark[at].to { page.pixel(x, mark[at].y) } by {
-    prove part.pixel(x - left, there[at].y)
-  }
+  prove every at in 0..mark.size, x in mark[at].from..mark[at].to { page.pixel(x, mark[at].y) }
 
-  prove is_black(mark, page)
-  prove is_joined(mark)
-  prove every at in 0..mark.size, x in mark[at].from - 1..mark[at].to + 1, y in mark[at].y - 1
-      ..mark[at].y + 2 {
+  prove every run in mark, x in run.from - 1..run.to + 1, y in run.y - 1..run.y + 2 {
     if page.pixel(x, y) { bitmap.in_runs(mark, x, y) }
   } by {
     prove 0 <= x - left < part.width and 0 <= y - top < part.height
-    prove part.pixel(x - left, y - top)
-    prove bitmap.in_runs(there, x - left, y - top)
   }
-
-  prove is_whole(mark, page)
 }
 
 // Whether the ink has each of the scan's marks either whole or not at all.

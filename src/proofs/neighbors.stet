@@ -31,8 +31,6 @@ proof fn still_keeps_neighbors(
     marks.all_or_none(mark, lifted, before, after)
     if marks.is_within(lifted, mark) and marks.is_within(mark, lifted) {
       marks.part_fits(lifted, mark, before, letter)
-      if marks.fits_in(lifted, letter / 4) { marks.part_fits(mark, lifted, before, letter / 4) }
-      prove counts_as_neighbor(lifted, boxed, letter)
     }
   }
 }
@@ -117,7 +115,6 @@ proof fn same_on_crop(
       }
     } by {
       geometry.moves_along(word, local, left + x, top + y)
-      prove word.covers(left + x, top + y)
       marks.off_crop(there, ink, page, left, top, letter, x, y)
       counts_alike(mark, boxed, there, boxed_here, left, top, letter)
       prove bitmap.in_runs(mark, left + x, top + y)
@@ -137,20 +134,4 @@ proof fn counts_alike(
   require marks.is_shifted(there, boxed_here, mark, left, top),
     marks.is_crop(boxed_here, boxed, left, top)
   claim counts_as_neighbor(mark, boxed, letter) == counts_as_neighbor(there, boxed_here, letter)
-
-  marks.same_when_shifted(there, boxed_here, mark, left, top, letter)
-  marks.same_when_shifted(there, boxed_here, mark, left, top, letter / 4)
-  prove every x in 0..boxed.width, y in 0..boxed.height {
-    if bitmap.in_runs(mark, x, y) {
-      bitmap.in_runs(there, x - left, y - top)
-        and boxed.pixel(x, y) == boxed_here.pixel(x - left, y - top)
-    }
-  }
-
-  prove every x in 0..boxed_here.width, y in 0..boxed_here.height {
-    if bitmap.in_runs(there, x, y) {
-      bitmap.in_runs(mark, left + x, top + y)
-        and boxed.pixel(left + x, top + y) == boxed_here.pixel(x, y)
-    }
-  }
 }
