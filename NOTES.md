@@ -1,40 +1,15 @@
 # Notes
 
-## Open questions
-- **Which file formats?** The spec names none. Pages are read and written as PBM, the plain one-bit
-  format that scanning and PDF tools convert to and from, and boxes come in a CSV file.
-- **How large is a letter, and how long is a rule?** A PBM has no resolution, so the clerk gives a
-  letter's size in pixels. A rule is ink that spans twice that size, across or down, in a straight
-  line, or one that's a little bowed. A shorter line counts as ordinary ink, even if it's the divider
-  of a table with one row.
-- **Is a piece of a broken rule a letter or a rule?** The spec has letter-sized marks covered whole and
-  rules left alone, and such a piece is both. It's covered, as is any piece under twice a letter's
-  size, or a faint rule with no unbroken core. That can enlarge a bar by up to a letter's size, over
-  public text, and the clerk is asked to check it if it covers a neighbor. The alternative is to bridge
-  small gaps, which could take a dash or a tall l for a rule.
-- **Should a bar grow over letters in dense shading?** They can't be told from the shading, so it
-  doesn't, and the clerk is asked to check it. `--margin` covers them. The alternative is to add a
-  letter's size on every side there, which would hide the neighboring words.
-- **May a rule's ragged edge enlarge a bar that has oversized ink to follow too?** It does, against
-  rule 4, and the clerk is asked to check it. A bump looks just like the stem of a letter that lies
-  along the rule, so ignoring bumps there would leave parts of some letters showing.
-- **What of ink that is neither,** such as a signature or letters that have run together? Hiding too
-  little is the worse mistake, so it's covered to one letter's size from the box, and the clerk is
-  asked to check it if it goes on.
-- **What if a bar is too small for its code?** It's made taller, and longer at its far end, although
-  that may cover public text. The sheet says so.
-- **Which length is rounded?** That of the box with the letters that it clips, and both margins. So
-  with `--round 100 --margin 5`, lengths up to 90 look alike, as do those from 91 to 190. A word
-  starts where its box does, or at a clipped letter before that.
-- **What if bars overlap?** All codes are printed after all bars, so a pixel there depends on each bar
-  that covers it, and on their codes. Codes that collide are reported for checking.
-
 ## Rules that must always hold
 1. Nothing of the scan survives under a blackout: each pixel there depends only on the bar and its
    code.
 2. Pixels outside the reported blackouts never change.
 3. A blackout covers all of its box, and the whole of each letter-sized mark that the box touches.
-4. A long table rule never enlarges a blackout.
+4. A long table rule never enlarges a blackout, with two exceptions:
+   - A rule that's broken, or that wavers more than the rules below allow, is followed as ordinary ink
+     there. That can enlarge a bar by up to a letter's size, across or down the page.
+   - A rule's ragged edge may enlarge a bar that has oversized ink to follow too, such as a letter
+     that's joined to a rule. That blackout is always sent for checking.
 5. With rounding, words that start at the same place and round to the same length get bars of the
    same length, in the same place.
 6. No box is ever skipped. Either every box is burned, or no pages are written.
@@ -42,6 +17,14 @@
    of a neighbor. README.md defines both.
 
 ## Other rules
+- Pages are read and written as PBM, and boxes come in a CSV file.
+- A PBM has no resolution, so the clerk gives a letter's size in pixels.
+- A rule is ink that spans twice that size, across or down, in a straight line, or one that's a little
+  bowed. A shorter line counts as ordinary ink, even if it's the divider of a table with one row.
+- A piece of a broken rule that's under twice a letter's size is covered, since it can't be told from a
+  letter. So is a faint or wavering rule with no straight, unbroken core. Gaps are never bridged.
+- Oversized ink that isn't a rule, such as a signature or letters that have run together, is covered to
+  one letter's size from the box, and the clerk is asked to check it if it goes on.
 - A box touches a mark if it covers one of its pixels. Pixels that meet at a corner are one mark.
 - Only ink that the box touches is followed, and not ink that the enlarged bar goes on to touch.
 - `covers_neighbor` changes no bar. A blackout has it at most once, just before `over_ink`.
@@ -51,20 +34,29 @@
   the box, since the box may have touched a stroke of it that lies along the rule.
 - Bumps that stick out up to two pixels more are the rule's ragged edge, unless they lead to a letter
   or the box has other ink to follow there. They don't enlarge a bar, but the clerk is asked to check
-  those that a box touches. That's one pixel at letter sizes under 64, and none under 32.
+  those that a box touches. That's one pixel at letter sizes under 64, and none under 32. An edge with
+  larger bumps counts as wavering.
 - Solid black and dense shading count as rules, and the clerk is asked to check both. Rules count as
   shading where they fill a band more than about a quarter of a letter wide, with gaps of up to an
   eighth of a letter.
+- A bar doesn't grow over letters in dense shading. The check is enough, and `--margin` covers them.
 - The clerk is also asked to check a box that touches no ink, and a code that the page's edge cuts
   or shrinks.
+- A bar that's too small for its code is made taller, and longer at its far end, although that may
+  cover public text. The sheet says so.
+- The length that's rounded is the word's with both margins. So with `--round 100 --margin 5`, lengths
+  up to 90 look alike, as do those from 91 to 190. A word starts where its box does, or at a clipped
+  letter before that.
 - Rounding leaves a bar's height alone, so that still shows whether a word has tall letters or tails.
+- All codes are printed after all bars, so where bars overlap, a pixel depends on each bar that covers
+  it, and on their codes. Codes that collide are reported for checking.
 - A bar stops at the page's edge, even if its length is then not a round one.
 - A code is as large as fits, up to letters 56 pixels tall. Room is made for letters 14 pixels tall at
   the default letter size, and that scales with it.
 - The run is refused if there are no boxes, or a box is wholly off its page or names a missing page.
 - All seven columns of the boxes are required, in any order, and other columns are ignored.
 - The boxes are refused if a row's cells of several lines have six commas or more, since that's how a
-  box looks between two stray quotes.
+  box looks between two stray quotes. That includes a real remark.
 - A page's side or a box's is at most 100,000 pixels, an angle has at most six decimal places, and a
   code at most 200 bytes.
 - A scan's comments, and the bits that pad its rows, are never written out.
