@@ -1,5 +1,9 @@
 # Notes
 
+## Open questions
+- What should happen to a part of over 10,000,000,000 bytes? A PDF's table of objects has ten digits
+  for a position, so it wouldn't be valid. For now a new part starts there, even without `--max-bytes`.
+
 ## Rules that must always hold
 1. Nothing of the scan survives under a blackout: each pixel there depends only on the bar and its
    code.
@@ -15,10 +19,16 @@
 6. No box is ever skipped. Either every box is burned, or no pages are written.
 7. A blackout has the note `covers_neighbor`, and so needs checking, exactly when its word covers some
    of a neighbor. README.md defines both.
+8. The parts in filing/, in order, show every page exactly once, pixel for pixel as in pages/, and none
+   is larger than `--max-bytes`.
+9. The filing gives away nothing that's hidden. Two runs with the same options, burned pages and count
+   of each code on each page write the same bytes in filing/, whatever was under the bars and however
+   the boxes were drawn.
+10. `--pdf` changes no page or bar.
 
 ## Other rules
 - Pages are read and written as PBM, and boxes come in a CSV file.
-- A PBM has no resolution, so the clerk gives a letter's size in pixels.
+- A PBM has no resolution, so the clerk gives one for all of the scans. A letter's size is in pixels.
 - A rule is ink that spans twice that size, across or down, in a straight line, or one that's a little
   bowed. A shorter line counts as ordinary ink, even if it's the divider of a table with one row.
 - A piece of a broken rule that's under twice a letter's size is covered, since it can't be told from a
@@ -52,7 +62,7 @@
   it, and on their codes. Codes that collide are reported for checking.
 - A bar stops at the page's edge, even if its length is then not a round one.
 - A code is as large as fits, up to letters 56 pixels tall. Room is made for letters 14 pixels tall at
-  the default letter size, and that scales with it.
+  letter size 64, and that scales with it.
 - The run is refused if there are no boxes, or a box is wholly off its page or names a missing page.
 - All seven columns of the boxes are required, in any order, and other columns are ignored.
 - The boxes are refused if a row's cells of several lines have six commas or more, since that's how a
@@ -61,5 +71,11 @@
   code at most 200 bytes.
 - A scan's comments, and the bits that pad its rows, are never written out.
 - In blackouts.csv, a code that a spreadsheet would run as a formula has a ' before it.
-- A page's file has at least four digits in its name, so past 9,999 pages, sort the names as numbers.
+- A page's file or a part's has at least four digits in its name, so past 9,999, sort the names as
+  numbers.
+- A part is never larger than its files in pages/, plus 1%, plus 1,000 bytes a page.
+- A PDF page's sides are rounded down to a ten-thousandth of a point. Exactly 200 inches is allowed,
+  and no page is too small.
+- The index is sorted by each code as the clerk gave it, without any ' that's put before it. The index
+  doesn't count toward `--max-bytes`.
 - A run that's killed leaves a hidden folder, .partial-tree-of-NAME, until the next run into NAME.
