@@ -8,6 +8,7 @@ import ./bitmap { Bitmap, Side }
 import ./boxes { DrawnBox }
 import ./follow { LetterSize }
 import ./pbm
+import ./pdf { Dpi }
 import ./plan { Margin, Style }
 import ./png
 import ./report { PageReport }
@@ -20,7 +21,8 @@ data Options {
   scans: Scans,
   boxes: cli.File,  // a CSV file with the columns page, x, y, width, height, angle and code
   out: cli.File,  // the folder to make, which mustn't exist yet
-  letter_size: LetterSize = 64,  // the most pixels that a letter takes, across or down
+  dpi: Dpi = 300,  // the scans' resolution
+  letter_size: LetterSize?,  // the most pixels that a letter takes, across or down: 64 at 300 dpi
   margin: Margin = 0,  // pixels to add on every side of each bar
   round: Side = 1,  // lengthen each bar to a multiple of this many pixels
 }
@@ -29,6 +31,17 @@ type Scans = List<cli.File> where it.size > 0
 
 Options is cli.Cli {
   scans as "SCAN", boxes as "-b --boxes FILE", out as "-o --out FOLDER"
+}
+
+fn Options.chosen_letter_size(self) -> LetterSize {
+  // One that's given wins. Otherwise it's the whole number that's nearest to 64 × dpi / 300.
+  claim if @letter_size is some(given) {
+    result == given
+  } else {
+    (300 * result - 64 * @dpi).abs() < 150
+  }
+
+  @letter_size else ((64 * @dpi + 150) / 300)
 }
 
 // Nothing is written but the folder, and nothing gets into that but what the claims below describe.
@@ -214,7 +227,7 @@ fn run(options: Options) -> List<PageReport> {
   claim before write_pages(_, _, to_burn, style) {
     last read_boxes returned listed
       and listed == to_burn
-      and style.letter_size == options.letter_size
+      and style.letter_size == options.chosen_letter_size()
       and style.margin == options.margin
       and style.length_step == options.round
   }
@@ -230,7 +243,7 @@ fn run(options: Options) -> List<PageReport> {
 
   drawn = read_boxes(options.boxes.path())
   style = Style {
-    letter_size: options.letter_size,
+    letter_size: options.chosen_letter_size(),
     margin: options.margin,
     length_step: options.round,
   }

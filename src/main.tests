@@ -324,3 +324,36 @@ test "a neighbor is found along a box that's turned" with scenarios {
     expect_notes([page], "1,24,16,16,14,90,A", "1 page, 1 blackout, 1 to check", [over_neighbor])
   })
 }
+
+// Runs on one file of scans, into out/.
+fn run_on(pages: [Bitmap], rows: Str, options: Str) -> CommandResult {
+  write_file("scan.pbm", pages.flat_map(page => pbm.encode(page)))
+  write_file("boxes.csv", "{heading}{rows}")
+  run_command("--boxes boxes.csv --out out {options} scan.pbm")
+}
+
+// The mark is 16 pixels long, so it counts as a letter at size 16 and not at 15.
+fn beside_long_mark() -> Bitmap { beside_word(43, 12, 16, 1) }
+
+test "the resolution sets the letter size, unless that's given" with scenarios {
+  (options, to_check) = each(
+    ("--dpi 72", 0),  // This gives 15.36,
+    ("--dpi 73", 1),  // and this 15.57.
+    ("--dpi 73 --letter-size 64", 0),
+    ("--letter-size 16 --dpi 2400", 1),
+    ("", 0),
+  )
+  scenarios.run(main, autostart: false, () => {
+    expect run_on([beside_long_mark()], "1,16,8,16,14,0,A", options)
+      == CommandResult { exit_code: to_check, stdout: "1 page, 1 blackout, {to_check} to check\n" }
+  })
+}
+
+test "a resolution is from 50 to 2400" with scenarios {
+  (dpi, is_valid) = each((49, false), (50, true), (2400, true), (2401, false))
+  with_boxes("2,20,20,200,40,3,B6", () => {
+    result = run_command("{command} --dpi {dpi}")
+    expect (result.exit_code == 2) == not is_valid
+      and result.stderr.contains("--dpi") == not is_valid
+  })
+}
