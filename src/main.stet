@@ -6,6 +6,7 @@ import io
 import system
 import ./bitmap { Bitmap, Side }
 import ./boxes { DrawnBox }
+import ./filing { Part, Place }
 import ./follow { LetterSize }
 import ./pbm
 import ./pdf { Dpi }
@@ -25,6 +26,7 @@ data Options {
   letter_size: LetterSize?,  // the most pixels that a letter takes, across or down: 64 at 300 dpi
   margin: Margin = 0,  // pixels to add on every side of each bar
   round: Side = 1,  // lengthen each bar to a multiple of this many pixels
+  pdf: Bool,  // also write the pages as PDF, in filing/
 }
 
 type Scans = List<cli.File> where it.size > 0
@@ -114,12 +116,23 @@ fn save_page(edit folder: TreeWriter, number: Int, page: Bitmap, has_picture: Bo
   if has_picture { save(edit folder, picture_name(number), png.encode(page)) }
 }
 
+fn save_part(edit folder: TreeWriter, part: Part) {
+  save(edit folder, report.part_name(part.number), part.file())
+}
+
+fn file_page(edit part: Part, number: Int, page: Bitmap) -> Place {
+  part.add(page) catch misfit { fail Refusal { message: "page {number} {misfit}" } }
+  part.last_place()
+}
+
+// `open_part` is the part that's being filled, or none if there's no filing.
 fn write_page(
   edit folder: TreeWriter,
   number: Int,
   edit page: Bitmap,
   drawn: [DrawnBox],
   style: Style,
+  edit open_part: Part?,
 ) -> PageReport {
   // The page is burned just as its report says, and it's only the burned page that's saved.
   claim if succeeds {
@@ -149,7 +162,8 @@ fn write_page(
 
   redactions = plan.redact(edit page, drawn, style)
   save_page(edit folder, number, page, has_picture: not drawn.is_empty())
-  PageReport { number, width: page.width, height: page.height, redactions }
+  place = if edit open_part is some(part) { file_page(edit part, number, page) } else { none }
+  PageReport { number, width: page.width, height: page.height, redactions, place }
 }
 
 fn write_pages(
@@ -157,6 +171,7 @@ fn write_pages(
   files: [cli.File],
   drawn: [DrawnBox],
   style: Style,
+  take open_part: Part?,
 ) -> List<PageReport> {
   // No box is skipped: each is burned into the page that it names.
   claim if succeeds {
@@ -171,10 +186,10 @@ fn write_pages(
     }
   }
 
-  claim never uses save except [write_page]
+  claim never uses save except [write_page, save_part]
 
   // Each page is burned as it was read, with its own boxes.
-  claim before write_page(_, number, scan, its_boxes, its_style) {
+  claim before write_page(_, number, scan, its_boxes, its_style, _) {
     last scans.read_page returned read
       and read == scan
       and scans.read_page.calls.size == number
@@ -188,13 +203,15 @@ fn write_pages(
     invariant number == pages.size + 1
     invariant every box in drawn { box.page > pages.size or lists(pages[box.page - 1], box) }
 
-    pages.push(write_page(edit folder, number, edit page, by_page.get(number) else [], style))
+    its_boxes = by_page.get(number) else []
+    pages.push(write_page(edit folder, number, edit page, its_boxes, style, edit open_part))
   })
 
   if drawn.first_where(box => box.page > page_count) is some(box) {
     fail box_refusal(box, "is for page {box.page}, but the last page is {page_count}")
   }
 
+  if open_part is some(part) { save_part(edit folder, part) }
   pages
 }
 
@@ -224,7 +241,7 @@ fn write_reports(edit folder: TreeWriter, pages: [PageReport]) {
 // The folder appears whole or not at all, so a run that stops can't leave pages that look finished.
 fn run(options: Options) -> List<PageReport> {
   // It burns the boxes that it read, in the style that was asked for.
-  claim before write_pages(_, _, to_burn, style) {
+  claim before write_pages(_, _, to_burn, style, _) {
     last read_boxes returned listed
       and listed == to_burn
       and style.letter_size == options.chosen_letter_size()
@@ -253,7 +270,9 @@ fn run(options: Options) -> List<PageReport> {
   file_trees.save_tree_with(options.out.path(), tree, (edit folder) => {
     folder.add_folder("pages")
     folder.add_folder("review")
-    pages = write_pages(edit folder, options.scans, drawn, style)
+    if options.pdf { folder.add_folder("filing") }
+    first_part = if options.pdf { Part.first(options.dpi) } else { none }
+    pages = write_pages(edit folder, options.scans, drawn, style, first_part)
     write_reports(edit folder, pages)
   })
 
@@ -273,5 +292,6 @@ fn main() -> u8 {
   }
 
   Console.print(report.summary(pages))
+  for line in report.part_lines(pages) { Console.print(line) }
   if report.count_to_check(pages) > 0 { 1 } else { 0 }
 }

@@ -6,6 +6,7 @@ import server/scenarios {
 }
 import ./burn
 import ./geometry { Bar, Degrees, Frame, Rect }
+import ./pdf_reader
 import ./pictures { SmallBox, drawn, noise }
 
 const heading = "page,x,y,width,height,angle,code\n"
@@ -355,5 +356,74 @@ test "a resolution is from 50 to 2400" with scenarios {
     result = run_command("{command} --dpi {dpi}")
     expect (result.exit_code == 2) == not is_valid
       and result.stderr.contains("--dpi") == not is_valid
+  })
+}
+
+fn part_file(number: Int) -> List<u8> {
+  read_file_bytes("out/filing/000{number}.pdf") else panic("the part was written")
+}
+
+fn expect_part(number: Int, page_numbers: [Int]) {
+  expect pdf_reader.pages_of(part_file(number)).map(page => page.pixels)
+    == page_numbers.map(page_number => written_page(page_number))
+}
+
+fn expect_nothing_written(result: CommandResult, message: Str) {
+  expect result == CommandResult { exit_code: 2, stderr: "redact: {message}\n" }
+  expect read_file_bytes("out/pages/0001.pbm") is none
+  expect read_file_bytes("out/filing/0001.pdf") is none
+}
+
+const letter_box = "1,16,8,16,18,0,A"
+
+fn two_letters() -> Bitmap { line_of_letters([18, 50]) }
+
+test "--pdf files the burned page" with scenarios {
+  scenarios.run(main, autostart: false, () => {
+    expect run_on([two_letters()], letter_box, "--pdf")
+      == CommandResult { stdout: "1 page, 1 blackout, 0 to check\nfiling/0001.pdf: page 1\n" }
+    expect_part(1, [1])
+    expect written_page(1) != two_letters()
+  })
+}
+
+// The second page has no boxes, and the last box on the third touches no ink.
+fn run_on_three_pages(options: Str) -> CommandResult {
+  var third = Bitmap(44, 52)
+  for top in [6, 30] { draw_letter(edit third, 4, top) }
+  rows = "3,2,2,16,18,0,B\n3,2,26,16,18,0,A\n{letter_box}\n3,24,2,16,18,0,A"
+  run_on([two_letters(), Bitmap(8, 8), third], rows, options)
+}
+
+test "every page is filed, even if a blackout needs checking" with scenarios {
+  scenarios.run(main, autostart: false, () => {
+    stdout = "3 pages, 4 blackouts, 1 to check\nfiling/0001.pdf: pages 1 to 3\n"
+    expect run_on_three_pages("--pdf") == CommandResult { exit_code: 1, stdout }
+    expect_part(1, [1, 2, 3])
+  })
+}
+
+test "a filed page's size comes from --dpi, whatever the letter size" with scenarios {
+  (options, width, height) = each(("", 15.36, 7.68), ("--dpi 73", 63.1232, 31.5616))
+  scenarios.run(main, autostart: false, () => {
+    expect run_on([beside_long_mark()], "1,16,8,16,14,0,A", "--pdf {options} --letter-size 64")
+      == CommandResult { stdout: "1 page, 1 blackout, 0 to check\nfiling/0001.pdf: page 1\n" }
+    page = pdf_reader.pages_of(part_file(1))[0]
+    expect page.width == width and page.height == height
+  })
+}
+
+test "a page over 200 inches is refused, but only with --pdf" with scenarios {
+  (fitting, too_long) =
+    each((Bitmap(10_000, 1), Bitmap(8, 10_001)), (Bitmap(8, 10_000), Bitmap(10_001, 1)))
+  pages = [two_letters(), fitting, too_long, too_long]
+  scenarios.run(main, autostart: false, () => {
+    expect_nothing_written(
+      run_on(pages, letter_box, "--pdf --dpi 50"),
+      "page 3 is over 200 inches across or down at 50 dpi, which PDF readers can't show",
+    )
+    expect run_on(pages, letter_box, "--dpi 50")
+      == CommandResult { stdout: "4 pages, 1 blackout, 0 to check\n" }
+    expect read_file_bytes("out/filing/0001.pdf") is none
   })
 }

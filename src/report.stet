@@ -1,12 +1,21 @@
 // Reports what was burned. A report has positions and codes, and nothing of what was hidden.
 import csv
 import ./bitmap { Side }
+import ./filing { Place }
 import ./plan { Redaction }
 
-pub data PageReport { number: Int, width: Side, height: Side, redactions: List<Redaction> }
+pub data PageReport {
+  number: Int,
+  width: Side,
+  height: Side,
+  redactions: List<Redaction>,
+  place: Place?,  // This is none if there's no filing.
+}
 
 // The name of a page's files, without the extension.
 pub fn file_stem(page_number: Int) -> Text { page_number.zero_pad(4) }
+
+pub fn part_name(number: Int) -> Text { "filing/{file_stem(number)}.pdf" }
 
 pub fn count_to_check(pages: [PageReport]) -> Int {
   pages.sum(page => page.redactions.count(redaction => redaction.needs_check()))
@@ -16,6 +25,19 @@ pub fn summary(pages: [PageReport]) -> Text {
   page_count = pages.size.with_noun("page", "pages")
   blackout_count = pages.sum(page => page.redactions.size).with_noun("blackout", "blackouts")
   "{page_count}, {blackout_count}, {count_to_check(pages).with_commas()} to check"
+}
+
+// Says which pages each part has. There are no lines if there's no filing.
+pub fn part_lines(pages: [PageReport]) -> List<Text> {
+  var lines = List<Text>()
+  for together in pages.chunks_by(page => page.place?.part) {
+    place = together[0].place else continue
+    (first, last) = (together[0].number, together[together.size - 1].number)
+    range = if first == last { "page {first}" } else { "pages {first} to {last}" }
+    lines.push("{part_name(place.part)}: {range}")
+  }
+
+  lines
 }
 
 // Lists the blackouts as CSV. A bar's edges are measured from its box's corner and along its box's
