@@ -6,7 +6,7 @@ import io
 import system
 import ./bitmap { Bitmap, Side }
 import ./boxes { DrawnBox }
-import ./filing { Part, Place }
+import ./filing { MaxBytes, Part, Place }
 import ./follow { LetterSize }
 import ./pbm
 import ./pdf { Dpi }
@@ -27,7 +27,8 @@ data Options {
   margin: Margin = 0,  // pixels to add on every side of each bar
   round: Side = 1,  // lengthen each bar to a multiple of this many pixels
   pdf: Bool,  // also write the pages as PDF, in filing/
-}
+  max_bytes: MaxBytes?,  // split the PDF into parts of at most this many bytes
+} where pdf or max_bytes is none, "--max-bytes needs --pdf"
 
 type Scans = List<cli.File> where it.size > 0
 
@@ -120,8 +121,9 @@ fn save_part(edit folder: TreeWriter, part: Part) {
   save(edit folder, report.part_name(part.number), part.file())
 }
 
-fn file_page(edit part: Part, number: Int, page: Bitmap) -> Place {
-  part.add(page) catch misfit { fail Refusal { message: "page {number} {misfit}" } }
+fn file_page(edit folder: TreeWriter, edit part: Part, number: Int, page: Bitmap) -> Place {
+  full = part.add(page) catch misfit { fail Refusal { message: "page {number} {misfit}" } }
+  if full is some(finished) { save_part(edit folder, finished) }
   part.last_place()
 }
 
@@ -154,7 +156,7 @@ fn write_page(
     saved_number == number and saved == page
   }
 
-  claim never uses save except [save_page]
+  claim never uses save except [save_page, file_page]
 
   if drawn.first_where(box => box.bar.runs(page.width, page.height).is_empty()) is some(box) {
     fail box_refusal(box, "is outside page {number}, which is {page.width} by {page.height} pixels")
@@ -162,7 +164,12 @@ fn write_page(
 
   redactions = plan.redact(edit page, drawn, style)
   save_page(edit folder, number, page, has_picture: not drawn.is_empty())
-  place = if edit open_part is some(part) { file_page(edit part, number, page) } else { none }
+  place = if edit open_part is some(part) {
+    file_page(edit folder, edit part, number, page)
+  } else {
+    none
+  }
+
   PageReport { number, width: page.width, height: page.height, redactions, place }
 }
 
@@ -271,7 +278,7 @@ fn run(options: Options) -> List<PageReport> {
     folder.add_folder("pages")
     folder.add_folder("review")
     if options.pdf { folder.add_folder("filing") }
-    first_part = if options.pdf { Part.first(options.dpi) } else { none }
+    first_part = if options.pdf { Part.first(options.dpi, options.max_bytes) } else { none }
     pages = write_pages(edit folder, options.scans, drawn, style, first_part)
     write_reports(edit folder, pages)
   })

@@ -1,5 +1,6 @@
 // These tests run the real main on a simulated machine.
 import csv
+import random
 import server/scenarios {
   CommandResult, check_all_or_nothing, check_concurrent, read_file, read_file_bytes, run_command,
   write_file,
@@ -426,4 +427,77 @@ test "a page over 200 inches is refused, but only with --pdf" with scenarios {
       == CommandResult { stdout: "4 pages, 1 blackout, 0 to check\n" }
     expect read_file_bytes("out/filing/0001.pdf") is none
   })
+}
+
+// Its bytes are printable characters, so it compresses to about 7,000 of them.
+fn printable_noise() -> Bitmap {
+  var rng = random.new(1)
+  Bitmap.unpack(512, 128, List.filled_by(8192, _ => u8('!' + rng.below(94))))
+}
+
+test "parts are filled in order, each with as many pages as fit" with scenarios {
+  pages = List.filled(1, two_letters()) + List.filled(5, printable_noise())
+  stdout = """
+    6 pages, 1 blackout, 0 to check
+    filing/0001.pdf: pages 1 to 3
+    filing/0002.pdf: pages 4 to 5
+    filing/0003.pdf: page 6
+
+    """
+  scenarios.run(main, autostart: false, () => {
+    expect run_on(pages, letter_box, "--pdf --max-bytes 20000") == CommandResult { stdout }
+    expect_part(1, [1, 2, 3])
+    expect_part(2, [4, 5])
+    expect_part(3, [6])
+    expect every number in 1..=3 { part_file(number).size <= 20_000 }
+  })
+}
+
+fn size_of_part(name: Str) -> Int { (read_file_bytes(name) else panic("it was written")).size }
+
+test "a part of exactly --max-bytes fits" with scenarios {
+  with_boxes("2,20,20,200,40,3,B6", () => {
+    _ = run_command("-b boxes.csv -o whole --pdf a.pbm b.pbm")
+    size = size_of_part("whole/filing/0001.pdf")
+    (max_bytes, parts) = each(
+      (size, "filing/0001.pdf: pages 1 to 3\n"),
+      (size - 1, "filing/0001.pdf: pages 1 to 2\nfiling/0002.pdf: page 3\n"),
+    )
+    expect run_command("{command} --pdf --max-bytes {max_bytes}")
+      == CommandResult { stdout: "3 pages, 1 blackout, 0 to check\n{parts}" }
+  })
+}
+
+test "the first page that can't be filed is named, for either reason" with scenarios {
+  (large, long) = (printable_noise(), Bitmap(8, 10_001))
+  size = pdf.Document(50).size_with(pdf.Image.of(large))
+  too_large = "needs a part of {size} bytes by itself, which is over --max-bytes"
+  too_long = "is over 200 inches across or down at 50 dpi, which PDF readers can't show"
+  (second, third, max_bytes, message) = each(
+    (large, large, 5000, "page 2 {too_large}"),
+    (large, long, size - 1, "page 2 {too_large}"),
+    (large, long, size, "page 3 {too_long}"),
+    (long, large, 5000, "page 2 {too_long}"),
+  )
+  scenarios.run(main, autostart: false, () => {
+    options = "--pdf --dpi 50 --max-bytes {max_bytes}"
+    expect_nothing_written(run_on([two_letters(), second, third], letter_box, options), message)
+  })
+}
+
+test "--max-bytes is 1 or more, and needs --pdf" with scenarios {
+  (options, message) = each(
+    ("--max-bytes 20000", "--max-bytes needs --pdf"),
+    ("--pdf --max-bytes 0", "must be 1 or more"),
+    ("--pdf --max-bytes 1", "page 1 needs a part of"),
+  )
+  scenarios.run(main, autostart: false, () => {
+    result = run_on([two_letters()], letter_box, options)
+    expect result.exit_code == 2 and result.stdout == "" and result.stderr.contains(message)
+    expect read_file_bytes("out/pages/0001.pbm") is none
+  })
+}
+
+test "whatever fails, a folder with parts is whole or missing" with scenarios {
+  with_boxes("2,20,20,200,40,3,B6", () => check_all_or_nothing("{command} --pdf --max-bytes 5000"))
 }

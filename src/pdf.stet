@@ -15,40 +15,95 @@ pub fn Image.of(page: Bitmap) -> Image {
   Image { width: page.width, height: page.height, stream: gzip.compress(rows, :zlib) }
 }
 
-// The bytes above 127 tell other programs that the file isn't text.
-const header: List<u8> = concat(["%PDF-1.4\n%", [0xe2, 0xe3, 0xcf, 0xd3], "\n"])
+// The table of objects has ten digits for a position.
+pub const max_size = 10_000_000_000
 
-pub fn encode(images: [Image], dpi: Dpi) -> List<u8> {
-  var file = copy header, entries = ""
-  entries.add(table_entry(file.size))
-  file.extend("1 0 obj\n<< /Type /Catalog /Pages 2 0 R >>\nendobj\n")
-  entries.add(table_entry(file.size))
-  file.extend("2 0 obj\n<< /Type /Pages /Count {images.size} /Kids [\n")
-  for index in 0..images.size { file.extend("{first_object(index)} 0 R\n") }
-  file.extend("] >>\nendobj\n")
+// It knows its file's size as it grows, so that trying one more page doesn't mean writing them all.
+pub type Document {
+  pub readonly dpi: Dpi,
+  pub readonly images: List<Image> = [],
+  page_bytes: Int = 0,
+}
 
-  for index, image in images {
-    entries.add(table_entry(file.size))
-    file.extend(page_object(first_object(index), image, dpi))
-    entries.add(table_entry(file.size))
-    file.extend(drawing_object(first_object(index) + 1, image, dpi))
-    entries.add(table_entry(file.size))
-    file.extend(image_start(first_object(index) + 2, image))
+pub fn Document.new(dpi: Dpi) -> Document { Document { dpi } }
+
+pub fn Document.add(edit self, take image: Image) {
+  @page_bytes += bytes_for_page(@images.size, image, @dpi)
+  @images.push(image)
+}
+
+// The size that the file would have with one more page.
+pub fn Document.size_with(self, image: Image) -> Int {
+  file_size(@images.size + 1, @page_bytes + bytes_for_page(@images.size, image, @dpi))
+}
+
+// What a page adds before the table of objects. Pages count from 0 here.
+fn bytes_for_page(index: Int, image: Image, dpi: Dpi) -> Int {
+  number = first_object(index)
+  page_object(number, image, dpi).size
+    + drawing_object(number + 1, image, dpi).size
+    + image_start(number + 2, image).size
+    + image.stream.size
+    + stream_end.size
+    + reference(number).size
+}
+
+fn file_size(page_count: Int, page_bytes: Int) -> Int {
+  object_count = first_object(page_count)
+  table_at = header.size + catalog.size + page_bytes + list_start(page_count).size + list_end.size
+  table_at
+    + table_start(object_count).size
+    + table_entry_size * (object_count - 1)
+    + trailer(object_count, table_at).size
+}
+
+pub fn Document.encode(self) -> List<u8> {
+  var file = copy header, references = ""
+  var positions: List<Int> = [file.size, 0]  // The list of pages is written after them.
+  file.extend(catalog)
+  for index, image in @images {
+    number = first_object(index)
+    references.add(reference(number))
+    positions.push(file.size)
+    file.extend(page_object(number, image, @dpi))
+    positions.push(file.size)
+    file.extend(drawing_object(number + 1, image, @dpi))
+    positions.push(file.size)
+    file.extend(image_start(number + 2, image))
     file.extend(image.stream)
     file.extend(stream_end)
   }
 
-  (count, table_at) = (first_object(images.size), file.size)
-  file.extend("xref\n0 {count}\n0000000000 65535 f \n")
-  file.extend(entries)
-  file.extend("trailer\n<< /Size {count} /Root 1 0 R >>\nstartxref\n{table_at}\n%%EOF\n")
+  positions[1] = file.size
+  file.extend(list_start(@images.size))
+  file.extend(references)
+  file.extend(list_end)
+
+  (object_count, table_at) = (first_object(@images.size), file.size)
+  file.extend(table_start(object_count))
+  for position in positions { file.extend(table_entry(position)) }
+  file.extend(trailer(object_count, table_at))
   file
 }
 
-// The number of a page's first object. Pages count from 0 here.
-fn first_object(index: Int) -> Int { 3 + 3 * index }
+fn first_object(page_index: Int) -> Int { 3 + 3 * page_index }
 
+// The bytes above 127 tell other programs that the file isn't text.
+const header: List<u8> = concat(["%PDF-1.4\n%", [0xe2, 0xe3, 0xcf, 0xd3], "\n"])
+const catalog = "1 0 obj\n<< /Type /Catalog /Pages 2 0 R >>\nendobj\n"
+
+fn list_start(page_count: Int) -> Text { "2 0 obj\n<< /Type /Pages /Count {page_count} /Kids [\n" }
+fn reference(number: Int) -> Text { "{number} 0 R\n" }
+const list_end = "] >>\nendobj\n"
+
+// The table's first entry is for object 0, which never exists.
+fn table_start(object_count: Int) -> Text { "xref\n0 {object_count}\n0000000000 65535 f \n" }
 fn table_entry(position: Int) -> Text { "{position.zero_pad(10)} 00000 n \n" }
+const table_entry_size = 20
+
+fn trailer(object_count: Int, table_at: Int) -> Text {
+  "trailer\n<< /Size {object_count} /Root 1 0 R >>\nstartxref\n{table_at}\n%%EOF\n"
+}
 
 fn page_object(number: Int, image: Image, dpi: Dpi) -> Text {
   """
