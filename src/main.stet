@@ -12,6 +12,7 @@ import ./pbm
 import ./pdf { Dpi }
 import ./plan { Margin, Style }
 import ./png
+import ./public_index
 import ./report { PageReport }
 import ./scans
 import ./sheet
@@ -245,6 +246,10 @@ fn write_reports(edit folder: TreeWriter, pages: [PageReport]) {
   save(edit folder, "review.html", sheet.render(pages).text())
 }
 
+fn write_index(edit folder: TreeWriter, pages: [PageReport]) {
+  save(edit folder, "filing/index.csv", public_index.render(pages))
+}
+
 // The folder appears whole or not at all, so a run that stops can't leave pages that look finished.
 fn run(options: Options) -> List<PageReport> {
   // It burns the boxes that it read, in the style that was asked for.
@@ -260,7 +265,7 @@ fn run(options: Options) -> List<PageReport> {
     write_reports called and last write_pages returned written and written == result
   }
 
-  claim never uses save except [write_pages, write_reports]
+  claim never uses save except [write_pages, write_reports, write_index]
   claim before write_reports(_, reported) {
     last write_pages returned written and written == reported
   }
@@ -281,6 +286,7 @@ fn run(options: Options) -> List<PageReport> {
     first_part = if options.pdf { Part.first(options.dpi, options.max_bytes) } else { none }
     pages = write_pages(edit folder, options.scans, drawn, style, first_part)
     write_reports(edit folder, pages)
+    if options.pdf { write_index(edit folder, pages) }
   })
 
   pages

@@ -501,3 +501,69 @@ test "--max-bytes is 1 or more, and needs --pdf" with scenarios {
 test "whatever fails, a folder with parts is whole or missing" with scenarios {
   with_boxes("2,20,20,200,40,3,B6", () => check_all_or_nothing("{command} --pdf --max-bytes 5000"))
 }
+
+const index_heading = "page,part,page_in_part,code,blackouts\n"
+
+fn written_index() -> Text {
+  read_file("out/filing/index.csv") else panic("the index was written")
+}
+
+test "the index counts each code on each page, and says where that's filed" with scenarios {
+  (options, rows) = each(
+    ("--pdf", "1,1,1,A,1\n3,1,3,A,2\n3,1,3,B,1\n"),
+    ("--pdf --max-bytes 1000", "1,1,1,A,1\n3,3,1,A,2\n3,3,1,B,1\n"),
+  )
+  scenarios.run(main, autostart: false, () => {
+    _ = run_on_three_pages(options)
+    expect written_index() == "{index_heading}{rows}"
+  })
+}
+
+test "the index is sorted by a code's own bytes, and writes it as blackouts.csv does"
+    with scenarios {
+  codes = ["§ 5", "a", "=1", "B", "10", "9", "(b)", "\"x, \"\"y\"\"\"", "A", "a"]
+  with_boxes(codes.map(code => "2,20,20,200,40,0,{code}").join("\n"), () => {
+    _ = run_command("{command} --pdf")
+    listed = csv.rows(written_index(), ',')[1..]
+    expect listed.map(row => "{row[3]}: {row[4]}").join("; ")
+      == "(b): 1; 10: 1; 9: 1; '=1: 1; A: 1; B: 1; a: 2; x, \"y\": 1; § 5: 1"
+    expect Set.of(listed.map(row => row[3])) == Set.of(reported_rows().map(row => Text(row.code)))
+  })
+}
+
+// Two words of 40 by 20 pixels, each a frame around some noise.
+fn two_words(seed: u16) -> Bitmap {
+  var page = Bitmap(150, 60)
+  for left in [10, 80] {
+    pictures.stroke(edit page, left, 20, 40, 20)
+    inside = noise(38, 18, seed +% u16(left))
+    for y in 0..18 {
+      for x in 0..38 {
+        run = bitmap.Run { y: 21 + y, from: left + 1 + x, to: left + 2 + x }
+        page.paint(run, inside.is_black(x, y))
+      }
+    }
+  }
+
+  page
+}
+
+test "the filing is the same whatever was hidden, and however the boxes were drawn" (
+  seed: u16,
+  other_seed: u16,
+) with scenarios {
+  scenarios.run(main, autostart: false, () => {
+    pages = [two_words(seed), two_letters()]
+    _ = run_on(pages, "1,10,20,40,20,0,B\n1,80,20,40,20,0,A", "--pdf --max-bytes 1100")
+
+    // These boxes come in another order, and clip their words.
+    write_file("roe.pbm", concat([pbm.encode(two_words(other_seed)), pbm.encode(two_letters())]))
+    write_file("hasty.csv", "{heading}1,80,25,9,9,0,A\n1,10,30,20,3,0,B")
+    _ = run_command("-b hasty.csv -o other --pdf --max-bytes 1100 roe.pbm")
+    expect read_file("other/blackouts.csv") != read_file("out/blackouts.csv")
+    for name in ["pages/0001.pbm", "filing/0001.pdf", "filing/0002.pdf", "filing/index.csv"] {
+      written = read_file_bytes("out/{name}") else panic("{name} was written")
+      expect read_file_bytes("other/{name}") == written
+    }
+  })
+}
