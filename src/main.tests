@@ -567,3 +567,28 @@ test "the filing is the same whatever was hidden, and however the boxes were dra
     }
   })
 }
+
+test "--pdf adds to the sheet where each page is filed, and changes nothing else" with scenarios {
+  with_boxes("2,20,20,200,40,3,B6\n3,20,20,50,30,0,A", () => {
+    plain = run_command("-b boxes.csv -o plain b.pbm b.pbm a.pbm")
+    filed = run_command("-b boxes.csv -o out --pdf --max-bytes 4000 b.pbm b.pbm a.pbm")
+    parts = "filing/0001.pdf: pages 1 to 2\nfiling/0002.pdf: pages 3 to 4\n"
+    expect filed == CommandResult { ..plain, stdout: plain.stdout + parts }
+    for name in ["blackouts.csv", "pages/0002.pbm", "pages/0003.pbm", "review/0002.png"] {
+      written = read_file_bytes("out/{name}") else panic("{name} was written")
+      expect read_file_bytes("plain/{name}") == written
+    }
+
+    var expected = read_file("plain/review.html") else panic("the sheet was written")
+    expect not expected.contains("filing")
+    for (before, added) in [
+      ("words.</p>", "<strong>File only filing/</strong>, and nothing else from this folder."),
+      ("<h2>Page 2</h2>", "In part 1, filing/0001.pdf, this is page 2."),
+      ("<h2>Page 3</h2>", "In part 2, filing/0002.pdf, this is page 1."),
+    ] {
+      expected = expected.replace(before, "{before}\n<p>{added}</p>")
+    }
+
+    expect read_file("out/review.html") == expected
+  })
+}

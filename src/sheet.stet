@@ -1,5 +1,6 @@
 // The review sheet: each burned page with its boxes and bars outlined, and what to check there.
 import markup
+import ./filing { Place }
 import ./geometry { Bar }
 import ./plan { Redaction }
 import ./report { PageReport }
@@ -17,7 +18,7 @@ pub fn render(pages: [PageReport]) -> Html {
     <title>Redaction review</title>
     {style}
     <h1>Redaction review</h1>
-    <p><strong>Don't file this sheet.</strong> The sizes of its boxes hint at the hidden words.</p>
+    <p><strong>Don't file this sheet.</strong> The sizes of its boxes hint at the hidden words.</p>{what_to_file(pages)}
     <p>{report.summary(pages)}.</p>
     <p>Pages to check: {page_list(to_check.map(page => link_to(page.number)))}</p>
     <p>Pages with no blackouts: {page_list(untouched.map(page => plain_number(page.number)))}</p>
@@ -26,6 +27,16 @@ pub fn render(pages: [PageReport]) -> Html {
     </html>
 
     """
+}
+
+fn what_to_file(pages: [PageReport]) -> Html {
+  if pages.all(page => page.place is none) { return "" }
+  "\n<p><strong>File only filing/</strong>, and nothing else from this folder.</p>"
+}
+
+fn where_filed(page: PageReport) -> Html {
+  Place { part, page_in_part } = page.place else return ""
+  "\n<p>In part {part}, {report.part_name(part)}, this is page {page_in_part}.</p>"
 }
 
 fn link_to(number: Int) -> Html { "<a href='#page-{number}'>{number}</a> " }
@@ -38,7 +49,7 @@ fn page_list(items: [Html]) -> Html {
 fn section(page: PageReport) -> Html {
   """
     <section id="page-{page.number}">
-    <h2>Page {page.number}</h2>
+    <h2>Page {page.number}</h2>{where_filed(page)}
     <table>
     <tr><th>Line</th><th>Code</th><th>Corner</th><th>Box</th><th>Bar</th><th>Notes</th></tr>
     {page.redactions.map(redaction => table_row(redaction))}</table>
