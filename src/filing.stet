@@ -13,13 +13,26 @@ pub type Part {
   pub readonly max_bytes: MaxBytes,
   pub readonly document: Document,
 }
+  claim @max_bytes <= pdf.max_size
+  claim @document.images.is_empty() or @document.size() <= @max_bytes
 
 pub fn Part.first(dpi: Dpi, max_bytes: MaxBytes?) -> Part {
+  claim result.number == 1 and result.document.images.is_empty() and result.document.dpi == dpi
+  claim if max_bytes is some(given) and given <= pdf.max_size {
+    result.max_bytes == given
+  } else {
+    result.max_bytes == pdf.max_size
+  }
+
   limit = min(max_bytes else pdf.max_size, pdf.max_size)
   Part { number: 1, max_bytes: limit, document: Document(dpi) }
 }
 
-pub fn Part.file(self) -> List<u8> { @document.encode() }
+pub fn Part.file(self) -> List<u8> {
+  claim if not @document.images.is_empty() { result.size <= @max_bytes }
+
+  @document.encode()
+}
 
 pub fn Part.last_place(self) -> Place {
   Place { part: @number, page_in_part: @document.images.size }
@@ -41,6 +54,29 @@ pub Misfit is Shown {
 // Adds the next page. If this part has no room for it, it becomes the next part, and the one that's
 // full is returned.
 pub fn Part.add(edit self, page: Bitmap) -> Part? {
+  claim @max_bytes == old @max_bytes and @document.dpi == old @document.dpi
+
+  // The page goes after the others if it fits there, and otherwise it starts the next part.
+  claim if succeeds {
+    if (old @document).size_with(Image.of(page)) <= @max_bytes {
+      result is none
+        and @number == old @number
+        and @document.images == old @document.images + [Image.of(page)]
+    } else {
+      result == old self and @number == old @number + 1 and @document.images == [Image.of(page)]
+    }
+  }
+
+  // No part is left empty.
+  claim if succeeds and result is some(full) { not full.document.images.is_empty() }
+
+  // A page that's over 200 inches is refused, and no other is if it fits in a part by itself.
+  claim if max(page.width, page.height) > 200 * @document.dpi {
+    fails
+  } else if Document(@document.dpi).size_with(Image.of(page)) <= @max_bytes {
+    succeeds
+  }
+
   dpi = @document.dpi
   if max(page.width, page.height) > 200 * dpi { fail Misfit.too_long(dpi) }
 

@@ -11,6 +11,10 @@ pub type Dpi = Int where 50 <= it <= 2400
 pub data Image { width: Side, height: Side, stream: List<u8> }
 
 pub fn Image.of(page: Bitmap) -> Image {
+  // Nothing is lost.
+  claim result.width == page.width and result.height == page.height
+  claim page.is_packed_as(gzip.decompress(result.stream, format: :zlib))
+
   rows = pbm.encode(page).last_items(bitmap.packed_row_size(page.width) * page.height)
   Image { width: page.width, height: page.height, stream: gzip.compress(rows, :zlib) }
 }
@@ -24,13 +28,25 @@ pub type Document {
   pub readonly images: List<Image> = [],
   page_bytes: Int = 0,
 }
+  claim @page_bytes == bytes_for_pages(@images, @dpi)
+
+spec fn bytes_for_pages(images: [Image], dpi: Dpi) -> Int {
+  last = images.last() else return 0
+  bytes_for_pages(images[..images.size - 1], dpi) + bytes_for_page(images.size - 1, last, dpi)
+}
 
 pub fn Document.new(dpi: Dpi) -> Document { Document { dpi } }
 
 pub fn Document.add(edit self, take image: Image) {
+  claim @images == old @images + [old image] and @dpi == old @dpi
+  claim @size() == (old self).size_with(old image)
+
   @page_bytes += bytes_for_page(@images.size, image, @dpi)
   @images.push(image)
 }
+
+// The size of its file.
+pub spec fn Document.size(self) -> Int { file_size(@images.size, @page_bytes) }
 
 // The size that the file would have with one more page.
 pub fn Document.size_with(self, image: Image) -> Int {
@@ -58,10 +74,17 @@ fn file_size(page_count: Int, page_bytes: Int) -> Int {
 }
 
 pub fn Document.encode(self) -> List<u8> {
+  claim if @size() <= max_size { result.size == @size() }
+
   var file = copy header, references = ""
   var positions: List<Int> = [file.size, 0]  // The list of pages is written after them.
   file.extend(catalog)
   for index, image in @images {
+    invariant file.size + references.size
+      == header.size + catalog.size + bytes_for_pages(@images[..index], @dpi)
+    invariant positions.size == 2 + 3 * index
+      and every position in positions { 0 <= position <= file.size }
+
     number = first_object(index)
     references.add(reference(number))
     positions.push(file.size)
@@ -81,7 +104,14 @@ pub fn Document.encode(self) -> List<u8> {
 
   (object_count, table_at) = (first_object(@images.size), file.size)
   file.extend(table_start(object_count))
-  for position in positions { file.extend(table_entry(position)) }
+  for at, position in positions {
+    invariant if table_at < max_size {
+      file.size == table_at + table_start(object_count).size + table_entry_size * at
+    }
+
+    file.extend(table_entry(position))
+  }
+
   file.extend(trailer(object_count, table_at))
   file
 }

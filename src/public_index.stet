@@ -17,6 +17,18 @@ fn codes_on(page: PageReport) -> List<Code> {
 
 pub fn render(pages: [PageReport]) -> Text { table_of(pages.map(page => withheld_on(page))) }
 
+// Nothing else about the boxes reaches the index, not even their order.
+pub proof fn tells_only_counts(pages: [PageReport], others: [PageReport]) {
+  require pages.size == others.size
+  require every at, page in pages {
+    page.number == others[at].number
+      and page.place == others[at].place
+      and is_permutation(codes_on(page), codes_on(others[at]))
+  }
+
+  claim render(pages) == render(others)
+}
+
 fn table_of(pages: [Withheld]) -> Text {
   var rows = csv.Writer.for_people(',', line_ending: :lf)
   rows.write_row(["page", "part", "page_in_part", "code", "blackouts"])
