@@ -6,6 +6,11 @@ import ./pdf { Document, Dpi, Image }
 // Where a page is in the filing. Both count from 1.
 pub data Place { part: Int, page_in_part: Int }
 
+pub spec fn Place.follows(self, before: Place) -> Bool {
+  (@part == before.part and @page_in_part == before.page_in_part + 1)
+    or (@part == before.part + 1 and @page_in_part == 1)
+}
+
 pub type MaxBytes = Int where it >= 1, "must be 1 or more"
 
 pub type Part {
@@ -26,6 +31,10 @@ pub fn Part.first(dpi: Dpi, max_bytes: MaxBytes?) -> Part {
 
   limit = min(max_bytes else pdf.max_size, pdf.max_size)
   Part { number: 1, max_bytes: limit, document: Document(dpi) }
+}
+
+pub spec fn Part.is_like(self, other: Part) -> Bool {
+  @max_bytes == other.max_bytes and @document.dpi == other.document.dpi
 }
 
 pub fn Part.file(self) -> List<u8> {
@@ -54,7 +63,7 @@ pub Misfit is Shown {
 // Adds the next page. If this part has no room for it, it becomes the next part, and the one that's
 // full is returned.
 pub fn Part.add(edit self, page: Bitmap) -> Part? {
-  claim @max_bytes == old @max_bytes and @document.dpi == old @document.dpi
+  claim @is_like(old self)
 
   // The page goes after the others if it fits there, and otherwise it starts the next part.
   claim if succeeds {

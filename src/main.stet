@@ -58,6 +58,7 @@ type Refusal { message: Text }
 
 fn read_boxes(file: Path) -> List<DrawnBox> {
   claim if succeeds { last boxes.parse returned parsed and parsed == result }
+  claim if succeeds { not result.is_empty() }
 
   text = io.read_text(file)
   drawn = boxes.parse(text) catch e { fail Refusal { message: "{file.text()}: {e}" } }
@@ -119,10 +120,30 @@ fn save_page(edit folder: TreeWriter, number: Int, page: Bitmap, has_picture: Bo
 }
 
 fn save_part(edit folder: TreeWriter, part: Part) {
+  proved require not part.document.images.is_empty()
+  claim if succeeds { save.calls.size == 1 }
+  claim before save(_, name, file) {
+    name == report.part_name(part.number) and file == part.file() and file.size <= part.max_bytes
+  }
+
   save(edit folder, report.part_name(part.number), part.file())
 }
 
 fn file_page(edit folder: TreeWriter, edit part: Part, number: Int, page: Bitmap) -> Place {
+  claim part.is_like(old part)
+
+  // The page is filed once, at the place that's returned.
+  claim if succeeds {
+    result == part.last_place()
+      and result.follows((old part).last_place())
+      and part.document.images.last() == pdf.Image.of(page)
+  }
+
+  // A part is saved just when the next one starts.
+  claim if succeeds { save_part.calls.size == part.number - old part.number }
+  claim before save_part(_, saved) { saved == old part }
+  claim never uses save except [save_part]
+
   full = part.add(page) catch misfit { fail Refusal { message: "page {number} {misfit}" } }
   if full is some(finished) { save_part(edit folder, finished) }
   part.last_place()
@@ -157,6 +178,21 @@ fn write_page(
     saved_number == number and saved == page
   }
 
+  // With a filing, the burned page is filed once too.
+  claim if succeeds {
+    if old open_part is some(before) {
+      file_page.calls.size == 1
+        and open_part is some(after)
+        and after.is_like(before)
+        and after.document.images.last() == pdf.Image.of(page)
+        and result.place == after.last_place()
+        and after.last_place().follows(before.last_place())
+    } else {
+      file_page never called and open_part is none and result.place is none
+    }
+  }
+
+  claim before file_page(_, part, _, _) { old open_part == part }
   claim never uses save except [save_page, file_page]
 
   if drawn.first_where(box => box.bar.runs(page.width, page.height).is_empty()) is some(box) {
@@ -179,8 +215,10 @@ fn write_pages(
   files: [cli.File],
   drawn: [DrawnBox],
   style: Style,
-  take open_part: Part?,
+  edit open_part: Part?,
 ) -> List<PageReport> {
+  proved require not drawn.is_empty()
+
   // No box is skipped: each is burned into the page that it names.
   claim if succeeds {
     every box in drawn { box.page <= result.size and lists(result[box.page - 1], box) }
@@ -194,7 +232,9 @@ fn write_pages(
     }
   }
 
-  claim never uses save except [write_page, save_part]
+  // With a filing, each page comes right after the one before it.
+  claim if succeeds { have_filed(result, old open_part, open_part) }
+  claim never uses save except [write_page]
 
   // Each page is burned as it was read, with its own boxes.
   claim before write_page(_, number, scan, its_boxes, its_style, _) {
@@ -210,6 +250,7 @@ fn write_pages(
   page_count = each_page(files, (number, edit page) => {
     invariant number == pages.size + 1
     invariant every box in drawn { box.page > pages.size or lists(pages[box.page - 1], box) }
+    invariant have_filed(pages, old open_part, open_part)
 
     its_boxes = by_page.get(number) else []
     pages.push(write_page(edit folder, number, edit page, its_boxes, style, edit open_part))
@@ -219,12 +260,25 @@ fn write_pages(
     fail box_refusal(box, "is for page {box.page}, but the last page is {page_count}")
   }
 
-  if open_part is some(part) { save_part(edit folder, part) }
   pages
 }
 
 spec fn lists(page: PageReport, box: DrawnBox) -> Bool {
   page.number == box.page and any redaction in page.redactions { redaction.box == box }
+}
+
+// Whether these pages took the filing from one open part to the other, with no gap between them.
+spec fn have_filed(pages: [PageReport], before: Part?, after: Part?) -> Bool {
+  first = before else return after is none and every page in pages { page.place is none }
+  part = after else return false
+  latest = pages.last() else return part == first
+  part.is_like(first)
+    and not part.document.images.is_empty()
+    and latest.place == part.last_place()
+    and every at, page in pages {
+      previous = if at == 0 { first.last_place() } else { pages[at - 1].place }
+      page.place is some(place) and previous is some(earlier) and place.follows(earlier)
+    }
 }
 
 fn write_reports(edit folder: TreeWriter, pages: [PageReport]) {
@@ -246,7 +300,21 @@ fn write_reports(edit folder: TreeWriter, pages: [PageReport]) {
   save(edit folder, "review.html", sheet.render(pages).text())
 }
 
-fn write_index(edit folder: TreeWriter, pages: [PageReport]) {
+fn finish_filing(edit folder: TreeWriter, last_part: Part, pages: [PageReport]) {
+  proved require not last_part.document.images.is_empty()
+  claim if succeeds {
+    any save_part(_, saved) returned _ { saved == last_part }
+  }
+
+  claim if succeeds {
+    any save(_, name, file) returned _ {
+      name == "filing/index.csv" and file == public_index.render(pages).bytes
+    }
+  }
+
+  claim save_part.calls.size <= 1 and save.calls.size <= 2
+
+  save_part(edit folder, last_part)
   save(edit folder, "filing/index.csv", public_index.render(pages))
 }
 
@@ -265,7 +333,23 @@ fn run(options: Options) -> List<PageReport> {
     write_reports called and last write_pages returned written and written == result
   }
 
-  claim never uses save except [write_pages, write_reports, write_index]
+  // There's a filing just when it's asked for, with the resolution and the limit that were given.
+  claim before write_pages(_, _, _, _, first_part) {
+    if options.pdf {
+      first_part == Part.first(options.dpi, options.max_bytes)
+    } else {
+      first_part is none
+    }
+  }
+
+  claim if succeeds { (finish_filing called) == options.pdf }
+  claim before finish_filing(_, last_part, indexed) {
+    last write_pages returned written
+      and written == indexed
+      and have_filed(written, Part.first(options.dpi, options.max_bytes), last_part)
+  }
+
+  claim never uses save except [write_pages, write_reports, finish_filing]
   claim before write_reports(_, reported) {
     last write_pages returned written and written == reported
   }
@@ -283,10 +367,10 @@ fn run(options: Options) -> List<PageReport> {
     folder.add_folder("pages")
     folder.add_folder("review")
     if options.pdf { folder.add_folder("filing") }
-    first_part = if options.pdf { Part.first(options.dpi, options.max_bytes) } else { none }
-    pages = write_pages(edit folder, options.scans, drawn, style, first_part)
+    var open_part = if options.pdf { Part.first(options.dpi, options.max_bytes) } else { none }
+    pages = write_pages(edit folder, options.scans, drawn, style, edit open_part)
     write_reports(edit folder, pages)
-    if options.pdf { write_index(edit folder, pages) }
+    if open_part is some(last_part) { finish_filing(edit folder, last_part, pages) }
   })
 
   pages
