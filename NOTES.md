@@ -70,7 +70,8 @@
 - A page's side or a box's is at most 100,000 pixels, an angle has at most six decimal places, and a
   code at most 200 bytes.
 - A scan's comments, and the bits that pad its rows, are never written out.
-- In blackouts.csv, a code that a spreadsheet would run as a formula has a ' before it.
+- In blackouts.csv, a code that a spreadsheet would run as a formula has a ' before it. There and in the
+  index, every cell of a row may be in quotes.
 - A page's file or a part's has at least four digits in its name, so past 9,999, sort the names as
   numbers.
 - A part is never larger than its files in pages/, plus 1%, plus 1,000 bytes a page.
