@@ -57,7 +57,10 @@ pub fn table_of(pages: [PageReport]) -> Text {
     rows.write_cell(heading)
   }
 
-  for page in pages {
+  for at, page in pages {
+    // Without this, the count of rows is proved only by a long search.
+    invariant csv.Writer.write_row.calls.size == pages[..at].sum(done => done.redactions.size)
+
     for redaction in page.redactions { rows.write_row(row_of(page.number, redaction)) }
   }
 
