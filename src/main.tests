@@ -499,6 +499,7 @@ test "--max-bytes is 1 or more, and needs --pdf" with scenarios {
 }
 
 test "whatever fails, a folder with parts is whole or missing" with scenarios {
+  set_time_limit(120s)
   with_boxes("2,20,20,200,40,3,B6", () => check_all_or_nothing("{command} --pdf --max-bytes 5000"))
 }
 

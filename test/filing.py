@@ -110,7 +110,8 @@ def file(out, scans, boxes, dpi=300, max_bytes=None):
             allowed += len(page) * 1.01 + 1000
         assert len(data) <= min(allowed, max_bytes or allowed)
         sizes.append(len(data))
-        lines.append(f"filing/{name}: " + (f"pages {first} to {last}" if last > first else f"page {last}"))
+        pages = f"pages {first} to {last}" if last > first else f"page {last}"
+        lines.append(f"filing/{name}: {pages}")
     assert last == len(os.listdir(f"{out}/pages"))
     assert result.stdout.splitlines()[1:] == lines
     return sizes
