@@ -58,10 +58,19 @@ pub fn table_of(pages: [PageReport]) -> Text {
   }
 
   for at, page in pages {
-    // Without this, the count of rows is proved only by a long search.
+    // Without these, the claims are proved only by a long search.
     invariant csv.Writer.write_row.calls.size == pages[..at].sum(done => done.redactions.size)
+    invariant every done in pages[..at], redaction in done.redactions {
+      any csv.Writer.write_row(_, row) returned _ { describes(row, done.number, redaction) }
+    }
 
-    for redaction in page.redactions { rows.write_row(row_of(page.number, redaction)) }
+    for index, redaction in page.redactions {
+      invariant every listed in page.redactions[..index] {
+        any csv.Writer.write_row(_, row) returned _ { describes(row, page.number, listed) }
+      }
+
+      rows.write_row(row_of(page.number, redaction))
+    }
   }
 
   rows.take_text()
