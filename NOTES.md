@@ -1,8 +1,13 @@
 # Notes
 
 ## Open questions
-- What should happen to a part of over 10,000,000,000 bytes? A PDF's table of objects has ten digits
-  for a position, so it wouldn't be valid. For now a new part starts there, even without `--max-bytes`.
+- Should a bar that grows over a dot hide a public letter with no request to check? The ticket for
+  `--dots` says that covering dots adds nothing to the list to check. But a dot that's followed is part
+  of the word, and rule 7 asks for a check whenever a word covers a neighbor. For now rule 7 wins, in
+  just that case. A code that the larger bar makes unreadable is still reported too.
+- Is it all right that `--dots` can take a bar along a broken rule for more than rule 4's one letter's
+  size? A crumb of a rule can't be told from a dot, and stopping there would leave real accents
+  showing. For now it's covered, as rule 11 says.
 
 ## Rules that must always hold
 1. Nothing of the scan survives under a blackout: each pixel there depends only on the bar and its
@@ -11,7 +16,8 @@
 3. A blackout covers all of its box, and the whole of each letter-sized mark that the box touches.
 4. A long table rule never enlarges a blackout, with two exceptions:
    - A rule that's broken, or that wavers more than the rules below allow, is followed as ordinary ink
-     there. That can enlarge a bar by up to a letter's size, across or down the page.
+     there. That can enlarge a bar by up to a letter's size, across or down the page. With `--dots`,
+     a crumb of it that's a dot in reach is then covered, like any other speck.
    - A rule's ragged edge may enlarge a bar that has oversized ink to follow too, such as a letter
      that's joined to a rule. That blackout is always sent for checking.
 5. With rounding, words that start at the same place and round to the same length get bars of the
@@ -20,11 +26,13 @@
 7. A blackout has the note `covers_neighbor`, and so needs checking, exactly when its word covers some
    of a neighbor. README.md defines both.
 8. The parts in filing/, in order, show every page exactly once, pixel for pixel as in pages/, and none
-   is larger than `--max-bytes`.
+   is larger than `--max-bytes`. With or without that, a new part starts rather than pass
+   10,000,000,000 bytes, since a PDF's table of objects has ten digits for a position.
 9. The filing gives away nothing that's hidden. Two runs with the same options, burned pages and count
    of each code on each page write the same bytes in filing/, whatever was under the bars and however
    the boxes were drawn.
 10. `--pdf` changes no page or bar.
+11. With `--dots`, every dot in reach is covered whole. README.md defines both.
 
 ## Other rules
 - Pages are read and written as PBM, and boxes come in a CSV file.
@@ -36,7 +44,10 @@
 - Oversized ink that isn't a rule, such as a signature or letters that have run together, is covered to
   one letter's size from the box, and the clerk is asked to check it if it goes on.
 - A box touches a mark if it covers one of its pixels. Pixels that meet at a corner are one mark.
-- Only ink that the box touches is followed, and not ink that the enlarged bar goes on to touch.
+- Only ink that the box touches is followed, and with `--dots` the dots in reach. Ink that the enlarged
+  bar goes on to touch isn't.
+- A dot is a whole mark, so one that's joined to a rule or to other large ink isn't a dot.
+- A box that touches no ink still follows the dots in reach, and is still checked.
 - `covers_neighbor` changes no bar. A blackout has it at most once, just before `over_ink`.
 - Ink within two pixels of a rule counts as part of it. A letter's stroke is followed straight
   through a rule, so the bar may cover the rule there.
@@ -56,7 +67,7 @@
   cover public text. The sheet says so.
 - The length that's rounded is the word's with both margins. So with `--round 100 --margin 5`, lengths
   up to 90 look alike, as do those from 91 to 190. A word starts where its box does, or at a clipped
-  letter before that.
+  letter or a followed dot before that.
 - Rounding leaves a bar's height alone, so that still shows whether a word has tall letters or tails.
 - All codes are printed after all bars, so where bars overlap, a pixel depends on each bar that covers
   it, and on their codes. Codes that collide are reported for checking.
