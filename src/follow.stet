@@ -77,7 +77,7 @@ fn follow_on_copy(take ink: Bitmap, box: Bar, letter: LetterSize) -> Findings {
       spec cells_before = found.cells
       if not marks.lift_next(edit ink, edit rest, edit mark) { break }
       found.has_ink = true
-      if is_letter_sized(mark, letter) {
+      if is_no_larger_than(mark, letter) {
         found.cells = found.cells.union(box.frame.cells_around(mark))
       } else {
         has_large = true
@@ -91,6 +91,22 @@ fn follow_on_copy(take ink: Bitmap, box: Bar, letter: LetterSize) -> Findings {
   proof none_is_left(scan, ink, touched, box, letter, found.cells)
   if has_large { found.follow_large(large, box, letter) }
   found
+}
+
+// Returns a word's cells, enlarged over each dot in reach. The reach is measured once, so a dot
+// brings no others into it.
+pub fn follow_dots(page: Bitmap, word: Bar, letter: LetterSize) -> Rect {
+  (ink, reach) = surroundings(page, word.grown(letter / 8), letter)
+  follow_dots_on_copy(ink, reach, letter / 4, word.cells)
+}
+
+fn follow_dots_on_copy(take ink: Bitmap, reach: Bar, dot_size: Int, word: Rect) -> Rect {
+  var cells = word
+  marks.lift(edit ink, reach.runs(ink.width, ink.height), mark => {
+    if is_no_larger_than(mark, dot_size) { cells = cells.union(reach.frame.cells_around(mark)) }
+  })
+
+  cells
 }
 
 fn rule_length(letter: LetterSize) -> Int { 2 * letter }
@@ -175,7 +191,7 @@ fn is_shaded(take ink: Bitmap, box: Bar, letter: LetterSize) -> Bool {
   (side, widest_gap) = (thickest_crossing(letter), max(letter / 8, 2 * rules.fringe))
   var large = Bitmap(ink.width, ink.height)
   marks.lift(edit ink, box.grown(side).runs(ink.width, ink.height), mark => {
-    if not is_letter_sized(mark, letter) { large.paint_all(mark, true) }
+    if not is_no_larger_than(mark, letter) { large.paint_all(mark, true) }
   })
 
   // Finding rules is slow, and most boxes can do without it.
@@ -244,9 +260,9 @@ fn surroundings(page: Bitmap, box: Bar, letter: LetterSize) -> (Bitmap, Bar) {
   (page.crop(left, area.top, area.right - left, area.height()), box.on_crop(left, area.top))
 }
 
-fn is_letter_sized(mark: [Run], letter: LetterSize) -> Bool {
-  claim if marks.fits_in(mark, letter) { result }
+fn is_no_larger_than(mark: [Run], size: Int) -> Bool {
+  claim if marks.fits_in(mark, size) { result }
 
   bounds = marks.bounds(mark)
-  bounds.width() <= letter and bounds.height() <= letter
+  bounds.width() <= size and bounds.height() <= size
 }

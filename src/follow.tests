@@ -137,6 +137,7 @@ test "a table's rules don't enlarge a box, however they cross it" (
 
   found = follow(page, box, 12)
   expect found.cells == box.cells and not found.runs_on
+  expect follow_dots(page, box, 12) == box.cells
 }
 
 test "a rule that ends just past the box doesn't enlarge it" (angle: Angle, thickness: Thickness) {
@@ -227,7 +228,10 @@ fn boxes_across(middle: Int, letter: Int) -> List<Bar> {
 fn expect_no_growth(page: Bitmap, letter: LetterSize) {
   found = boxes_across(page.width / 2, letter).map(box => (box, follow(page, box, letter)))
   expect found.any(((_, findings)) => findings.meets_rule)
-  for (box, findings) in found { expect findings.cells == box.cells and not findings.runs_on }
+  for (box, findings) in found {
+    expect findings.cells == box.cells and not findings.runs_on
+    expect follow_dots(page, box, letter) == box.cells
+  }
 }
 
 test "a ragged, bowed rule doesn't enlarge a box at 300 or 600 dpi" (
@@ -336,4 +340,42 @@ test "a stem that looks like a bump on a rule is covered with the rest of its le
   stroke(edit page, 387, 392, 20, 4)
   found = follow(page, bar_at(386, 368, 30, 30), 64)
   expect found.is_joined_to_rule and found.cells.top <= -8
+}
+
+test "a word grows over the dots in reach, and no further" (
+  drawn: SmallBox,
+  letter: SmallLetter,
+  density: Density,
+  seed: u16,
+) {
+  (page, word) = (noise(150, 100, seed, density), drawn.bar())
+  if word.runs(page.width, page.height).is_empty() { return }
+
+  expect follow_dots(page, word, letter) == pictures.with_dots(page, word, letter)
+}
+
+test "a dot takes up to a quarter of a letter, and its nearest pixel has to be within an eighth" {
+  (letter, largest, farthest) = each((8, 2, 1), (23, 5, 2), (64, 16, 8), (71, 17, 8), (128, 32, 16))
+  (dx, dy) = each((1, 0), (-1, 0), (0, 1), (0, -1), (1, 1), (-1, -1), (1, -1))
+  middle = 4 * letter
+  word = bar_at(middle, middle, 1, 1)
+  for distance in [farthest, farthest + 1] {
+    for length in [1, largest, largest + 1, 3 * letter] {
+      var page = Bitmap(2 * middle, 2 * middle)
+      for step in distance..distance + length {
+        blacken(edit page, middle + dx * step, middle + dy * step)
+      }
+
+      end = if distance == farthest and length <= largest { distance + length - 1 } else { 0 }
+      far_end = Rect { left: dx * end, top: dy * end, right: dx * end + 1, bottom: dy * end + 1 }
+      expect follow_dots(page, word, letter) == word.cells.union(far_end)
+    }
+  }
+}
+
+test "a dotted line enlarges a word by just the dots in reach" {
+  var page = Bitmap(600, 200)
+  for x in 0..600 by 6 { stroke(edit page, x, 110, 3, 3) }
+  expect follow_dots(page, bar_at(200, 100, 100, 30), 64)
+    == Rect { left: -8, top: 0, right: 109, bottom: 30 }
 }

@@ -111,6 +111,20 @@ pub fn fits_in(mark: [(Int, Int)], size: Int) -> Bool {
   xs[mark.size - 1] - xs[0] < size and ys[mark.size - 1] - ys[0] < size
 }
 
+// The plain version of `--dots`. Returns the cells of a word and of each dot in its reach.
+pub fn with_dots(page: Bitmap, word: Bar, letter: Int) -> Rect {
+  var cells = word.cells
+  for mark in touched_marks(page, word.grown(letter / 8)) {
+    if not fits_in(mark, letter / 4) { continue }
+    for (x, y) in mark {
+      (column, row) = (word.frame.column(x, y), word.frame.row(x, y))
+      cells = cells.union(Rect { left: column, top: row, right: column + 1, bottom: row + 1 })
+    }
+  }
+
+  cells
+}
+
 // At about 40%, random specks start to join into marks that span the page.
 pub type Density = Int where 5 <= it <= 45
 pub type SmallLetter = Int where 4 <= it <= 30
