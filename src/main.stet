@@ -25,6 +25,7 @@ data Options {
   out: cli.File,  // the folder to make, which mustn't exist yet
   dpi: Dpi = 300,  // the scans' resolution
   letter_size: LetterSize?,  // the most pixels that a letter takes, across or down: 64 at 300 dpi
+  dots: Bool,  // also cover the dots, accents and specks that are near each word
   margin: Margin = 0,  // pixels to add on every side of each bar
   round: Side = 1,  // lengthen each bar to a multiple of this many pixels
   pdf: Bool,  // also write the pages as PDF, in filing/
@@ -357,6 +358,7 @@ fn run(options: Options) -> List<PageReport> {
   drawn = read_boxes(options.boxes.path())
   style = Style {
     letter_size: options.chosen_letter_size(),
+    follows_dots: options.dots,
     margin: options.margin,
     length_step: options.round,
   }

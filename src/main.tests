@@ -593,3 +593,73 @@ test "--pdf adds to the sheet where each page is filed, and changes nothing else
     expect read_file("out/review.html") == expected
   })
 }
+
+// A page with a letter in the middle of `dotted_box`, and these marks as (x, y, width, height).
+fn letter_with(added: [(Int, Int, Int, Int)]) -> Bitmap {
+  var page = Bitmap(104, 96)
+  draw_letter(edit page, 46, 44)
+  for (x, y, width, height) in added { pictures.stroke(edit page, x, y, width, height) }
+  page
+}
+
+const dotted_box = "40,40,20,20,0,A"
+
+// Puts a box of one pixel on each burned page. Those that land on white have to be checked.
+fn probe(places: [(Int, Int)]) -> CommandResult {
+  var rows = "", scans = ""
+  for at, (x, y) in places {
+    rows.add("{at + 1},{x},{y},1,1,0,B\n")
+    scans.add(" out/pages/000{at + 1}.pbm")
+  }
+
+  write_file("probes.csv", "{heading}{rows}")
+  run_command("--boxes probes.csv --out probed{scans}")
+}
+
+test "a dot above a box is covered with --dots, and not without" with scenarios {
+  (options, row, on_white) = each(
+    ("--dots", "1,2,A,40,40,0,0,-10,20,20,no,over_ink", 0),
+    ("", "1,2,A,40,40,0,0,0,20,20,no,", 1),
+  )
+  scenarios.run(main, autostart: false, () => {
+    expect run_on([letter_with([(47, 30, 3, 3)])], "1,{dotted_box}", options)
+      == CommandResult { stdout: "1 page, 1 blackout, 0 to check\n" }
+    written = read_file("out/blackouts.csv") else panic("the table was written")
+    expect csv.rows(written, ',')[1..] == csv.rows(row, ',')
+    expect probe([(41, 30)])
+      == CommandResult { exit_code: on_white, stdout: "1 page, 1 blackout, {on_white} to check\n" }
+  })
+}
+
+test "--dots leaves a mark that's too far, too large, or near only another dot" with scenarios {
+  pages = [
+    letter_with([(47, 29, 3, 3)]),
+    letter_with([(42, 34, 17, 2)]),
+    letter_with([(47, 27, 3, 3), (47, 34, 3, 3)]),
+    letter_with([(68, 50, 2, 2)]),
+  ]
+  rows = "1,{dotted_box}\n2,{dotted_box}\n3,{dotted_box}\n4,{dotted_box}"
+  scenarios.run(main, autostart: false, () => {
+    expect run_on(pages, rows, "--dots")
+      == CommandResult { stdout: "4 pages, 4 blackouts, 0 to check\n" }
+    expect probe([(41, 39), (41, 39), (41, 33), (60, 41)])
+      == CommandResult { exit_code: 1, stdout: "4 pages, 4 blackouts, 4 to check\n" }
+  })
+}
+
+test "--dots covers the largest dot, and those by a corner, a clipped letter or a turned box"
+    with scenarios {
+  pages = [
+    letter_with([(42, 34, 16, 2)]),
+    letter_with([(67, 67, 4, 2)]),
+    letter_with([(46, 21, 2, 2), (46, 30, 2, 14)]),
+    letter_with([(50, 31, 2, 2)]),
+  ]
+  rows = "1,{dotted_box}\n2,{dotted_box}\n3,{dotted_box}\n4,60,40,20,20,90,A"
+  scenarios.run(main, autostart: false, () => {
+    summary = "4 pages, 4 blackouts, 0 to check\n"
+    expect run_on(pages, rows, "--dots --margin 2 --round 16 --pdf")
+      == CommandResult { stdout: "{summary}filing/0001.pdf: pages 1 to 4\n" }
+    expect probe([(39, 32), (85, 70), (39, 19), (39, 76)]) == CommandResult { stdout: summary }
+  })
+}

@@ -9,7 +9,12 @@ import ./neighbors
 
 pub type Margin = Int where 0 <= it <= bitmap.max_side
 
-pub data Style { letter_size: LetterSize, margin: Margin = 0, length_step: Side = 1 }
+pub data Style {
+  letter_size: LetterSize,
+  follows_dots: Bool = false,
+  margin: Margin = 0,
+  length_step: Side = 1,
+}
 
 // The letter size stands in for the scan's resolution, so that codes stay large enough to read.
 fn Style.smallest_dot(self) -> Int { (@letter_size / 32).clamp(1, label.largest_dot) }
@@ -81,9 +86,19 @@ pub spec fn Redaction.is_rounded(self, word: Rect, scan: Bitmap, style: Style) -
   }
 }
 
-// The cells of a box and the letters that it clips.
+// Returns a word's cells, given those of its box and the letters that it clips.
+fn Style.word_around(self, letters: Bar, scan: Bitmap) -> Rect {
+  if @follows_dots { follow.follow_dots(scan, letters, @letter_size) } else { letters.cells }
+}
+
+// A box, enlarged over the letters that it clips.
+fn letters_at(scan: Bitmap, box: DrawnBox, style: Style) -> Bar {
+  Bar { ..box.bar, cells: follow.follow(scan, box.bar, style.letter_size).cells }
+}
+
+// The cells of a box and all of the ink that's followed.
 fn word_at(scan: Bitmap, box: DrawnBox, style: Style) -> Rect {
-  follow.follow(scan, box.bar, style.letter_size).cells
+  style.word_around(letters_at(scan, box, style), scan)
 }
 
 // A box's blackout, which no other box has a say in.
@@ -139,7 +154,8 @@ fn plan(scan: Bitmap, boxed: Bitmap, box: DrawnBox, style: Style) -> Redaction {
   claim result.notes.has(:covers_neighbor) == is_over_neighbor(scan, boxed, box, style)
 
   findings = follow.follow(scan, box.bar, style.letter_size)
-  whole = Bar { ..box.bar, cells: style.cells_for(findings.cells, box.code) }
+  word = Bar { ..box.bar, cells: style.word_around(Bar { ..box.bar, cells: findings.cells }, scan) }
+  whole = Bar { ..box.bar, cells: style.cells_for(word.cells, box.code) }
   bar = whole.trimmed(scan.width, scan.height)
 
   var notes = List<Note>()
@@ -149,14 +165,13 @@ fn plan(scan: Bitmap, boxed: Bitmap, box: DrawnBox, style: Style) -> Redaction {
   if findings.meets_shading { notes.push(:shading) }
   if not findings.has_ink { notes.push(:no_ink) }
   proof neighbors.none_in_box(box.bar, scan, boxed, style.letter_size)
-  if findings.cells != box.bar.cells {
-    word = Bar { ..box.bar, cells: findings.cells }
+  if word.cells != box.bar.cells {
     if neighbors.is_under(word, scan, boxed, style.letter_size) { notes.push(:covers_neighbor) }
     notes.push(:over_ink)
   }
 
   if findings.meets_rule { notes.push(:rule_left_out) }
-  padded = findings.cells.grown(style.margin)
+  padded = word.cells.grown(style.margin)
   if label.with_room(padded, box.code, style.smallest_dot()) != padded {
     notes.push(:room_for_code)
   }

@@ -90,7 +90,8 @@ test "a margin covers the dot of an i, which isn't joined to its stem" {
 
 test "the largest style doesn't overflow" {
   side = bitmap.max_side
-  style = Style { letter_size: 4096, margin: side, length_step: side - 1 }
+  follows_dots = each(false, true)
+  style = Style { letter_size: 4096, follows_dots, margin: side, length_step: side - 1 }
   var page = Bitmap(90, 90)
   redactions =
     redact(edit page, [box_of(bar_at(-70_000, -70_000, side, side, 5), "W".repeat(200))], style)
@@ -356,13 +357,18 @@ fn has_neighbor_in(word: Bar, scan: Bitmap, drawn: [DrawnBox], letter: Int) -> B
   })
 }
 
+fn plain_word(scan: Bitmap, box: Bar, style: Style) -> Bar {
+  letters = Bar { ..box, cells: follow.follow(scan, box, style.letter_size).cells }
+  if not style.follows_dots { return letters }
+  Bar { ..box, cells: pictures.with_dots(scan, letters, style.letter_size) }
+}
+
 fn expect_plain_neighbors(scan: Bitmap, bars: [Bar], style: Style) {
   drawn =
     bars.filter(bar => not bar.runs(scan.width, scan.height).is_empty()).map(bar => box_of(bar))
   var page = copy scan
   for redaction in redact(edit page, drawn, style) {
-    box = redaction.box.bar
-    word = Bar { ..box, cells: follow.follow(scan, box, style.letter_size).cells }
+    word = plain_word(scan, redaction.box.bar, style)
     is_owed = has_neighbor_in(word, scan, drawn, style.letter_size)
     expect redaction.notes.count(note => note == :covers_neighbor) == if is_owed { 1 } else { 0 }
     if redaction.notes.find(:covers_neighbor) is some(at) {
@@ -379,7 +385,57 @@ test "whatever the style, a blackout has covers_neighbor just when its word cove
   step: u8,
   seed: u16,
 ) {
-  style = Style { letter_size: letter, margin, length_step: Int(step) + 1 }
   bars = drawn.first_items(5).map(box => box.bar())
-  expect_plain_neighbors(noise(150, 100, seed, density), bars, style)
+  for follows_dots in [false, true] {
+    style = Style { letter_size: letter, follows_dots, margin, length_step: Int(step) + 1 }
+    expect_plain_neighbors(noise(150, 100, seed, density), bars, style)
+  }
+}
+
+const with_dots = Style { letter_size: 64, follows_dots: true }
+
+test "a dot is followed even if another box touches it, or its own touches no ink" {
+  var page = Bitmap(400, 200)
+  stroke(edit page, 110, 90, 4, 4)
+  drawn = [box_of(bar_at(100, 100, 50, 20)), box_of(bar_at(100, 72, 50, 20))]
+  redactions = redact(edit page, drawn, with_dots)
+  expect redactions[0].blackout.bar.cells == Rect { left: 0, top: -10, right: 50, bottom: 20 }
+  expect redactions.map(redaction => redaction.notes) == [[:no_ink, :over_ink], [:over_ink]]
+}
+
+test "a bar that grows over a dot needs checking only if that takes it over a neighbor" {
+  (tail_end, is_covered) = each((90, false), (91, true))
+  var page = Bitmap(400, 200)
+  stroke(edit page, 110, 102, 4, 16)
+  stroke(edit page, 110, 90, 4, 4)
+  stroke(edit page, 130, tail_end - 30, 4, 30)
+  redaction = redact(edit page, [box_of(bar_at(100, 100, 50, 20))], with_dots)[0]
+  expect redaction.notes.has(:covers_neighbor) == is_covered
+  expect redaction.needs_check() == is_covered
+}
+
+// These say what following the ink left in doubt.
+const doubts: List<Note> = [:runs_on, :joined_to_rule, :solid_black, :shading, :no_ink]
+
+test "dots enlarge the word before the rest of the style does, and raise no doubts" (
+  drawn: SmallBox,
+  letter: SmallLetter,
+  density: Density,
+  margin: SmallMargin,
+  step: u8,
+  seed: u16,
+) {
+  (scan, box) = (noise(150, 100, seed, density), box_of(drawn.bar()))
+  if box.bar.runs(150, 100).is_empty() { return }
+
+  var page = copy scan, other_page = copy scan
+  style = Style { letter_size: letter, follows_dots: true, margin, length_step: Int(step) + 1 }
+  redaction = redact(edit page, [box], style)[0]
+  word = plain_word(scan, box.bar, style)
+  expect redaction.blackout.bar
+    == Bar { ..word, cells: style.cells_for(word.cells, box.code) }.trimmed(150, 100)
+  expect redaction.notes.has(:over_ink) == (word != box.bar)
+
+  without = redact(edit other_page, [box], Style { ..style, follows_dots: false })[0]
+  expect doubts.all(note => redaction.notes.has(note) == without.notes.has(note))
 }
