@@ -42,6 +42,21 @@ spec fn is_covered(mark: [Run], page: Bitmap, bar: Bar) -> Bool {
   }
 }
 
+// Whether a bar covers the whole of each dot that's in reach of a word.
+pub spec fn covers_dots(bar: Bar, page: Bitmap, word: Bar, letter: Int) -> Bool {
+  every mark: List<Run> {
+    if is_dot_in_reach(mark, page, word, letter) { is_covered(mark, page, bar) }
+  }
+}
+
+spec fn is_dot_in_reach(mark: [Run], page: Bitmap, word: Bar, letter: Int) -> Bool {
+  marks.is_mark(mark, page)
+    and marks.fits_in(mark, letter / 4)
+    and any x in 0..page.width, y in 0..page.height {
+      bitmap.in_runs(mark, x, y) and word.is_near(x, y, letter / 8)
+    }
+}
+
 // Only the box's own ink is followed. If the enlarged bar's were too, it could spread through a
 // whole page of closely set lines.
 pub fn follow(page: Bitmap, box: Bar, letter: LetterSize) -> Findings {
@@ -70,7 +85,7 @@ fn follow_on_copy(take ink: Bitmap, box: Bar, letter: LetterSize) -> Findings {
 
     var rest = copy run
     loop {
-      invariant is_on_course(scan, ink, box, letter, found.cells)
+      invariant is_on_course(scan, ink, box, letter, found.cells) and found.cells.holds(box.cells)
       invariant every x in run.from..rest.from { not ink.pixel(x, run.y) }
 
       spec before = ink
@@ -96,16 +111,43 @@ fn follow_on_copy(take ink: Bitmap, box: Bar, letter: LetterSize) -> Findings {
 // Returns a word's cells, enlarged over each dot in reach. The reach is measured once, so a dot
 // brings no others into it.
 pub fn follow_dots(page: Bitmap, word: Bar, letter: LetterSize) -> Rect {
-  (ink, reach) = surroundings(page, word.grown(letter / 8), letter)
-  follow_dots_on_copy(ink, reach, letter / 4, word.cells)
+  claim result.holds(word.cells)
+  claim covers_dots(Bar { ..word, cells: result }, page, word, letter)
+
+  reach = word.grown(letter / 8)
+  (ink, local) = surroundings(page, reach, letter)
+  spec crop = ink
+  cells = follow_dots_on_copy(ink, local, letter / 4, word.cells)
+  proof back_on_page(page, reach, crop, local, letter / 4, cells)
+  proof dots_are_small_letters(page, word, reach, letter)
+  cells
 }
 
 fn follow_dots_on_copy(take ink: Bitmap, reach: Bar, dot_size: Int, word: Rect) -> Rect {
-  var cells = word
-  marks.lift(edit ink, reach.runs(ink.width, ink.height), mark => {
-    if is_no_larger_than(mark, dot_size) { cells = cells.union(reach.frame.cells_around(mark)) }
-  })
+  claim result.holds(word)
+  claim covers_letters(Bar { ..reach, cells: result }, old ink, reach, dot_size)
 
+  spec scan = ink
+  var cells = word, mark = List<Run>()
+  touched = reach.runs(ink.width, ink.height)
+  for at, run in touched {
+    // No ink is left in reach at the end, so by then each dot there has been covered.
+    invariant marks.is_white(touched[..at], ink)
+
+    var rest = copy run
+    loop {
+      invariant is_on_course(scan, ink, reach, dot_size, cells) and cells.holds(word)
+      invariant every x in run.from..rest.from { not ink.pixel(x, run.y) }
+
+      spec before = ink
+      spec cells_before = cells
+      if not marks.lift_next(edit ink, edit rest, edit mark) { break }
+      if is_no_larger_than(mark, dot_size) { cells = cells.union(reach.frame.cells_around(mark)) }
+      proof stays_on_course(scan, before, ink, mark, reach, dot_size, cells_before, cells)
+    }
+  }
+
+  proof none_is_left(scan, ink, touched, reach, dot_size, cells)
   cells
 }
 

@@ -326,6 +326,7 @@ fn run(options: Options) -> List<PageReport> {
     last read_boxes returned listed
       and listed == to_burn
       and style.letter_size == options.chosen_letter_size()
+      and style.follows_dots == options.dots
       and style.margin == options.margin
       and style.length_step == options.round
   }

@@ -50,6 +50,11 @@ pub spec fn Redaction.is_for(self, box: DrawnBox, scan: Bitmap, style: Style) ->
     }
 }
 
+// Whether the blackout covers each dot that's in reach of its box and the letters that it clips.
+spec fn Redaction.covers_dots(self, scan: Bitmap, style: Style) -> Bool {
+  follow.covers_dots(@blackout.bar, scan, letters_at(scan, @box, style), style.letter_size)
+}
+
 // Only the far end moves. A bar that was centered on its word would give away where the word's
 // middle is, and so its length, to anyone who can tell where it starts.
 fn rounded(cells: Rect, step: Side) -> Rect {
@@ -149,6 +154,7 @@ fn plan(scan: Bitmap, boxed: Bitmap, box: DrawnBox, style: Style) -> Redaction {
   }
 
   claim result.is_for(box, scan, style)
+  claim if style.follows_dots { result.covers_dots(scan, style) }
   claim result.is_rounded(word_at(scan, box, style), scan, style)
   claim result.blackout == blackout_for(scan, box, style)
   claim result.notes.has(:covers_neighbor) == is_over_neighbor(scan, boxed, box, style)
@@ -207,6 +213,11 @@ pub spec fn is_redacted(
 // large mark.
 pub fn redact(edit page: Bitmap, drawn: [DrawnBox], style: Style) -> List<Redaction> {
   claim is_redacted(old page, drawn, style, page, result)
+
+  // With `--dots`, every dot in reach is covered whole.
+  claim if style.follows_dots {
+    every redaction in result { redaction.covers_dots(old page, style) }
+  }
 
   // Each blackout has a round length, and depends on no other box.
   claim every at, box in drawn {

@@ -1,9 +1,10 @@
-// Shows that following the ink covers each letter-sized mark that a box touches.
+// Shows that following the ink covers each letter-sized mark that a box touches, and each dot in
+// reach.
 part of follow
 
 // Whether each letter that the box touches is either covered already, or still whole in the ink.
 spec fn is_on_course(scan: Bitmap, ink: Bitmap, box: Bar, letter: Int, cells: Rect) -> Bool {
-  marks.is_part_of(ink, scan) and cells.holds(box.cells) and every mark: List<Run> {
+  marks.is_part_of(ink, scan) and every mark: List<Run> {
     if is_touched_letter(mark, scan, box, letter) {
       marks.is_mark(mark, ink) or is_covered(mark, scan, Bar { ..box, cells })
     }
@@ -103,4 +104,15 @@ proof fn covered_on_page(
   require is_covered(moved, ink, local)
 
   claim is_covered(mark, page, bar)
+}
+
+// To the reach, the dots are what letters are to a box, at a quarter of the size.
+proof fn dots_are_small_letters(page: Bitmap, word: Bar, reach: Bar, letter: LetterSize) {
+  require every x in 0..page.width, y in 0..page.height {
+    reach.covers(x, y) == word.is_near(x, y, letter / 8)
+  }
+
+  claim every mark: List<Run> {
+    is_dot_in_reach(mark, page, word, letter) == is_touched_letter(mark, page, reach, letter / 4)
+  }
 }
