@@ -57,6 +57,15 @@ spec fn is_dot_in_reach(mark: [Run], page: Bitmap, word: Bar, letter: Int) -> Bo
     }
 }
 
+// Whether these cells are within every rectangle that holds a word and the dots in its reach.
+pub spec fn is_just_for_dots(cells: Rect, page: Bitmap, word: Bar, letter: Int) -> Bool {
+  every other: Rect {
+    if other.holds(word.cells) and covers_dots(Bar { ..word, cells: other }, page, word, letter) {
+      other.holds(cells)
+    }
+  }
+}
+
 // Only the box's own ink is followed. If the enlarged bar's were too, it could spread through a
 // whole page of closely set lines.
 pub fn follow(page: Bitmap, box: Bar, letter: LetterSize) -> Findings {
@@ -114,18 +123,23 @@ pub fn follow_dots(page: Bitmap, word: Bar, letter: LetterSize) -> Rect {
   claim result.holds(word.cells)
   claim covers_dots(Bar { ..word, cells: result }, page, word, letter)
 
+  // Nothing else enlarges it: not a rule, a public letter or a dot that's near only another dot.
+  claim is_just_for_dots(result, page, word, letter)
+
   reach = word.grown(letter / 8)
   (ink, local) = surroundings(page, reach, letter)
   spec crop = ink
   cells = follow_dots_on_copy(ink, local, letter / 4, word.cells)
   proof back_on_page(page, reach, crop, local, letter / 4, cells)
   proof dots_are_small_letters(page, word, reach, letter)
+  proof needed_on_page(page, reach, crop, local, letter / 4, word.cells, cells)
   cells
 }
 
 fn follow_dots_on_copy(take ink: Bitmap, reach: Bar, dot_size: Int, word: Rect) -> Rect {
   claim result.holds(word)
   claim covers_letters(Bar { ..reach, cells: result }, old ink, reach, dot_size)
+  claim is_needed(result, word, old ink, reach, dot_size)
 
   spec scan = ink
   var cells = word, mark = List<Run>()
@@ -137,12 +151,22 @@ fn follow_dots_on_copy(take ink: Bitmap, reach: Bar, dot_size: Int, word: Rect) 
     var rest = copy run
     loop {
       invariant is_on_course(scan, ink, reach, dot_size, cells) and cells.holds(word)
+      invariant marks.has_whole_marks_of(ink, scan)
+        and is_needed(cells, word, scan, reach, dot_size)
+      invariant rest.y == run.y and rest.to == run.to and run.from <= rest.from <= rest.to
       invariant every x in run.from..rest.from { not ink.pixel(x, run.y) }
 
       spec before = ink
       spec cells_before = cells
       if not marks.lift_next(edit ink, edit rest, edit mark) { break }
-      if is_no_larger_than(mark, dot_size) { cells = cells.union(reach.frame.cells_around(mark)) }
+      proof marks.lifts_whole(mark, scan, before, ink)
+      if is_no_larger_than(mark, dot_size) {
+        prove bitmap.in_runs(touched, rest.from, rest.y)
+        prove is_touched_letter(mark, scan, reach, dot_size)
+        proof needs_its_runs(mark, scan, reach, dot_size)
+        cells = cells.union(reach.frame.cells_around(mark))
+      }
+
       proof stays_on_course(scan, before, ink, mark, reach, dot_size, cells_before, cells)
     }
   }
@@ -303,7 +327,7 @@ fn surroundings(page: Bitmap, box: Bar, letter: LetterSize) -> (Bitmap, Bar) {
 }
 
 fn is_no_larger_than(mark: [Run], size: Int) -> Bool {
-  claim if marks.fits_in(mark, size) { result }
+  claim result == marks.fits_in(mark, size)
 
   bounds = marks.bounds(mark)
   bounds.width() <= size and bounds.height() <= size

@@ -93,6 +93,12 @@ pub spec fn Redaction.is_rounded(self, word: Rect, scan: Bitmap, style: Style) -
 
 // Returns a word's cells, given those of its box and the letters that it clips.
 fn Style.word_around(self, letters: Bar, scan: Bitmap) -> Rect {
+  claim if @follows_dots {
+    follow.is_just_for_dots(result, scan, letters, @letter_size)
+  } else {
+    result == letters.cells
+  }
+
   if @follows_dots { follow.follow_dots(scan, letters, @letter_size) } else { letters.cells }
 }
 

@@ -116,3 +116,86 @@ proof fn dots_are_small_letters(page: Bitmap, word: Bar, reach: Bar, letter: Let
     is_dot_in_reach(mark, page, word, letter) == is_touched_letter(mark, page, reach, letter / 4)
   }
 }
+
+// Whether these cells are within every rectangle that holds `start` and the marks to be covered.
+spec fn is_needed(cells: Rect, start: Rect, scan: Bitmap, box: Bar, size: Int) -> Bool {
+  every other: Rect {
+    if other.holds(start) and covers_letters(Bar { ..box, cells: other }, scan, box, size) {
+      other.holds(cells)
+    }
+  }
+}
+
+// A rectangle that covers a mark has both ends of each of its runs.
+proof fn needs_its_runs(mark: [Run], scan: Bitmap, box: Bar, size: Int) {
+  require is_touched_letter(mark, scan, box, size)
+  claim every run in mark {
+    0 <= run.y < scan.height and 0 <= run.from < run.to <= scan.width
+  }
+
+  claim every other: Rect {
+    if covers_letters(Bar { ..box, cells: other }, scan, box, size) {
+      every run in mark { other.holds(box.frame.cells_of(run)) }
+    }
+  }
+
+  prove every run in mark {
+    scan.pixel(run.from, run.y)
+      and scan.pixel(run.to - 1, run.y)
+      and bitmap.in_runs(mark, run.from, run.y)
+      and bitmap.in_runs(mark, run.to - 1, run.y)
+  }
+}
+
+proof fn needed_on_page(
+  page: Bitmap,
+  box: Bar,
+  ink: Bitmap,
+  local: Bar,
+  size: Int,
+  start: Rect,
+  cells: Rect,
+) {
+  require is_copy_around(page, box, ink, local, size + 1), is_needed(cells, start, ink, local, size)
+  claim is_needed(cells, start, page, box, size)
+
+  prove every other: Rect {
+    if covers_letters(Bar { ..box, cells: other }, page, box, size) {
+      covers_letters(Bar { ..local, cells: other }, ink, local, size)
+    }
+  } by {
+    onto_copy(page, box, ink, local, size, other)
+  }
+}
+
+// With a pixel to spare, each small mark that the box touches on the crop is whole on the page.
+proof fn onto_copy(page: Bitmap, box: Bar, ink: Bitmap, local: Bar, size: Int, cells: Rect) {
+  require is_copy_around(page, box, ink, local, size + 1)
+  require covers_letters(Bar { ..box, cells }, page, box, size)
+  claim covers_letters(Bar { ..local, cells }, ink, local, size)
+
+  (left, top) = (box.frame.x - local.frame.x, box.frame.y - local.frame.y)
+  prove every there: List<Run> {
+    if is_touched_letter(there, ink, local, size) { is_covered(there, ink, Bar { ..local, cells }) }
+  } by {
+    mark = marks.moved(there, -left, -top)
+    prove every x in 0..ink.width, y in 0..ink.height {
+      if bitmap.in_runs(there, x, y) and local.covers(x, y) {
+        marks.is_shifted(there, ink, mark, left, top) and is_touched_letter(mark, page, box, size)
+      }
+    } by {
+      geometry.moves_along(box, local, left + x, top + y)
+      marks.off_crop(there, ink, page, left, top, size, x, y)
+      marks.same_when_shifted(there, ink, mark, left, top, size)
+      prove bitmap.in_runs(mark, left + x, top + y)
+    }
+
+    marks.same_when_shifted(there, ink, mark, left, top, size)
+    prove every x in 0..ink.width, y in 0..ink.height {
+      if bitmap.in_runs(there, x, y) { Bar { ..local, cells }.covers(x, y) }
+    } by {
+      prove bitmap.in_runs(mark, left + x, top + y)
+      geometry.moves_along(Bar { ..box, cells }, Bar { ..local, cells }, left + x, top + y)
+    }
+  }
+}
