@@ -55,6 +55,13 @@ for out, step in [("plain", 1), ("rounded", 150)]:
     name = {"x": 363, "y": 129, "angle": 1.5, "left": -8, "top": -20, "right": 383, "bottom": 38}
     assert all(covers(bars[0], pixel) for pixel in scan if covers(name, pixel))
 
+# In real type, --dots takes in the comma after the name and the hyphen after the account's digits.
+_, plain = redact(DEMO / "boxes.csv", DEMO / "scan.pbm", "undotted")
+summary, dotted = redact(DEMO / "boxes.csv", DEMO / "scan.pbm", "dotted", "--dots")
+assert summary == "1 page, 6 blackouts, 1 to check\n"
+plain[0]["right"], plain[3]["right"] = "393", "272"
+assert dotted == plain
+
 # Each page of a long scan comes out just as it does alone.
 heading, *rows = (DEMO / "boxes.csv").read_text(encoding="utf-8").splitlines()
 rows = [f"{page},{row.split(',', 1)[1]}" for row in rows for page in range(1, PAGES + 1)]
@@ -72,5 +79,7 @@ for page in range(1, PAGES + 1):
 for width, height in [(100_000, 800), (800, 100_000)]:
     Path("long.pbm").write_bytes(b"P4 %d %d\n" % (width, height) + b"\xff" * (width // 8 * height))
     Path("long.csv").write_text(f"{heading}\n1,0,0,{width},{height},0,B6\n")
-    _, (bar,) = redact("long.csv", "long.pbm", f"long-{width}")
-    assert [int(bar[edge]) for edge in ["left", "top", "right", "bottom"]] == [0, 0, width, height]
+    for options in [[], ["--dots"]]:
+        _, (bar,) = redact("long.csv", "long.pbm", f"long-{width}-{len(options)}", *options)
+        edges = [int(bar[edge]) for edge in ["left", "top", "right", "bottom"]]
+        assert edges == [0, 0, width, height]
