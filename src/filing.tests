@@ -46,3 +46,4 @@ test "the parts are those that splitting by trial gives" (drawn: SomePages, coun
 
 expect Part.first(300, none).max_bytes == pdf.max_size
 expect Part.first(300, Int.max_value()).max_bytes == pdf.max_size
+expect pdf.max_size == 10_000_000_000
