@@ -170,6 +170,11 @@ fn plan(scan: Bitmap, boxed: Bitmap, box: DrawnBox, style: Style) -> Redaction {
   whole = Bar { ..box.bar, cells: style.cells_for(word.cells, box.code) }
   bar = whole.trimmed(scan.width, scan.height)
 
+  // So the bar covers the letters and dots that the word does.
+  prove every x in 0..scan.width, y in 0..scan.height {
+    if word.covers(x, y) { bar.covers(x, y) }
+  }
+
   var notes = List<Note>()
   if findings.runs_on { notes.push(:runs_on) }
   if findings.is_joined_to_rule { notes.push(:joined_to_rule) }

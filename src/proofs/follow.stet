@@ -184,18 +184,33 @@ proof fn onto_copy(page: Bitmap, box: Bar, ink: Bitmap, local: Bar, size: Int, c
         marks.is_shifted(there, ink, mark, left, top) and is_touched_letter(mark, page, box, size)
       }
     } by {
-      geometry.moves_along(box, local, left + x, top + y)
       marks.off_crop(there, ink, page, left, top, size, x, y)
-      marks.same_when_shifted(there, ink, mark, left, top, size)
       prove bitmap.in_runs(mark, left + x, top + y)
     }
 
-    marks.same_when_shifted(there, ink, mark, left, top, size)
-    prove every x in 0..ink.width, y in 0..ink.height {
-      if bitmap.in_runs(there, x, y) { Bar { ..local, cells }.covers(x, y) }
-    } by {
-      prove bitmap.in_runs(mark, left + x, top + y)
-      geometry.moves_along(Bar { ..box, cells }, Bar { ..local, cells }, left + x, top + y)
-    }
+    covered_on_copy(there, ink, Bar { ..local, cells }, mark, page, Bar { ..box, cells })
+  }
+}
+
+proof fn covered_on_copy(
+  there: [Run],
+  ink: Bitmap,
+  local: Bar,
+  mark: [Run],
+  page: Bitmap,
+  bar: Bar,
+) {
+  spec left = bar.frame.x - local.frame.x
+  spec top = bar.frame.y - local.frame.y
+
+  require marks.is_crop(ink, page, left, top), marks.is_shifted(there, ink, mark, left, top)
+  require geometry.is_same_shape(bar, local), is_covered(mark, page, bar)
+
+  claim is_covered(there, ink, local)
+
+  prove every x in 0..ink.width, y in 0..ink.height {
+    if bitmap.in_runs(there, x, y) { local.covers(x, y) }
+  } by {
+    prove bitmap.in_runs(mark, left + x, top + y)
   }
 }
