@@ -79,7 +79,13 @@ for page in range(1, PAGES + 1):
 for width, height in [(100_000, 800), (800, 100_000)]:
     Path("long.pbm").write_bytes(b"P4 %d %d\n" % (width, height) + b"\xff" * (width // 8 * height))
     Path("long.csv").write_text(f"{heading}\n1,0,0,{width},{height},0,B6\n")
-    for options in [[], ["--dots"]]:
-        _, (bar,) = redact("long.csv", "long.pbm", f"long-{width}-{len(options)}", *options)
-        edges = [int(bar[edge]) for edge in ["left", "top", "right", "bottom"]]
-        assert edges == [0, 0, width, height]
+    _, (bar,) = redact("long.csv", "long.pbm", f"long-{width}")
+    assert [int(bar[edge]) for edge in ["left", "top", "right", "bottom"]] == [0, 0, width, height]
+
+    # The page's only ink is a dot in each of two far corners, and both are just in reach.
+    pixels = b"\x80" + bytes(width // 8 * height - 2) + b"\x01"
+    Path("long.pbm").write_bytes(b"P4 %d %d\n" % (width, height) + pixels)
+    Path("long.csv").write_text(f"{heading}\n1,8,8,{width - 16},{height - 16},0,B6\n")
+    _, (bar,) = redact("long.csv", "long.pbm", f"long-dots-{width}", "--dots")
+    edges = [int(bar[edge]) for edge in ["left", "top", "right", "bottom"]]
+    assert edges == [-8, -8, width - 8, height - 8] and bar["notes"] == "no_ink over_ink"
