@@ -117,6 +117,15 @@ proof fn dots_are_small_letters(page: Bitmap, word: Bar, reach: Bar, letter: Let
   }
 }
 
+// A bar that has all of another's pixels covers the dots that it does.
+pub proof fn keeps_dots(bar: Bar, larger: Bar, page: Bitmap, word: Bar, letter: Int) {
+  require every x in 0..page.width, y in 0..page.height {
+    if bar.covers(x, y) { larger.covers(x, y) }
+  }
+
+  claim if covers_dots(bar, page, word, letter) { covers_dots(larger, page, word, letter) }
+}
+
 // Whether these cells are within every rectangle that holds `start` and the marks to be covered.
 spec fn is_needed(cells: Rect, start: Rect, scan: Bitmap, box: Bar, size: Int) -> Bool {
   every other: Rect {
