@@ -170,6 +170,12 @@ fn plan(scan: Bitmap, boxed: Bitmap, box: DrawnBox, style: Style) -> Redaction {
   word = Bar { ..box.bar, cells: style.word_around(letters, scan) }
   whole = Bar { ..box.bar, cells: style.cells_for(word.cells, box.code) }
   bar = whole.trimmed(scan.width, scan.height)
+
+  // So the bar covers the letters and dots that the word does.
+  prove every x in 0..scan.width, y in 0..scan.height {
+    if word.covers(x, y) { bar.covers(x, y) }
+  }
+
   proof follow.keeps_dots(word, bar, scan, letters, style.letter_size)
 
   var notes = List<Note>()
