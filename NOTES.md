@@ -1,14 +1,5 @@
 # Notes
 
-## Open questions
-- Should a bar that grows over a dot hide a public letter with no request to check? The ticket for
-  `--dots` says that covering dots adds nothing to the list to check. But a dot that's followed is part
-  of the word, and rule 7 asks for a check whenever a word covers a neighbor. For now rule 7 wins, in
-  just that case. A code that the larger bar makes unreadable is still reported too.
-- Is it all right that `--dots` can take a bar along a broken rule for more than rule 4's one letter's
-  size? A crumb of a rule can't be told from a dot, and stopping there would leave real accents
-  showing. For now it's covered, as rule 11 says.
-
 ## Rules that must always hold
 1. Nothing of the scan survives under a blackout: each pixel there depends only on the bar and its
    code.
@@ -17,14 +8,14 @@
 4. A long table rule never enlarges a blackout, with two exceptions:
    - A rule that's broken, or that wavers more than the rules below allow, is followed as ordinary ink
      there. That can enlarge a bar by up to a letter's size, across or down the page. With `--dots`,
-     a crumb of it that's a dot in reach is then covered, like any other speck.
+     a crumb of it that's a dot in reach is then covered, like any other dot.
    - A rule's ragged edge may enlarge a bar that has oversized ink to follow too, such as a letter
      that's joined to a rule. That blackout is always sent for checking.
 5. With rounding, words that start at the same place and round to the same length get bars of the
    same length, in the same place.
 6. No box is ever skipped. Either every box is burned, or no pages are written.
 7. A blackout has the note `covers_neighbor`, and so needs checking, exactly when its word covers some
-   of a neighbor. README.md defines both.
+   of a neighbor. README.md defines both. That includes a word that grew only over a dot.
 8. The parts in filing/, in order, show every page exactly once, pixel for pixel as in pages/, and none
    is larger than `--max-bytes`. With or without that, a new part starts rather than pass
    10,000,000,000 bytes, since a PDF's table of objects has ten digits for a position.
@@ -48,6 +39,7 @@
   bar goes on to touch isn't.
 - A dot is a whole mark, so one that's joined to a rule or to other large ink isn't a dot.
 - A box that touches no ink still follows the dots in reach, and is still checked.
+- A code is reported as unreadable even if it's only growing over a dot that made it so.
 - `covers_neighbor` changes no bar. A blackout has it at most once, just before `over_ink`.
 - Ink within two pixels of a rule counts as part of it. A letter's stroke is followed straight
   through a rule, so the bar may cover the rule there.
