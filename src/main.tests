@@ -663,3 +663,24 @@ test "--dots covers the largest dot, and those by a corner, a clipped letter or 
     expect probe([(39, 32), (85, 70), (39, 19), (39, 76)]) == CommandResult { stdout: summary }
   })
 }
+
+// A page with two letters, which `first_box` and `second_box` cover.
+fn two_names() -> Bitmap {
+  var page = Bitmap(80, 32)
+  for left in [8, 50] { pictures.stroke(edit page, left, 6, 12, 18) }
+  page
+}
+
+const first_box = "1,4,4,20,22,0,A"
+const second_box = "1,46,4,20,22,0,B"
+
+test "a second --boxes is refused" with scenarios {
+  scenarios.run(main, autostart: false, () => {
+    write_file("scan.pbm", pbm.encode(two_names()))
+    write_file("first.csv", "{heading}{first_box}")
+    write_file("more.csv", "{heading}{second_box}")
+    result = run_command("--boxes first.csv -b more.csv --out out --pdf scan.pbm")
+    expect result.exit_code == 2 and result.stdout == "" and result.stderr.contains("--boxes")
+    expect read_file_bytes("out/pages/0001.pbm") is none
+  })
+}
