@@ -684,3 +684,36 @@ test "a second --boxes is refused" with scenarios {
     expect read_file_bytes("out/pages/0001.pbm") is none
   })
 }
+
+table Spelling | before_file: Str {
+  long         | "--boxes "
+  long_joined  | "--boxes="
+  short        | "-b "
+  short_joined | "-b"
+}
+
+// One use of `--boxes`. Two of them may name the same file.
+data GivenList { spelling: Spelling, is_second_file: Bool, is_after_scan: Bool }
+
+test "every box on the command line is burned, or nothing is written" (lists: List<GivenList>)
+    with scenarios {
+  given = lists.first_items(3)
+  var arguments = "--out out scan.pbm"
+  for list in given {
+    option = "{list.spelling.before_file}{if list.is_second_file { "B" } else { "A" }}.csv"
+    arguments = if list.is_after_scan { "{arguments} {option}" } else { "{option} {arguments}" }
+  }
+
+  scenarios.run(main, autostart: false, () => {
+    write_file("scan.pbm", pbm.encode(two_names()))
+    write_file("A.csv", "{heading}{first_box}")
+    write_file("B.csv", "{heading}{second_box}")
+    result = run_command(arguments)
+    if read_file_bytes("out/pages/0001.pbm") is none {
+      expect given.size != 1 and result.exit_code == 2 and result.stderr.contains("--boxes")
+    } else {
+      expect reported_rows().map(row => Text(row.code))
+        == given.map(list => if list.is_second_file { Text("B") } else { "A" })
+    }
+  })
+}
