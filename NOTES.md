@@ -13,7 +13,7 @@
      that's joined to a rule. That blackout is always sent for checking.
 5. With rounding, words that start at the same place and round to the same length get bars of the
    same length, in the same place.
-6. No box is ever skipped. Either every box is burned, or no pages are written.
+6. No box is ever skipped. Either every box that the clerk gives is burned, or nothing is written.
 7. A blackout has the note `covers_neighbor`, and so needs checking, exactly when its word covers some
    of a neighbor. README.md defines both. That includes a word that grew only over a dot.
 8. The parts in filing/, in order, show every page exactly once, pixel for pixel as in pages/, and none
@@ -67,6 +67,7 @@
 - A code is as large as fits, up to letters 56 pixels tall. Room is made for letters 14 pixels tall at
   letter size 64, and that scales with it.
 - The run is refused if there are no boxes, or a box is wholly off its page or names a missing page.
+- Any option but `--boxes` may be repeated, and its last value counts.
 - All seven columns of the boxes are required, in any order, and other columns are ignored.
 - The boxes are refused if a row's cells of several lines have six commas or more, since that's how a
   box looks between two stray quotes. That includes a real remark.

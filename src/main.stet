@@ -21,7 +21,7 @@ import ./sheet
 // Exits with 1 if some blackouts need checking, and with 2 if nothing was written.
 data Options {
   scans: Scans,
-  boxes: cli.File,  // a CSV file with the columns page, x, y, width, height, angle and code
+  boxes: OneFile,  // a CSV file with the columns page, x, y, width, height, angle and code
   out: cli.File,  // the folder to make, which mustn't exist yet
   dpi: Dpi = 300,  // the scans' resolution
   letter_size: LetterSize?,  // the most pixels that a letter takes, across or down: 64 at 300 dpi
@@ -33,6 +33,9 @@ data Options {
 } where pdf or max_bytes is none, "--max-bytes needs --pdf"
 
 type Scans = List<cli.File> where it.size > 0
+
+// If this weren't a list, a second `--boxes` would replace the first, and its boxes would be lost.
+type OneFile = List<cli.File> where it.size > 0, "is needed", it.size <= 1, "may be given only once"
 
 Options is cli.Cli {
   scans as "SCAN", boxes as "-b --boxes FILE", out as "-o --out FOLDER"
@@ -356,7 +359,7 @@ fn run(options: Options) -> List<PageReport> {
     last write_pages returned written and written == reported
   }
 
-  drawn = read_boxes(options.boxes.path())
+  drawn = read_boxes(options.boxes[0].path())
   style = Style {
     letter_size: options.chosen_letter_size(),
     follows_dots: options.dots,
@@ -379,8 +382,20 @@ fn run(options: Options) -> List<PageReport> {
   pages
 }
 
+// The generated help says that any list can be repeated, which isn't so of `--boxes`.
+fn print_help(lines: [LogLine]) {
+  for line in lines {
+    Console.print("{line}".replace("(can be repeated)", "(required)"))
+  }
+}
+
 fn main() -> u8 {
-  options = cli.read<Options>("redact") catch e { return cli.report(e) }
+  options = cli.read<Options>("redact", prints_help: false) catch e {
+    if e.reason is not :help { return cli.report(e) }
+    print_help(e.help)
+    return 0
+  }
+
   pages = run(options) catch e {
     message = match e {
       Refusal(refusal) => refusal.message

@@ -717,3 +717,16 @@ test "every box on the command line is burned, or nothing is written" (lists: Li
     }
   })
 }
+
+test "any other option may be repeated, and its last value counts" with scenarios {
+  scenarios.run(main, autostart: false, () => {
+    expect run_on([two_names()], first_box, "--margin 3 --dots --margin 1 --dots").exit_code == 0
+    expect reported_rows()[0].left == -1
+  })
+}
+
+test "the help says that --boxes is required, and not that it can be repeated" with scenarios {
+  scenarios.run(main, autostart: false, () => {
+    expect run_command("--help").stdout.contains("angle and code (required)\n")
+  })
+}
