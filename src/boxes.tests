@@ -43,6 +43,11 @@ test "ditto marks in a column of remarks don't swallow a box" {
   expect complaint(text).contains("line 3")
 }
 
+test "ditto marks don't swallow a box after a lone CR" {
+  text = "page,x,y,width,height,angle,code,why\n1,1,1,9,9,0,B6,\"\r1,1,20,9,9,0,B6,\"\n"
+  expect complaint(text).contains("line 2")
+}
+
 // What a clerk might type, with no thought for how CSV uses quotes.
 table Remark | typed: Str {
   blank      | ""
