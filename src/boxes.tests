@@ -60,6 +60,27 @@ table Remark | typed: Str {
 
 type RemarkColumn = Int where 0 <= it <= 7
 
+table LineEnd | typed: Str {
+  lf          | "\n"
+  cr_lf       | "\r\n"
+  cr          | "\r"
+}
+
+test "however its lines end, each line's box is read or the file is refused" {
+  (first, second) = (each(Remark.all), each(Remark.all))
+  ends = [each(LineEnd.all), each(LineEnd.all), each(LineEnd.all)]
+  lines = ["{heading.trim()},why", "1,1,1,9,9,0,B6,{first.typed}", "2,1,1,9,9,0,B6,{second.typed}"]
+  var text = ""
+  for at, line in lines { text.add("{line}{ends[at].typed}") }
+
+  drawn = parse(text) catch _ {
+    expect ends.has(:cr) or [first, second].any(remark => remark is :ditto | :unclosed | :inches)
+    return
+  }
+
+  expect drawn.map(box => box.page) == [1, 2]
+}
+
 test "whatever the remarks, each line's box is read or the file is refused" (
   first: Remark,
   remarks: List<Remark>,
