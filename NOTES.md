@@ -70,7 +70,7 @@
 - Any option but `--boxes` may be repeated, and its last value counts.
 - All seven columns of the boxes are required, in any order, and other columns are ignored.
 - The boxes are refused if a row's cells of several lines have six commas or more, since that's how a
-  box looks between two stray quotes. That includes a real remark.
+  box looks between two stray quotes. That includes a real remark, and lines that end in a lone CR.
 - A page's side or a box's is at most 100,000 pixels, an angle has at most six decimal places, and a
   code at most 200 bytes.
 - A scan's comments, and the bits that pad its rows, are never written out.

@@ -38,7 +38,8 @@ pub StrayQuotes is Shown {
 // Two stray quotes, such as ditto marks, make one cell of all that's between them. That's valid
 // CSV, so it's told from a remark of several lines by having as many commas as a box does.
 fn may_hide_box(cells: [Text]) -> Bool {
-  cells.sum(cell => if cell.has('\n') { cell.count(",") } else { 0 }) >= commas_in_box
+  of_several_lines = cells.filter(cell => cell.has('\n') or cell.has('\r'))
+  of_several_lines.sum(cell => cell.count(",")) >= commas_in_box
 }
 
 pub fn parse(text: Str) -> List<DrawnBox> {
