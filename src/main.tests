@@ -730,3 +730,25 @@ test "the help says that --boxes is required, and not that it can be repeated" w
     expect run_command("--help").stdout.contains("angle and code (required)\n")
   })
 }
+
+fn run_on_columns(table: Str) -> CommandResult {
+  write_file("scan.pbm", pbm.encode(two_names()))
+  write_file("boxes.csv", table)
+  run_command("--boxes boxes.csv --out out scan.pbm")
+}
+
+test "other columns are ignored, even if they have the same heading" with scenarios {
+  table = "Note,page,x,y,width,height,angle,code,note,note\na,{first_box},b,c\nd,{second_box},,e\n"
+  scenarios.run(main, autostart: false, () => {
+    expect run_on_columns(table) == CommandResult { stdout: "1 page, 2 blackouts, 0 to check\n" }
+  })
+}
+
+test "one of the seven columns that's given twice is refused" with scenarios {
+  scenarios.run(main, autostart: false, () => {
+    expect_nothing_written(
+      run_on_columns("page,x,y,width,height,angle,code,X\n{first_box},46\n"),
+      "boxes.csv: two columns have the same name, on line 1",
+    )
+  })
+}
