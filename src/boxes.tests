@@ -106,3 +106,52 @@ test "a remark may take several lines, as a spreadsheet writes it" {
   text = "why,{heading}\"Roe, Jane,\na minor\",1,1,1,9,9,0,B6\n,2,1,1,9,9,0,B6\n"
   expect parse(text).map(box => (box.line, box.page)) == [(2, 1), (4, 2)]
 }
+
+// Headings that may look alike, as a CSV file has them.
+table OtherHeading | typed: Str {
+  note             | "note"
+  capitalized      | "Note"
+  padded           | " note "
+  numbered         | "note (column 2)"
+  empty            | ""
+  space            | " "
+  two_lines        | "\"why,\n\"\"if\"\" any\""
+  not_ascii        | "§"
+}
+
+type NeededColumn = Int where 0 <= it < 7
+
+test "only the seven columns count, and just one of those that's given twice is refused" (
+  others: List<(OtherHeading, u8)>,
+  repeated: NeededColumn?,
+  start: Start,
+) {
+  var headings = heading.trim().split(',').map(name => Text(name))
+  var cells = "2,-3,4,50,6,-1.5,B6".split(',').list()
+  if repeated is some(column) {
+    headings.push(" {headings[column].upper_ascii()}")
+    cells.push(cells[column])
+  }
+
+  for (other, place) in others {
+    column = Int(place) % (cells.size + 1)
+    headings.insert(column, other.typed)
+    cells.insert(column, "7")
+  }
+
+  top = "{start.typed}{headings.join(",")}\n"
+  text = "{top}{cells.join(",")}\n"
+  if repeated is none {
+    (line, bar) = (top.count("\n") + 1, bar_at(-3, 4, 50, 6, -1.5))
+    expect parse(text) == [DrawnBox { line, page: 2, bar, angle: -1.5, code: "B6" }]
+  } else {
+    expect complaint(text).contains("two columns have the same name")
+  }
+}
+
+// What may come before the headings.
+table Start       | typed: Str {
+  nothing         | ""
+  byte_order_mark | "\u{feff}"
+  blank_lines     | "\n\r\n"
+}
