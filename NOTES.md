@@ -68,7 +68,8 @@
   letter size 64, and that scales with it.
 - The run is refused if there are no boxes, or a box is wholly off its page or names a missing page.
 - Any option but `--boxes` may be repeated, and its last value counts.
-- All seven columns of the boxes are required, in any order, and other columns are ignored.
+- All seven columns of the boxes are required, once each and in any order. Other columns are ignored,
+  whatever their headings.
 - The boxes are refused if a row's cells of several lines have six commas or more, since that's how a
   box looks between two stray quotes. That includes a real remark, and lines that end in a lone CR.
 - A page's side or a box's is at most 100,000 pixels, an angle has at most six decimal places, and a

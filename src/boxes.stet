@@ -42,7 +42,33 @@ fn may_hide_box(cells: [Text]) -> Bool {
   of_several_lines.sum(cell => cell.count(",")) >= commas_in_box
 }
 
+fn column_name(heading: Str) -> Text { heading.trim().lower_ascii() }
+
+// The CSV reader refuses any two columns of the same name, so if there are some, this numbers those
+// that aren't read. Each heading keeps its text, so that the rows stay on their lines.
+fn with_other_columns_apart(text: Str) -> Text {
+  var reader = csv.reader(text, ',')
+  if not reader.next() { return text }
+  names = reader.row.map(heading => column_name(heading))
+  if Set.of(names).size == names.size { return text }
+
+  needed = csv.column_names<Row>()
+  var changes = List<csv.Change>()
+  for column, heading in reader.row {
+    if needed.has(names[column]) { continue }
+    changes.push(:set(reader.row_number, column, "{heading} (column {column + 1})"))
+  }
+
+  csv.with_changes(text, csv.Writer.for_programs(','), changes)
+}
+
 pub fn parse(text: Str) -> List<DrawnBox> {
+  claim if succeeds { last read_rows returned boxes and boxes == result }
+
+  read_rows(with_other_columns_apart(text))
+}
+
+fn read_rows(text: Str) -> List<DrawnBox> {
   // The reports give a box's angle, so that has to be the one that its bar is turned by.
   claim if succeeds {
     every box in result {
@@ -65,7 +91,7 @@ pub fn parse(text: Str) -> List<DrawnBox> {
 
   var reader = csv.named_reader(text, ','), boxes = List<DrawnBox>()
   if may_hide_box(reader.names) { fail StrayQuotes { line: reader.line } }
-  reader.rename_columns(name => name.trim().lower_ascii())
+  reader.rename_columns(heading => column_name(heading))
   while reader.next() {
     if may_hide_box(reader.row) { fail StrayQuotes { line: reader.line } }
     row = reader.decode<Row>(csv.RecordOptions { trim_cells: true })

@@ -115,7 +115,8 @@ table OtherHeading | typed: Str {
   numbered         | "note (column 2)"
   empty            | ""
   space            | " "
-  two_lines        | "\"why,\n\"\"if\"\" any\""
+  with_comma       | "\"who, why\""
+  two_lines        | "\"why\n\"\"if\"\" any\""
   not_ascii        | "§"
 }
 
