@@ -752,3 +752,20 @@ test "one of the seven columns that's given twice is refused" with scenarios {
     )
   })
 }
+
+// A letter like an o, 12 by 18 pixels, with strokes 2 thick.
+fn draw_large_letter(edit page: Bitmap, left: Int, top: Int) {
+  for y in [top, top + 16] { pictures.stroke(edit page, left, y, 12, 2) }
+  for x in [left, left + 10] { pictures.stroke(edit page, x, top, 2, 18) }
+}
+
+test "shading with 5-pixel gaps needs checking at 200 dpi" with scenarios {
+  var page = Bitmap(130, 110)
+  draw_large_letter(edit page, 50, 10)
+  for y in 45..110 by 6 { pictures.stroke(edit page, 0, y, 130, 1) }
+  scenarios.run(main, autostart: false, () => {
+    expect run_on([page, page.transposed()], "1,44,6,30,60,0,A\n2,6,44,60,30,0,A", "--dpi 200")
+      == CommandResult { exit_code: 1, stdout: "2 pages, 2 blackouts, 2 to check\n" }
+    expect reported_rows().all(row => row.notes == "shading rule_left_out")
+  })
+}
