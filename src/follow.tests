@@ -153,6 +153,39 @@ test "solid black doesn't enlarge a box, and is reported" {
   expect found.cells == box.cells and found.meets_solid
 }
 
+// Whether a box that reaches this many pixels into a band of hairlines is reported as on shading.
+fn is_reported_as_shading(letter: LetterSize, gap: Int, depth: Int, is_upright: Bool) -> Bool {
+  var page = Bitmap(3 * letter, 4 * letter)
+  for y in letter..3 * letter by gap + 1 { stroke(edit page, 0, y, page.width, 1) }
+  if is_upright {
+    follow(page.transposed(), bar_at(letter - 1, letter, 1 + depth, letter), letter).meets_shading
+  } else {
+    follow(page, bar_at(letter, letter - 1, letter, 1 + depth), letter).meets_shading
+  }
+}
+
+test "at every letter size, shading's gaps are up to an eighth of it" {
+  (letter, is_upright) = (each(8..=140), each(false, true))
+  expect is_reported_as_shading(letter, letter / 8, letter, is_upright)
+
+  // In small print, the fringes of two lines meet across a wider gap.
+  too_wide = max(letter / 8, 2 * rules.fringe) + 1
+  expect not is_reported_as_shading(letter, too_wide, letter, is_upright)
+}
+
+// These go up to 2400 dpi.
+type ShadedLetter = Int where 8 <= it <= 512
+
+test "a box that touches shading is reported, however little of it that is" (
+  letter: ShadedLetter,
+  narrower_by: u8,
+  depth: u8,
+  is_upright: Bool,
+) {
+  gap = letter / 8 - Int(narrower_by) % (letter / 8)
+  expect is_reported_as_shading(letter, gap, 1 + Int(depth) % letter, is_upright)
+}
+
 test "letters that stand on a rule or cross it are covered, but not their neighbors" {
   angle: Degrees = each(0, 1.5, -4, 30, 90)
   box = bar_at(200, 200, 60, 12, angle)
