@@ -51,7 +51,7 @@
   larger bumps counts as wavering.
 - Solid black and dense shading count as rules, and the clerk is asked to check both. Rules count as
   shading where they fill a band more than about a quarter of a letter wide, with gaps of up to an
-  eighth of a letter.
+  eighth of a letter, or up to four pixels if that's more.
 - A bar doesn't grow over letters in dense shading. The check is enough, and `--margin` covers them.
 - The clerk is also asked to check a box that touches no ink, and a code that the page's edge cuts
   or shrinks.

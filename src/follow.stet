@@ -255,8 +255,10 @@ fn thickest_crossing(letter: LetterSize) -> Int { letter / 5 + 2 * rules.fringe 
 // lines of hatching aren't joined, so this looks at those that the box doesn't touch too.
 fn is_shaded(take ink: Bitmap, box: Bar, letter: LetterSize) -> Bool {
   (side, widest_gap) = (thickest_crossing(letter), max(letter / 8, 2 * rules.fringe))
+
+  // If the box touches only the first line, the square's far side may be in a gap.
   var large = Bitmap(ink.width, ink.height)
-  marks.lift(edit ink, box.grown(side).runs(ink.width, ink.height), mark => {
+  marks.lift(edit ink, box.grown(side + widest_gap).runs(ink.width, ink.height), mark => {
     if not is_no_larger_than(mark, letter) { large.paint_all(mark, true) }
   })
 

@@ -106,19 +106,19 @@ pub fn has_solid_square(ink: Bitmap, side: Int) -> Bool {
 // Whether the ink has a square of this side whose gaps are all narrow, as shading does.
 pub fn has_shaded_square(ink: Bitmap, side: Int, widest_gap: Int) -> Bool {
   // Spreading the ink fills its gaps, and makes a line thicker by just as much as the square grows.
-  spread = widest_gap / 2
-  has_solid_square(thickened(ink, spread), side + 2 * spread)
+  has_solid_square(thickened(ink, widest_gap), side + widest_gap)
 }
 
-// Spreads the black by this many pixels in every direction.
+// Makes the black this many pixels wider and taller, by spreading it about equally on each side.
 fn thickened(picture: Bitmap, by: Int) -> Bitmap {
+  (before, after) = (by / 2, by - by / 2)
   var thick = Bitmap(picture.width, picture.height)
   for y in 0..picture.height {
     for x in 0..picture.width by 64 {
       var wide = u64(0)
-      for dx in -by..=by { wide |= picture.word_at(x + dx, y) }
+      for dx in -before..=after { wide |= picture.word_at(x - dx, y) }
       if wide == 0 { continue }
-      for near_y in max(y - by, 0)..min(y + by + 1, picture.height) {
+      for near_y in max(y - before, 0)..min(y + after + 1, picture.height) {
         thick.add_word(x, near_y, wide)
       }
     }
