@@ -769,3 +769,20 @@ test "shading with 5-pixel gaps needs checking at 200 dpi" with scenarios {
     expect reported_rows().all(row => row.notes == "shading rule_left_out")
   })
 }
+
+test "a bump on a slanted rule doesn't enlarge a bar, which still needs checking" with scenarios {
+  var page = Bitmap(180, 110)
+  for x in 0..180 { pictures.stroke(edit page, x, 60 + x / 10, 1, 3) }
+  pictures.stroke(edit page, 77, 63, 3, 4)
+  draw_large_letter(edit page, 110, 36)
+  scenarios.run(main, autostart: false, () => {
+    expect run_on([page], "1,50,64,80,40,0,A", "")
+      == CommandResult { exit_code: 1, stdout: "1 page, 1 blackout, 1 to check\n" }
+    expect reported_rows()[0].top == 0
+
+    // This box has the letter, and ends just above the bar.
+    write_file("probe.csv", "{heading}1,106,32,20,32,0,B")
+    expect run_command("--boxes probe.csv --out probed out/pages/0001.pbm")
+      == CommandResult { stdout: "1 page, 1 blackout, 0 to check\n" }
+  })
+}
