@@ -308,6 +308,67 @@ test "a rule's bumps enlarge a bar only beside oversized ink, and then it has to
   }
 }
 
+// Draws a straight rule with one bump on either side of it. Returns the page, and a box that has
+// all of the bump but its tip. The slope is in thousandths.
+fn bumpy_rule(letter: LetterSize, slope: Int, height: Int, edit rng: random.Rng) -> (Bitmap, Bar) {
+  (side, thickness, is_below) = (5 * letter, 1 + rng.below(8), rng.below(2) == 0)
+  (start, width) = (2 * letter + rng.below(letter), 1 + rng.below(8))
+  var page = Bitmap(side, side), tips = List<Int>()
+  for x in 0..side {
+    edge = side / 2 + ((x - side / 2) * slope).floor_div(1000)
+    stroke(edit page, x, edge, 1, thickness)
+    if start <= x < start + width {
+      stroke(edit page, x, if is_below { edge + thickness } else { edge - height }, 1, height)
+      tips.push(if is_below { edge + thickness + height - 1 } else { edge - height })
+    }
+  }
+
+  tips.sort()
+  (left, top) = (start - 12, if is_below { tips[width - 1] - 30 } else { tips[0] + 1 })
+  if rng.below(2) == 0 { return (page.transposed(), bar_at(top, left, 30, 30)) }
+  (page, bar_at(left, top, 30, 30))
+}
+
+// Up to 45 degrees either way, but most often just askew.
+fn any_slope(edit rng: random.Rng) -> Int {
+  steepest = [30, 150, 1000][rng.below(3)]
+  rng.below(2 * steepest + 1) - steepest
+}
+
+// Some letter sizes, each with the tallest bump that's part of a ragged edge.
+const tallest_bumps: List<(LetterSize, Int)> = [(20, 2), (32, 3), (63, 3), (64, 4), (128, 4)]
+
+test "at any slant and letter size, a bump of a ragged edge doesn't enlarge a box" (seed: u16) {
+  var rng = random.new(seed)
+  for (letter, tallest) in tallest_bumps {
+    (page, box) = bumpy_rule(letter, any_slope(edit rng), tallest, edit rng)
+    expect follow(page, box, letter).cells == box.cells
+  }
+}
+
+test "on a level rule, a stroke that's a pixel too tall for a ragged edge is covered" {
+  (letter, tallest) = each((32, 3), (64, 4), (128, 4))
+  var page = Bitmap(600, 200)
+  stroke(edit page, 0, 100, 600, 3)
+  stroke(edit page, 290, 99 - tallest, 3, tallest + 1)
+  expect follow(page, bar_at(280, 100 - tallest, 30, 30), letter).cells.top == -1
+}
+
+test "a clipped stroke that's too tall for a ragged edge is covered, and has to be checked" (
+  seed: u16,
+) {
+  var rng = random.new(seed)
+  for (letter, tallest) in tallest_bumps {
+    // A rule's lines can run on into a stroke's foot. On a steep slant, its tip is also nearer to
+    // the rule than the stroke is tall.
+    slope = any_slope(edit rng)
+    height = tallest + if slope.abs() <= 150 { 4 } else { 6 }
+    (page, box) = bumpy_rule(letter, slope, height, edit rng)
+    found = follow(page, box, letter)
+    expect found.cells != box.cells and found.is_joined_to_rule
+  }
+}
+
 // Generated rules are seldom this bad, and it's these that left bits of their edges behind.
 test "a table of the thinnest and most ragged rules doesn't enlarge a box" {
   (turn, clump) = (each(0, 1, 2, 11, 25, 33), each(1, 3, 8))
