@@ -48,7 +48,8 @@
 - Bumps that stick out up to two pixels more are the rule's ragged edge, unless they lead to a letter
   or the box has other ink to follow there. They don't enlarge a bar, but the clerk is asked to check
   those that a box touches. That's one pixel at letter sizes under 64, and none under 32. An edge with
-  larger bumps counts as wavering.
+  larger bumps counts as wavering. A stroke that's a few pixels taller sometimes passes for a bump, above
+  all on a slant, and is then checked in place of being followed.
 - Solid black and dense shading count as rules, and the clerk is asked to check both. Rules count as
   shading where they fill a band more than about a quarter of a letter wide, with gaps of up to an
   eighth of a letter, or up to four pixels if that's more.

@@ -197,13 +197,17 @@ fn Findings.follow_large(edit self, large: Bitmap, box: Bar, letter: LetterSize)
     var beyond_rules = List<Run>()
     marks.lift(edit pieces, touched, piece => {
       cells = cells.union(box.frame.cells_around(piece))
-      is_only_edges = is_only_edges and is_ragged_edge(piece, ruled, letter)
+      var is_joined = false
       each_way_into_rule(piece, ruled, stroke => {
-        @is_joined_to_rule = true
+        is_joined = true
         (last, beyond) = stroke.cross(ruled, thickest_crossing(letter))
         cells = cells.union(box.frame.cells_of(last))
         if large.is_black(beyond.from, beyond.y) { beyond_rules.push(beyond) }
       })
+
+      // So any piece that's left unfollowed has to be checked.
+      is_only_edges = is_only_edges and is_joined and is_ragged_edge(piece, ruled, letter)
+      if is_joined { @is_joined_to_rule = true }
     })
 
     touched = beyond_rules
@@ -227,13 +231,20 @@ fn Findings.follow_large(edit self, large: Bitmap, box: Bar, letter: LetterSize)
   @meets_solid = rules.has_solid_square(ruled, thickest_crossing(letter))
 }
 
-// Whether a piece is only a bit of a rule's edge. A rule is found to within a pixel or two, so a
-// ragged one leaves such bits behind. In small print, they could be most of a letter.
+// Whether a piece is only a bit of a rule's edge, which sticks out just past its fringe. In small
+// print, that much could be most of a letter.
 fn is_ragged_edge(piece: [Run], ruled: Bitmap, letter: LetterSize) -> Bool {
   depth = min(letter / 32, rules.fringe)
   for run in piece {
     for x in run.from..run.to {
-      if not has_black_near(ruled, x, run.y, depth) { return false }
+      if has_black_near(ruled, x, run.y, depth) { continue }
+
+      // Some of a slanted rule's fringe may not be in `ruled`.
+      is_near_fringe = any near_x in x - depth..=x + depth, y in run.y - depth..=run.y + depth {
+        rules.is_in_fringe(ruled, near_x, y, letter / 2)
+      }
+
+      if not is_near_fringe { return false }
     }
   }
 

@@ -354,6 +354,13 @@ test "on a level rule, a stroke that's a pixel too tall for a ragged edge is cov
   expect follow(page, bar_at(280, 100 - tallest, 30, 30), letter).cells.top == -1
 }
 
+test "oversized ink that's beside a rule, and not joined to it, isn't its ragged edge" {
+  var page = Bitmap(600, 200)
+  stroke(edit page, 0, 100, 600, 3)
+  stroke(edit page, 250, 96, 70, 1)
+  expect follow(page, bar_at(280, 90, 60, 30), 64).cells.left == -30
+}
+
 test "a clipped stroke that's too tall for a ragged edge is covered, and has to be checked" (
   seed: u16,
 ) {
@@ -362,7 +369,7 @@ test "a clipped stroke that's too tall for a ragged edge is covered, and has to 
     // A rule's lines can run on into a stroke's foot. On a steep slant, its tip is also nearer to
     // the rule than the stroke is tall.
     slope = any_slope(edit rng)
-    height = tallest + if slope.abs() <= 150 { 4 } else { 6 }
+    height = tallest + if slope.abs() <= 150 { 4 } else { 8 }
     (page, box) = bumpy_rule(letter, slope, height, edit rng)
     found = follow(page, box, letter)
     expect found.cells != box.cells and found.is_joined_to_rule

@@ -92,6 +92,37 @@ fn widened(picture: Bitmap) -> Bitmap {
   wide
 }
 
+// Whether a pixel is in the fringe of a rule, given the ink that `remove` took. That can leave some
+// of a slanted rule's fringe behind, since the lines that it tries only come near the rule's slope.
+//
+// So this measures from the rule's own edge. A bump hides that, so it's taken to run straight
+// between the edge on both sides, as far as `span` pixels away.
+pub fn is_in_fringe(ruled: Bitmap, x: Int, y: Int, span: Int) -> Bool {
+  [(0, 1), (0, -1), (1, 0), (-1, 0)].any(((dx, dy)) => {
+    if steps_to_ink(ruled, x, y, dx, dy, fringe) is none { return false }
+    for aside in 1..=span {
+      (aside_x, aside_y) = (aside * dy, aside * dx)
+      one = steps_to_ink(ruled, x + aside_x, y + aside_y, dx, dy, 3 * fringe) else break
+      other = steps_to_ink(ruled, x - aside_x, y - aside_y, dx, dy, 3 * fringe) else break
+
+      // Further on, a slanted rule has passed the pixel.
+      if min(one, other) == 0 { break }
+      if (one + other) / 2 > fringe { return false }
+    }
+
+    true
+  })
+}
+
+// Returns how many steps of (dx, dy) lead from a pixel to ink, or none if it's over `limit`.
+fn steps_to_ink(ink: Bitmap, x: Int, y: Int, dx: Int, dy: Int, limit: Int) -> Int? {
+  for steps in 0..=limit {
+    if ink.is_black(x + steps * dx, y + steps * dy) { return steps }
+  }
+
+  none
+}
+
 // Whether the ink has a black square of this side anywhere, which no thinner line does.
 pub fn has_solid_square(ink: Bitmap, side: Int) -> Bool {
   for y in 0..=ink.height - side {
