@@ -786,3 +786,47 @@ test "a bump on a slanted rule doesn't enlarge a bar, which still needs checking
       == CommandResult { stdout: "1 page, 1 blackout, 0 to check\n" }
   })
 }
+
+// Pages that each have these marks as (x, y, width, height), and perhaps a letter at some column.
+fn small_forms(forms: [(List<(Int, Int, Int, Int)>, Int?)]) -> List<Bitmap> {
+  forms.map(((added, letter_left)) => {
+    var page = Bitmap(140, 48)
+    for (x, y, width, height) in added { pictures.stroke(edit page, x, y, width, height) }
+    if letter_left is some(left) { draw_large_letter(edit page, left, 8) }
+    page
+  })
+}
+
+const form_line = (0, 36, 140, 2)
+const form_boxes = "1,40,6,40,34,0,A\n2,40,6,40,34,0,A\n3,40,6,40,34,0,A\n4,40,6,40,34,0,A"
+
+test "a box that touches only specks and rules may be misplaced" with scenarios {
+  options = each("", "--dots")
+  pages = small_forms([
+    ([(50, 20, 1, 1)], none),
+    ([(50, 14, 7, 7)], none),
+    ([form_line], none),
+    ([(60, 12, 1, 1), (50, 20, 1, 1), form_line], 90),
+  ])
+  scenarios.run(main, autostart: false, () => {
+    expect run_on(pages, form_boxes, options)
+      == CommandResult { exit_code: 1, stdout: "4 pages, 4 blackouts, 4 to check\n" }
+    expect reported_rows().map(row => row.notes)
+      == ["no_letter", "no_letter", "no_letter rule_left_out", "no_letter rule_left_out"]
+    review = read_file("out/review.html") else panic("the sheet was written")
+    expect review.count("Check: The box touches only specks or rules, so it may be misplaced.") == 4
+  })
+}
+
+test "a box that touches a letter, or a mark just too large for a speck, passes" with scenarios {
+  pages = small_forms([
+    ([(50, 20, 8, 1)], none),
+    ([(50, 14, 1, 8)], none),
+    ([form_line], 50),
+    ([(70, 20, 1, 1)], 50),
+  ])
+  scenarios.run(main, autostart: false, () => {
+    expect run_on(pages, form_boxes, "--dots")
+      == CommandResult { stdout: "4 pages, 4 blackouts, 0 to check\n" }
+  })
+}
