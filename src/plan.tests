@@ -1,7 +1,7 @@
 import random
 import ./bitmap { Run }
 import ./font
-import ./geometry { Frame, Rect }
+import ./geometry { Degrees, Frame, Rect }
 import ./pictures { Angle, Density, SmallBox, SmallLetter, bar_at, every_pixel, noise, stroke }
 
 const small_print = Style { letter_size: 20 }
@@ -438,4 +438,52 @@ test "dots enlarge the word before the rest of the style does, and raise no doub
 
   without = redact(edit other_page, [box], Style { ..style, follows_dots: false })[0]
   expect doubts.all(note => redaction.notes.has(note) == without.notes.has(note))
+}
+
+type AnyLetter = Int where 9 <= it <= 140
+
+fn has_ink_in(bar: Bar, page: Bitmap) -> Bool {
+  bar.runs(page.width, page.height).any(run => page.find(run, true) < run.to)
+}
+
+// Draws all that a misplaced box may meet: rules at any angle, specks, and letters that it misses.
+fn surround(edit page: Bitmap, box: Bar, letter: Int, edit rng: random.Rng) {
+  for _ in 0..rng.below(3) {
+    frame = Frame(
+      2 * letter + rng.below(2 * letter),
+      2 * letter + rng.below(2 * letter),
+      Degrees.units(rng.below(360_000_000)),
+    )
+    cells = Rect { left: -page.width, top: 0, right: page.width, bottom: 2 + rng.below(letter / 8) }
+    page.paint_all(Bar { frame, cells }.runs(page.width, page.height), true)
+  }
+
+  for _ in 0..rng.below(20) {
+    public = bar_at(rng.below(page.width), rng.below(page.height), 1 + letter / 8, letter / 2)
+    if not share_a_pixel(public, box, page) {
+      page.paint_all(public.runs(page.width, page.height), true)
+    }
+  }
+
+  largest = (letter - 1) / 8
+  for _ in 0..rng.below(100) {
+    (x, y) = (rng.below(page.width), rng.below(page.height))
+    speck = bar_at(x, y, 1 + rng.below(largest), 1 + rng.below(largest))
+    if not has_ink_in(speck.grown(1), page) {
+      page.paint_all(speck.runs(page.width, page.height), true)
+    }
+  }
+}
+
+test "a box that touches only specks and rules always needs checking" (
+  letter: AnyLetter,
+  angle: Angle,
+  follows_dots: Bool,
+  seed: u16,
+) {
+  var page = Bitmap(6 * letter + 60, 6 * letter + 60), rng = random.new(seed)
+  box = bar_at(3 * letter, 3 * letter, 20 + rng.below(2 * letter), 10 + letter, angle.degrees())
+  surround(edit page, box, letter, edit rng)
+  redaction = redact(edit page, [box_of(box, "A")], Style { letter_size: letter, follows_dots })[0]
+  expect redaction.needs_check()
 }
