@@ -24,6 +24,7 @@
    the boxes were drawn.
 10. `--pdf` changes no page or bar.
 11. With `--dots`, every dot in reach is covered whole. README.md defines both.
+12. A box that touches only specks and rules always needs checking. README.md defines a speck.
 
 ## Other rules
 - Pages are read and written as PBM, and boxes come in a CSV file.
@@ -40,6 +41,8 @@
 - A dot is a whole mark, so one that's joined to a rule or to other large ink isn't a dot.
 - A box that touches no ink still follows the dots in reach, and is still checked.
 - A code is reported as unreadable even if it's only growing over a dot that made it so.
+- `no_letter` comes where `no_ink` would. It changes no bar and removes no other note, so a box on nothing
+  but solid black or shading has it too. A box on a bump that leads to a letter doesn't.
 - `covers_neighbor` changes no bar. A blackout has it at most once, just before `over_ink`.
 - Ink within two pixels of a rule counts as part of it. A letter's stroke is followed straight
   through a rule, so the bar may cover the rule there.
@@ -54,8 +57,7 @@
   shading where they fill a band more than about a quarter of a letter wide, with gaps of up to an
   eighth of a letter, or up to four pixels if that's more.
 - A bar doesn't grow over letters in dense shading. The check is enough, and `--margin` covers them.
-- The clerk is also asked to check a box that touches no ink, and a code that the page's edge cuts
-  or shrinks.
+- The clerk is also asked to check a code that the page's edge cuts or shrinks.
 - A bar that's too small for its code is made taller, and longer at its far end, although that may
   cover public text. The sheet says so.
 - The length that's rounded is the word's with both margins. So with `--round 100 --margin 5`, lengths

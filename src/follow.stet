@@ -13,6 +13,7 @@ pub type LetterSize = Int where 4 <= it <= 4096
 pub data Findings {
   cells: Rect,  // the cells to black out, in the box's frame
   has_ink: Bool = false,
+  has_letter: Bool = false,  // its ink is more than specks, and rules with their ragged edges
   meets_rule: Bool = false,  // its ink includes a rule, which was left out
   meets_solid: Bool = false,  // some of what was left out is too thick to be a table's rule
   meets_shading: Bool = false,  // or it's among other lines, with only narrow gaps between them
@@ -103,6 +104,7 @@ fn follow_on_copy(take ink: Bitmap, box: Bar, letter: LetterSize) -> Findings {
       found.has_ink = true
       if is_no_larger_than(mark, letter) {
         found.cells = found.cells.union(box.frame.cells_around(mark))
+        if not is_no_larger_than(mark, largest_speck(letter)) { found.has_letter = true }
       } else {
         has_large = true
         for each_run in mark { large.paint(each_run, true) }
@@ -175,6 +177,9 @@ fn follow_dots_on_copy(take ink: Bitmap, reach: Bar, dot_size: Int, word: Rect) 
   cells
 }
 
+// A speck is under an eighth of the letter size, both across the page and down it.
+fn largest_speck(letter: LetterSize) -> Int { (letter - 1) / 8 }
+
 fn rule_length(letter: LetterSize) -> Int { 2 * letter }
 
 // Follows the marks that are too large for letters. Without their rules they fall into pieces, such
@@ -214,6 +219,7 @@ fn Findings.follow_large(edit self, large: Bitmap, box: Bar, letter: LetterSize)
   }
 
   if not is_only_edges {
+    @has_letter = true
     @cells = @cells.union(cells.intersection(reach.cells))
     @runs_on = cells.union(reach.cells) != reach.cells
   }

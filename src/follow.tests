@@ -29,8 +29,25 @@ fn expect_plain_findings(page: Bitmap, box: Bar, letter: LetterSize) {
 
   expect found.has_ink == not touched.is_empty()
   expect found.cells.union(box.cells) == found.cells
+  has_letter = touched.any(mark => fits_in(mark, letter) and not is_speck(mark, letter))
+  if has_letter { expect found.has_letter }
   if touched.all(mark => fits_in(mark, letter)) {
-    expect found == Findings { cells: needed, has_ink: found.has_ink }
+    expect found == Findings { cells: needed, has_ink: found.has_ink, has_letter }
+  }
+}
+
+fn is_speck(mark: [(Int, Int)], letter: Int) -> Bool {
+  any size in 1..letter { 8 * size < letter and fits_in(mark, size) }
+}
+
+test "a speck is under an eighth of the letter size, both across and down" {
+  (letter, largest) = each((8, 0), (9, 1), (43, 5), (64, 7), (65, 8), (128, 15))
+  (dx, dy) = each((1, 0), (0, 1), (1, 1))
+  for length in 1..=largest + 1 {
+    // The box touches only the mark's first pixel.
+    var page = Bitmap(100, 100)
+    for step in 0..length { blacken(edit page, 50 + dx * step, 50 + dy * step) }
+    expect follow(page, bar_at(41, 41, 10, 10), letter).has_letter == (length > largest)
   }
 }
 
@@ -87,7 +104,7 @@ test "a mark of just the letter size is covered when a box touches only its corn
     middle + dx * (letter - 1),
     middle + dy * (letter - 1),
   )
-  expect found == Findings { cells: found.cells, has_ink: true }
+  expect found == Findings { cells: found.cells, has_ink: true, has_letter: true }
 }
 
 test "a mark that only the enlarged bar touches isn't followed" {
@@ -106,8 +123,9 @@ fn scribble(edit page: Bitmap, from: Int, to: Int, top: Int) {
 test "letters that have run together are covered, and reported if they go on too far" {
   var page = Bitmap(400, 300)
   scribble(edit page, 100, 200, 95)
+  cells = Rect { left: -5, top: -5, right: 95, bottom: 20 }
   expect follow(page, bar_at(105, 100, 90, 20), 20)
-    == Findings { cells: Rect { left: -5, top: -5, right: 95, bottom: 20 }, has_ink: true }
+    == Findings { cells, has_ink: true, has_letter: true }
 
   cut = follow(page, bar_at(105, 100, 40, 20), 20)
   expect cut.runs_on and cut.cells == Rect { left: -5, top: -5, right: 60, bottom: 20 }
@@ -136,7 +154,7 @@ test "a table's rules don't enlarge a box, however they cross it" (
   }
 
   found = follow(page, box, 12)
-  expect found.cells == box.cells and not found.runs_on
+  expect found.cells == box.cells and not found.runs_on and not found.has_letter
   expect follow_dots(page, box, 12) == box.cells
 }
 
@@ -199,8 +217,13 @@ test "letters that stand on a rule or cross it are covered, but not their neighb
   }
 
   cells = Rect { left: 0, top: -7, right: 60, bottom: 28 }
-  expect follow(page, box, 32)
-    == Findings { cells, has_ink: true, meets_rule: true, is_joined_to_rule: true }
+  expect follow(page, box, 32) == Findings {
+    cells,
+    has_ink: true,
+    has_letter: true,
+    meets_rule: true,
+    is_joined_to_rule: true,
+  }
 }
 
 // A rule as a scanner leaves it. Its core is unbroken, and bows by `bow` pixels over the width of a
@@ -262,7 +285,7 @@ fn expect_no_growth(page: Bitmap, letter: LetterSize) {
   found = boxes_across(page.width / 2, letter).map(box => (box, follow(page, box, letter)))
   expect found.any(((_, findings)) => findings.meets_rule)
   for (box, findings) in found {
-    expect findings.cells == box.cells and not findings.runs_on
+    expect findings.cells == box.cells and not findings.runs_on and not findings.has_letter
     expect follow_dots(page, box, letter) == box.cells
   }
 }
@@ -342,7 +365,8 @@ test "at any slant and letter size, a bump of a ragged edge doesn't enlarge a bo
   var rng = random.new(seed)
   for (letter, tallest) in tallest_bumps {
     (page, box) = bumpy_rule(letter, any_slope(edit rng), tallest, edit rng)
-    expect follow(page, box, letter).cells == box.cells
+    found = follow(page, box, letter)
+    expect found.cells == box.cells and not found.has_letter
   }
 }
 
@@ -423,6 +447,7 @@ test "a bump on a rule has to be checked, and is followed only if it's the tip o
   found = follow(page, bar_at(340, 388, 100, 30), 64)
   expect found.is_joined_to_rule and found.cells.top == covered_from
   expect (found.cells.right == 100) == (covered_from == 0)
+  expect found.has_letter == (covered_from != 0)
 }
 
 test "in small print, letters that barely stick out of a rule are still followed" {

@@ -13,7 +13,12 @@ import ./pictures { SmallBox, drawn, noise }
 const heading = "page,x,y,width,height,angle,code\n"
 const command = "-b boxes.csv -o out a.pbm b.pbm"
 
-fn scan_page(number: u16) -> Bitmap { noise(300, 100, number, percent_black: 5) }
+// A page of specks, with one letter for a box to touch.
+fn scan_page(number: u16) -> Bitmap {
+  var page = noise(300, 100, number, percent_black: 5)
+  draw_large_letter(edit page, 100, 32)
+  page
+}
 
 // Runs a scene on a machine with these boxes, and three pages in two scans.
 fn with_boxes(rows: Str, scene: fn()) {

@@ -26,6 +26,7 @@ pub table Note    | needs_check: Bool | message: Str {
   solid_black     | true              | "Solid black wasn't followed. It may be large or white lettering."
   shading         | true              | "Shading wasn't followed, so look for parts of letters in it."
   no_ink          | true              | "The box touches no ink, so it may be in the wrong place."
+  no_letter       | true              | "The box touches only specks or rules, so it may be misplaced."
   code_unreadable | true              | "The code is cut or shrunk by the page's edge, or overlaps another."
   covers_neighbor | true              | "Enlarged over a letter that no box touches, so public text may be hidden."
   over_ink        | false             | "Enlarged over ink that the box clipped."
@@ -183,7 +184,10 @@ fn plan(scan: Bitmap, boxed: Bitmap, box: DrawnBox, style: Style) -> Redaction {
   if findings.is_joined_to_rule { notes.push(:joined_to_rule) }
   if findings.meets_solid { notes.push(:solid_black) }
   if findings.meets_shading { notes.push(:shading) }
-  if not findings.has_ink { notes.push(:no_ink) }
+  if not findings.has_letter {
+    notes.push(if findings.has_ink { :no_letter } else { :no_ink })
+  }
+
   proof neighbors.none_in_box(box.bar, scan, boxed, style.letter_size)
   if word.cells != box.bar.cells {
     if neighbors.is_under(word, scan, boxed, style.letter_size) { notes.push(:covers_neighbor) }

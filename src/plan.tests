@@ -10,6 +10,11 @@ fn box_of(bar: Bar, code: Str = "B6") -> DrawnBox {
   DrawnBox { line: 2, page: 1, bar, angle: 0, code }
 }
 
+// Whether a blackout would need checking even if its box touched some other letter too.
+fn needs_check_anyway(redaction: Redaction) -> Bool {
+  redaction.notes.any(note => note.needs_check and note != :no_letter)
+}
+
 test "one box's bar doesn't change what another finds" {
   var page = Bitmap(400, 200)
   stroke(edit page, 110, 95, 3, 12)
@@ -102,12 +107,14 @@ test "the clerk is asked to check what the program can't be sure of" {
   var page = Bitmap(400, 200)
   stroke(edit page, 0, 50, 400, 2)
   stroke(edit page, 110, 35, 3, 15)
+  stroke(edit page, 210, 32, 3, 12)
   for x in 0..400 { stroke(edit page, x, 100 + (x % 28 - 14).abs(), 1, 2) }
   bars = [
     bar_at(100, 30, 50, 30),
     bar_at(200, 30, 50, 30),
     bar_at(100, 95, 50, 30),
     bar_at(395, 150, 50, 30),
+    bar_at(300, 30, 50, 30),
   ]
   redactions = redact(edit page, bars.map(bar => box_of(bar)), small_print)
   expect redactions.map(redaction => redaction.notes) == [
@@ -115,15 +122,17 @@ test "the clerk is asked to check what the program can't be sure of" {
     [:rule_left_out],
     [:runs_on, :over_ink],
     [:code_unreadable, :no_ink],
+    [:no_letter, :rule_left_out],
   ]
-  expect redactions.map(redaction => redaction.needs_check()) == [true, false, true, true]
+  expect redactions.map(redaction => redaction.needs_check()) == [true, false, true, true, true]
 }
 
 test "a box on a letter that's so large that it passes for a rule needs checking" {
   var page = Bitmap(400, 200)
   stroke(edit page, 110, 50, 12, 80)
   redactions = redact(edit page, [box_of(bar_at(100, 100, 50, 40))], small_print)
-  expect redactions[0].notes == [:solid_black, :rule_left_out] and redactions[0].needs_check()
+  expect redactions[0].notes == [:solid_black, :no_letter, :rule_left_out]
+  expect needs_check_anyway(redactions[0])
 }
 
 test "whatever the style, a blackout covers all that following the ink asked for" (
@@ -153,7 +162,7 @@ test "a letter that a box clips in a shaded cell needs checking" {
 
   stroke(edit page, 210, 125, 5, 36)
   redactions = redact(edit page, [box_of(bar_at(200, 140, 80, 25))], Style { letter_size: 64 })
-  expect redactions[0].needs_check()
+  expect needs_check_anyway(redactions[0])
 }
 
 // A capital or a digit, in dots of `weight` pixels at 300 dpi.
@@ -222,7 +231,7 @@ test "on any shading, a clipped letter is covered or the clerk is asked to check
   box = Bar { frame, cells: Rect { left: -9, top: 2 * dot, right: size, bottom: 8 * dot } }
   redaction = redact(edit page, [box_of(box)], Style { letter_size: size })[0]
   bar = redaction.blackout.bar
-  expect redaction.needs_check()
+  expect needs_check_anyway(redaction)
     or ink.all(run => bar.covers(run.from, run.y) and bar.covers(run.to - 1, run.y))
 }
 
@@ -232,7 +241,7 @@ test "an L whose stem lies along a rule needs checking, if a box misses its foot
   stroke(edit page, 201, 180, 4, 36)
   stroke(edit page, 201, 212, 24, 4)
   redactions = redact(edit page, [box_of(bar_at(198, 184, 40, 24))], Style { letter_size: 64 })
-  expect redactions[0].needs_check()
+  expect needs_check_anyway(redactions[0])
 }
 
 // A rule through a letter, or just beside it. It passes a point that's some percent of the way
@@ -265,7 +274,7 @@ test "however a rule meets a clipped letter, it's covered or the clerk is asked 
 
   // Ink that's right beside a rule can't be told from it.
   (bar, beside_rule) = (redaction.blackout.bar, line.grown(size / 6))
-  expect redaction.needs_check() or every run in ink, at in run.from..run.to {
+  expect needs_check_anyway(redaction) or every run in ink, at in run.from..run.to {
     bar.covers(at, run.y) or beside_rule.covers(at, run.y)
   }
 }
@@ -343,7 +352,7 @@ test "following ink never hides a public letter without a request to check" (
 
   public = letters.filter(letter => not drawn.any(box => share_a_pixel(letter, box.bar, page)))
   for redaction in redact(edit page, drawn, small_print) {
-    expect redaction.needs_check()
+    expect needs_check_anyway(redaction)
       or not public.any(letter => share_a_pixel(letter, redaction.blackout.bar, page))
   }
 }
@@ -400,7 +409,8 @@ test "a dot is followed even if another box touches it, or its own touches no in
   drawn = [box_of(bar_at(100, 100, 50, 20)), box_of(bar_at(100, 72, 50, 20))]
   redactions = redact(edit page, drawn, with_dots)
   expect redactions[0].blackout.bar.cells == Rect { left: 0, top: -10, right: 50, bottom: 20 }
-  expect redactions.map(redaction => redaction.notes) == [[:no_ink, :over_ink], [:over_ink]]
+  expect redactions.map(redaction => redaction.notes)
+    == [[:no_ink, :over_ink], [:no_letter, :over_ink]]
 }
 
 test "a bar that grows over a dot needs checking only if that takes it over a neighbor" {
@@ -415,7 +425,7 @@ test "a bar that grows over a dot needs checking only if that takes it over a ne
 }
 
 // These say what following the ink left in doubt.
-const doubts: List<Note> = [:runs_on, :joined_to_rule, :solid_black, :shading, :no_ink]
+const doubts: List<Note> = [:runs_on, :joined_to_rule, :solid_black, :shading, :no_ink, :no_letter]
 
 test "dots enlarge the word before the rest of the style does, and raise no doubts" (
   drawn: SmallBox,
@@ -484,6 +494,8 @@ test "a box that touches only specks and rules always needs checking" (
   var page = Bitmap(6 * letter + 60, 6 * letter + 60), rng = random.new(seed)
   box = bar_at(3 * letter, 3 * letter, 20 + rng.below(2 * letter), 10 + letter, angle.degrees())
   surround(edit page, box, letter, edit rng)
+  note: Note = if has_ink_in(box, page) { :no_letter } else { :no_ink }
   redaction = redact(edit page, [box_of(box, "A")], Style { letter_size: letter, follows_dots })[0]
   expect redaction.needs_check()
+  expect redaction.notes.filter(each_note => each_note is :no_ink | :no_letter) == [note]
 }
