@@ -43,6 +43,22 @@ spec fn is_covered(mark: [Run], page: Bitmap, bar: Bar) -> Bool {
   }
 }
 
+// Whether any ink that a box touches is in specks.
+pub spec fn touches_only_specks(box: Bar, page: Bitmap, letter: Int) -> Bool {
+  every x in 0..page.width, y in 0..page.height {
+    if box.covers(x, y) and page.pixel(x, y) { is_in_speck(x, y, page, letter) }
+  }
+}
+
+spec fn is_in_speck(x: Int, y: Int, page: Bitmap, letter: Int) -> Bool {
+  any mark: List<Run> { is_speck(mark, page, letter) and bitmap.in_runs(mark, x, y) }
+}
+
+// Its size is the largest whole number that's under an eighth of the letter size.
+spec fn is_speck(mark: [Run], page: Bitmap, letter: Int) -> Bool {
+  marks.is_mark(mark, page) and marks.fits_in(mark, letter.ceil_div(8) - 1)
+}
+
 // Whether a bar covers the whole of each dot that's in reach of a word.
 pub spec fn covers_dots(bar: Bar, page: Bitmap, word: Bar, letter: Int) -> Bool {
   every mark: List<Run> {
@@ -72,8 +88,10 @@ pub spec fn is_just_for_dots(cells: Rect, page: Bitmap, word: Bar, letter: Int) 
 pub fn follow(page: Bitmap, box: Bar, letter: LetterSize) -> Findings {
   claim result.cells.holds(box.cells)
   claim covers_letters(Bar { ..box, cells: result.cells }, page, box, letter)
+  claim if touches_only_specks(box, page, letter) { not result.has_letter }
 
   (ink, local) = surroundings(page, box, letter)
+  proof specks_on_copy(page, box, ink, local, letter)
   var found = follow_on_copy(ink, local, letter)
   proof back_on_page(page, box, ink, local, letter, found.cells)
   found.meets_shading = found.meets_rule and not found.meets_solid and is_shaded(ink, local, letter)
@@ -83,6 +101,7 @@ pub fn follow(page: Bitmap, box: Bar, letter: LetterSize) -> Findings {
 fn follow_on_copy(take ink: Bitmap, box: Bar, letter: LetterSize) -> Findings {
   claim result.cells.holds(box.cells)
   claim covers_letters(Bar { ..box, cells: result.cells }, old ink, box, letter)
+  claim if touches_only_specks(box, old ink, letter) { not result.has_letter }
 
   spec scan = ink
   var found = Findings { cells: box.cells }
@@ -96,11 +115,17 @@ fn follow_on_copy(take ink: Bitmap, box: Bar, letter: LetterSize) -> Findings {
     var rest = copy run
     loop {
       invariant is_on_course(scan, ink, box, letter, found.cells) and found.cells.holds(box.cells)
+      invariant marks.has_whole_marks_of(ink, scan)
+      invariant if touches_only_specks(box, scan, letter) { not found.has_letter and not has_large }
+      invariant rest.y == run.y and rest.to == run.to and run.from <= rest.from <= rest.to
       invariant every x in run.from..rest.from { not ink.pixel(x, run.y) }
 
       spec before = ink
       spec cells_before = found.cells
       if not marks.lift_next(edit ink, edit rest, edit mark) { break }
+      proof marks.lifts_whole(mark, scan, before, ink)
+      prove bitmap.in_runs(touched, rest.from, rest.y)
+      proof lifts_a_speck(mark, scan, box, letter, rest.from, rest.y)
       found.has_ink = true
       if is_no_larger_than(mark, letter) {
         found.cells = found.cells.union(box.frame.cells_around(mark))

@@ -29,14 +29,14 @@ fn expect_plain_findings(page: Bitmap, box: Bar, letter: LetterSize) {
 
   expect found.has_ink == not touched.is_empty()
   expect found.cells.union(box.cells) == found.cells
-  has_letter = touched.any(mark => fits_in(mark, letter) and not is_speck(mark, letter))
+  has_letter = touched.any(mark => fits_in(mark, letter) and not is_plain_speck(mark, letter))
   if has_letter { expect found.has_letter }
   if touched.all(mark => fits_in(mark, letter)) {
     expect found == Findings { cells: needed, has_ink: found.has_ink, has_letter }
   }
 }
 
-fn is_speck(mark: [(Int, Int)], letter: Int) -> Bool {
+fn is_plain_speck(mark: [(Int, Int)], letter: Int) -> Bool {
   any size in 1..letter { 8 * size < letter and fits_in(mark, size) }
 }
 

@@ -38,6 +38,8 @@ pub data Redaction { box: DrawnBox, blackout: Blackout, notes: List<Note> }
 
 pub fn Redaction.needs_check(self) -> Bool { @notes.any(note => note.needs_check) }
 
+spec fn Redaction.may_be_misplaced(self) -> Bool { @notes.has(:no_ink) or @notes.has(:no_letter) }
+
 // What a box is owed: a blackout with its own code and slant. That covers each letter-sized mark
 // that the box touches, and all of the box and its margin that's on the page.
 pub spec fn Redaction.is_for(self, box: DrawnBox, scan: Bitmap, style: Style) -> Bool {
@@ -165,6 +167,9 @@ fn plan(scan: Bitmap, boxed: Bitmap, box: DrawnBox, style: Style) -> Redaction {
   claim result.is_rounded(word_at(scan, box, style), scan, style)
   claim result.blackout == blackout_for(scan, box, style)
   claim result.notes.has(:covers_neighbor) == is_over_neighbor(scan, boxed, box, style)
+  claim if follow.touches_only_specks(box.bar, scan, style.letter_size) {
+    result.may_be_misplaced()
+  }
 
   findings = follow.follow(scan, box.bar, style.letter_size)
   letters = Bar { ..box.bar, cells: findings.cells }
@@ -253,6 +258,13 @@ pub fn redact(edit page: Bitmap, drawn: [DrawnBox], style: Style) -> List<Redact
     if redaction.notes.has(:covers_neighbor) { redaction.needs_check() }
   }
 
+  // A box that touches nothing but specks needs checking.
+  claim every at, box in drawn {
+    if follow.touches_only_specks(box.bar, old page, style.letter_size) {
+      result[at].may_be_misplaced() and result[at].needs_check()
+    }
+  }
+
   // Pixels outside the blackouts that it reports never change.
   claim every x in 0..page.width, y in 0..page.height {
     page.pixel(x, y) == (old page).pixel(x, y)
@@ -279,6 +291,7 @@ spec fn blackouts_of(redactions: [Redaction]) -> [Blackout] {
 fn with_code_checked(take redaction: Redaction, page: Bitmap, style: Style) -> Redaction {
   claim result.box == old redaction.box and result.blackout == old redaction.blackout
   claim result.notes.has(:covers_neighbor) == (old redaction.notes).has(:covers_neighbor)
+  claim result.may_be_misplaced() == (old redaction).may_be_misplaced()
 
   if not redaction.blackout.is_legible(page, style.smallest_dot()) {
     redaction.notes.insert(0, :code_unreadable)

@@ -223,3 +223,60 @@ proof fn covered_on_copy(
     prove bitmap.in_runs(mark, left + x, top + y)
   }
 }
+
+// A speck that the box touches on the page is one on the crop too.
+proof fn specks_on_copy(page: Bitmap, box: Bar, ink: Bitmap, local: Bar, letter: LetterSize) {
+  require is_copy_around(page, box, ink, local, letter)
+  claim if touches_only_specks(box, page, letter) { touches_only_specks(local, ink, letter) }
+
+  (left, top) = (box.frame.x - local.frame.x, box.frame.y - local.frame.y)
+  prove every x in 0..ink.width, y in 0..ink.height {
+    if touches_only_specks(box, page, letter) and local.covers(x, y) and ink.pixel(x, y) {
+      is_in_speck(x, y, ink, letter)
+    }
+  } by {
+    geometry.moves_along(box, local, left + x, top + y)
+    prove box.covers(left + x, top + y) and page.pixel(left + x, top + y)
+    speck_on_copy(page, ink, left, top, letter, x, y)
+  }
+}
+
+proof fn speck_on_copy(
+  page: Bitmap,
+  ink: Bitmap,
+  left: Int,
+  top: Int,
+  letter: LetterSize,
+  x: Int,
+  y: Int,
+) {
+  require marks.is_crop(ink, page, left, top), 0 <= x < ink.width, 0 <= y < ink.height
+  require marks.has_room(ink, page, left, top, letter, left + x, top + y)
+  require is_in_speck(left + x, top + y, page, letter)
+  claim is_in_speck(x, y, ink, letter)
+
+  prove every mark: List<Run> {
+    if is_speck(mark, page, letter) and bitmap.in_runs(mark, left + x, top + y) {
+      is_in_speck(x, y, ink, letter)
+    }
+  } by {
+    marks.on_crop(mark, page, ink, left, top, largest_speck(letter), left + x, top + y)
+    moved = marks.moved(mark, left, top)
+    prove is_speck(moved, ink, letter) and bitmap.in_runs(moved, x, y)
+  }
+}
+
+proof fn lifts_a_speck(lifted: [Run], scan: Bitmap, box: Bar, letter: LetterSize, x: Int, y: Int) {
+  require marks.is_mark(lifted, scan), bitmap.in_runs(lifted, x, y), box.covers(x, y)
+  claim if touches_only_specks(box, scan, letter) { marks.fits_in(lifted, largest_speck(letter)) }
+
+  prove scan.pixel(x, y)
+  prove every mark: List<Run> {
+    if is_speck(mark, scan, letter) and bitmap.in_runs(mark, x, y) {
+      marks.fits_in(lifted, largest_speck(letter))
+    }
+  } by {
+    marks.spreads(lifted, mark, scan, x, y)
+    marks.part_fits(lifted, mark, scan, largest_speck(letter))
+  }
+}

@@ -124,7 +124,8 @@ proof fn like_the_first(joined: [Run], whole: [Run], ink: Bitmap, at: Int) {
   }
 }
 
-proof fn spreads(mark: [Run], other: [Run], ink: Bitmap, x: Int, y: Int) {
+// A mark that shares a pixel with another is within it.
+pub proof fn spreads(mark: [Run], other: [Run], ink: Bitmap, x: Int, y: Int) {
   require is_mark(mark, ink), is_mark(other, ink)
   require bitmap.in_runs(mark, x, y), bitmap.in_runs(other, x, y)
   claim is_within(mark, other)
