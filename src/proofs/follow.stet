@@ -235,8 +235,6 @@ proof fn specks_on_copy(page: Bitmap, box: Bar, ink: Bitmap, local: Bar, letter:
       is_in_speck(x, y, ink, letter)
     }
   } by {
-    geometry.moves_along(box, local, left + x, top + y)
-    prove box.covers(left + x, top + y) and page.pixel(left + x, top + y)
     speck_on_copy(page, ink, left, top, letter, x, y)
   }
 }
@@ -261,8 +259,6 @@ proof fn speck_on_copy(
     }
   } by {
     marks.on_crop(mark, page, ink, left, top, largest_speck(letter), left + x, top + y)
-    moved = marks.moved(mark, left, top)
-    prove is_speck(moved, ink, letter) and bitmap.in_runs(moved, x, y)
   }
 }
 
