@@ -47,7 +47,8 @@
 - Ink within two pixels of a rule counts as part of it. A letter's stroke is followed straight
   through a rule, so the bar may cover the rule there.
 - If a box touches a rule, the clerk is asked to check any letter on that rule within a letter's size of
-  the box, since the box may have touched a stroke of it that lies along the rule.
+  the box, since the box may have touched a stroke of it that lies along the rule. A bump on a slanted
+  rule may be taken for such a letter.
 - Bumps that stick out up to two pixels more are the rule's ragged edge, unless they lead to a letter
   or the box has other ink to follow there. They don't enlarge a bar, but the clerk is asked to check
   those that a box touches. That's one pixel at letter sizes under 64, and none under 32. An edge with

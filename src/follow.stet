@@ -253,7 +253,7 @@ fn Findings.follow_large(edit self, large: Bitmap, box: Bar, letter: LetterSize)
   // The rest of that letter can't be told from a neighbor on the same rule, so it's left to the
   // clerk.
   marks.lift(edit pieces, reach.runs(large.width, large.height), piece => {
-    if not is_ragged_edge(piece, ruled, letter) {
+    if not is_plainly_ragged_edge(piece, ruled, letter) {
       each_way_into_rule(piece, ruled, _ => { @is_joined_to_rule = true })
     }
   })
@@ -262,24 +262,26 @@ fn Findings.follow_large(edit self, large: Bitmap, box: Bar, letter: LetterSize)
   @meets_solid = rules.has_solid_square(ruled, thickest_crossing(letter))
 }
 
-// Whether a piece is only a bit of a rule's edge, which sticks out just past its fringe. In small
-// print, that much could be most of a letter.
-fn is_ragged_edge(piece: [Run], ruled: Bitmap, letter: LetterSize) -> Bool {
-  depth = min(letter / 32, rules.fringe)
-  for run in piece {
-    for x in run.from..run.to {
-      if has_black_near(ruled, x, run.y, depth) { continue }
+// How far a ragged edge may stick out past a rule's fringe. In small print, even a pixel could be
+// much of a letter.
+fn bump_depth(letter: LetterSize) -> Int { min(letter / 32, rules.fringe) }
 
-      // Some of a slanted rule's fringe may not be in `ruled`.
-      is_near_fringe = any near_x in x - depth..=x + depth, y in run.y - depth..=run.y + depth {
+// Whether a piece is only a bit of a rule's edge.
+fn is_ragged_edge(piece: [Run], ruled: Bitmap, letter: LetterSize) -> Bool {
+  // Some of a slanted rule's fringe may not be in `ruled`.
+  depth = bump_depth(letter)
+  piece.all(run => every x in run.from..run.to {
+    has_black_near(ruled, x, run.y, depth)
+      or any near_x in x - depth..=x + depth, y in run.y - depth..=run.y + depth {
         rules.is_in_fringe(ruled, near_x, y, letter / 2)
       }
+  })
+}
 
-      if not is_near_fringe { return false }
-    }
-  }
-
-  true
+// This misses some bumps on a slanted rule, but takes fewer short strokes for bumps.
+fn is_plainly_ragged_edge(piece: [Run], ruled: Bitmap, letter: LetterSize) -> Bool {
+  depth = bump_depth(letter)
+  piece.all(run => every x in run.from..run.to { has_black_near(ruled, x, run.y, depth) })
 }
 
 fn has_black_near(ink: Bitmap, x: Int, y: Int, distance: Int) -> Bool {

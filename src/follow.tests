@@ -378,6 +378,13 @@ test "on a level rule, a stroke that's a pixel too tall for a ragged edge is cov
   expect follow(page, bar_at(280, 100 - tallest, 30, 30), letter).cells.top == -1
 }
 
+test "a short stroke near a box on a slanted rule has to be checked, though it's like a bump" {
+  var page = Bitmap(180, 110)
+  for x in 0..180 { stroke(edit page, x, 60 + x / 10, 1, 3) }
+  stroke(edit page, 70, 62, 2, 5)
+  expect follow(page, bar_at(80, 60, 60, 30), 64).is_joined_to_rule
+}
+
 test "oversized ink that's beside a rule, and not joined to it, isn't its ragged edge" {
   var page = Bitmap(600, 200)
   stroke(edit page, 0, 100, 600, 3)
