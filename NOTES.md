@@ -40,7 +40,7 @@
   bar goes on to touch isn't.
 - A dot is a whole mark, so one that's joined to a rule or to other large ink isn't a dot.
 - A box that touches no ink still follows the dots in reach, and is still checked.
-- A code is reported as unreadable even if it's only growing over a dot that made it so.
+- A code that's unreadable only because its bar grew over a dot is still reported.
 - `no_letter` comes where `no_ink` would. It changes no bar and removes no other note, so a box on nothing
   but solid black or shading has it too. A box on a bump that leads to a letter doesn't.
 - `covers_neighbor` changes no bar. A blackout has it at most once, just before `over_ink`.
@@ -75,7 +75,7 @@
 - All seven columns of the boxes are required, once each and in any order. Other columns are ignored,
   whatever their headings.
 - The boxes are refused if a row's cells of several lines have six commas or more, since that's how a
-  box looks between two stray quotes. That includes a real remark, and lines that end in a lone CR.
+  box looks between two stray quotes. That includes a real remark. A lone CR ends a line there too.
 - A page's side or a box's is at most 100,000 pixels, an angle has at most six decimal places, and a
   code at most 200 bytes.
 - A scan's comments, and the bits that pad its rows, are never written out.
