@@ -27,49 +27,43 @@
 12. A box that touches only specks and rules always needs checking. README.md defines a speck.
 
 ## Other rules
-- Pages are read and written as PBM, and boxes come in a CSV file.
-- A PBM has no resolution, so the clerk gives one for all of the scans. A letter's size is in pixels.
-- A rule is ink that spans twice that size, across or down, in a straight line, or one that's a little
-  bowed. A shorter line counts as ordinary ink, even if it's the divider of a table with one row.
-- A piece of a broken rule that's under twice a letter's size is covered, since it can't be told from a
-  letter. So is a faint or wavering rule with no straight, unbroken core. Gaps are never bridged.
+
+**Following ink**
+- A box touches a mark if it covers one of its pixels. Pixels that meet at a corner are one mark.
+- Only ink that the box touches is followed, and with `--dots` the dots in reach, even if the box touches
+  nothing. Ink that the enlarged bar goes on to touch isn't.
 - Oversized ink that isn't a rule, such as a signature or letters that have run together, is covered to
   one letter's size from the box, and the clerk is asked to check it if it goes on.
-- A box touches a mark if it covers one of its pixels. Pixels that meet at a corner are one mark.
-- Only ink that the box touches is followed, and with `--dots` the dots in reach. Ink that the enlarged
-  bar goes on to touch isn't.
-- A dot is a whole mark, so one that's joined to a rule or to other large ink isn't a dot.
-- A box that touches no ink still follows the dots in reach, and is still checked.
-- A code that's unreadable only because its bar grew over a dot is still reported.
-- `no_letter` comes where `no_ink` would. It changes no bar and removes no other note, so a box on nothing
-  but solid black or shading has it too. A box on a bump that leads to a letter doesn't.
-- `covers_neighbor` changes no bar. A blackout has it at most once, just before `over_ink`.
-- Ink within two pixels of a rule counts as part of it. A letter's stroke is followed straight
-  through a rule, so the bar may cover the rule there.
-- If a box touches a rule, the clerk is asked to check any letter on that rule within a letter's size of
-  the box, since the box may have touched a stroke of it that lies along the rule. A bump on a slanted
-  rule may be taken for such a letter.
-- Bumps that stick out up to two pixels more are the rule's ragged edge, unless they lead to a letter
-  or the box has other ink to follow there. They don't enlarge a bar, but the clerk is asked to check
-  those that a box touches. That's one pixel at letter sizes under 64, and none under 32. An edge with
-  larger bumps counts as wavering. A stroke that's a few pixels taller sometimes passes for a bump, above
-  all on a slant, and is then checked in place of being followed.
-- Solid black and dense shading count as rules, and the clerk is asked to check both. Rules count as
-  shading where they fill a band more than about a quarter of a letter wide, with gaps of up to an
-  eighth of a letter, or up to four pixels if that's more.
-- A bar doesn't grow over letters in dense shading. The check is enough, and `--margin` covers them.
-- The clerk is also asked to check a code that the page's edge cuts or shrinks.
-- A bar that's too small for its code is made taller, and longer at its far end, although that may
-  cover public text. The sheet says so.
+
+**Table rules and shading**
+- A rule is unbroken ink that spans twice the letter size, across or down, in a line that's straight or
+  a little bowed. Gaps are never bridged. So a shorter line is ordinary ink, even if it's a piece of a
+  broken rule or the divider of a table with one row, and so is a faint or wavering rule with no such core.
+- Ink within two pixels of a rule is its *fringe*, and counts as part of it. Bumps that stick out up to
+  two pixels more are its *ragged edge*. That's one pixel at letter sizes under 64, and none under 32. An
+  edge with larger bumps counts as wavering. A bump that a box touches has to be checked, and is followed
+  only if it leads to a letter or the box has other oversized ink to follow. A stroke that's a few pixels
+  taller sometimes passes for a bump, above all on a slant.
+- A letter's stroke is followed straight through a rule, so the bar may cover the rule there. If a box
+  touches a rule, any letter on that rule within a letter's size of the box has to be checked, since the
+  box may have touched a stroke of it that lies along the rule. A bump on a slanted rule may be taken for
+  such a letter.
+- Solid black and dense shading count as rules. So a bar doesn't grow over the letters in them, and a
+  box on nothing else has `no_letter` too. Rules count as shading where they fill a band more than about
+  a quarter of a letter wide, with gaps of up to an eighth of a letter, or up to four pixels if that's
+  more.
+
+**Bars and codes**
 - The length that's rounded is the word's with both margins. So with `--round 100 --margin 5`, lengths
-  up to 90 look alike, as do those from 91 to 190. A word starts where its box does, or at a clipped
-  letter or a followed dot before that.
-- Rounding leaves a bar's height alone, so that still shows whether a word has tall letters or tails.
+  up to 90 look alike, as do those from 91 to 190. A bar stops at the page's edge, even if its length is
+  then not a round one.
+- A code is as large as fits, up to letters 56 pixels tall. A bar is made taller, and longer at its far
+  end, to hold letters 14 pixels tall at letter size 64, and that scales with it.
 - All codes are printed after all bars, so where bars overlap, a pixel depends on each bar that covers
-  it, and on their codes. Codes that collide are reported for checking.
-- A bar stops at the page's edge, even if its length is then not a round one.
-- A code is as large as fits, up to letters 56 pixels tall. Room is made for letters 14 pixels tall at
-  letter size 64, and that scales with it.
+  it, and on their codes. A code has to be checked if another collides with it, or the page's edge cuts
+  or shrinks it.
+
+**What goes in**
 - The run is refused if there are no boxes, or a box is wholly off its page or names a missing page.
 - Any option but `--boxes` may be repeated, and its last value counts.
 - All seven columns of the boxes are required, once each and in any order. Other columns are ignored,
@@ -78,14 +72,13 @@
   box looks between two stray quotes. That includes a real remark. A lone CR ends a line there too.
 - A page's side or a box's is at most 100,000 pixels, an angle has at most six decimal places, and a
   code at most 200 bytes.
+
+**What comes out**
 - A scan's comments, and the bits that pad its rows, are never written out.
-- In blackouts.csv, a code that a spreadsheet would run as a formula has a ' before it. There and in the
-  index, every cell of a row may be in quotes.
+- In blackouts.csv and the index, a code that a spreadsheet would run as a formula has a ' before it, and
+  every cell of a row may be in quotes. The index is sorted by each code as the clerk gave it, and
+  doesn't count toward `--max-bytes`.
 - A page's file or a part's has at least four digits in its name, so past 9,999, sort the names as
   numbers.
-- A part is never larger than its files in pages/, plus 1%, plus 1,000 bytes a page.
-- A PDF page's sides are rounded down to a ten-thousandth of a point. Exactly 200 inches is allowed,
-  and no page is too small.
-- The index is sorted by each code as the clerk gave it, without any ' that's put before it. The index
-  doesn't count toward `--max-bytes`.
+- A PDF page's sides are rounded down to a ten-thousandth of a point, and no page is too small.
 - A run that's killed leaves a hidden folder, .partial-tree-of-NAME, until the next run into NAME.
