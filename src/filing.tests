@@ -3,18 +3,12 @@ import ./pictures { SmallSide, noise }
 
 type SomePages = List<(SmallSide, SmallSide, u16)> where 1 <= it.size <= 12
 
-fn file_of(pages: [Bitmap]) -> List<u8> {
-  var document = Document(300)
-  for page in pages { document.add(Image.of(page)) }
-  document.encode()
-}
-
 // The plain version, which splits by trial. It stops at a page that doesn't fit by itself.
 fn split_by_trial(pages: [Bitmap], max_bytes: Int) -> List<List<Bitmap>> {
   var parts = List<List<Bitmap>>(), first = 0
   while first < pages.size {
     var end = pages.size
-    while end > first and file_of(pages[first..end]).size > max_bytes { end -= 1 }
+    while end > first and pdf.file_of(pages[first..end], 300).size > max_bytes { end -= 1 }
     if end == first { break }
     parts.push(copy pages[first..end])
     first = end
@@ -27,7 +21,7 @@ test "the parts are those that splitting by trial gives" (drawn: SomePages, coun
   pages = drawn.map(((width, height, seed)) => noise(width, height, seed))
 
   // The limit is within a byte of what some of the pages take.
-  max_bytes = file_of(pages[..count % pages.size + 1]).size + Int(off) % 3 - 1
+  max_bytes = pdf.file_of(pages[..count % pages.size + 1], 300).size + Int(off) % 3 - 1
   var part = Part.first(300, max_bytes), files = List<List<u8>>(), places = List<Place>()
   for page in pages {
     full = part.add(page) catch _ { break }

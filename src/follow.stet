@@ -132,7 +132,7 @@ fn follow_on_copy(take ink: Bitmap, box: Bar, letter: LetterSize) -> Findings {
         if not is_no_larger_than(mark, largest_speck(letter)) { found.has_letter = true }
       } else {
         has_large = true
-        for each_run in mark { large.paint(each_run, true) }
+        large.paint_all(mark, true)
       }
 
       proof stays_on_course(scan, before, ink, mark, box, letter, cells_before, found.cells)
@@ -349,7 +349,7 @@ fn Stroke.cross(self, ruled: Bitmap, limit: Int) -> (Run, Run) {
 
 fn keep_only(edit ink: Bitmap, bar: Bar) {
   var outside = copy ink
-  for run in bar.runs(ink.width, ink.height) { outside.paint(run, false) }
+  outside.paint_all(bar.runs(ink.width, ink.height), false)
   ink.erase(outside)
 }
 

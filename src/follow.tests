@@ -1,7 +1,8 @@
 import random
 import ./geometry { Degrees, Frame }
 import ./pictures {
-  Angle, Density, SmallBox, SmallLetter, bar_at, blacken, fits_in, noise, stroke, touched_marks,
+  Angle, Density, SmallBox, SmallLetter, bar_at, blacken, fits_in, noise, paint_bar, stroke,
+  touched_marks,
 }
 
 test "letter-sized marks are covered whole, by a bar that's no larger than they need" (
@@ -136,9 +137,7 @@ type Thickness = Int where 1 <= it <= 8
 // Draws a rule that passes through (x, y), and goes `half` pixels each way.
 fn draw_rule(edit page: Bitmap, x: Int, y: Int, half: Int, thickness: Int, angle: Degrees) {
   cells = Rect { left: -half, top: 0, right: half, bottom: thickness }
-  for run in Bar { frame: Frame(x, y, angle), cells }.runs(page.width, page.height) {
-    page.paint(run, true)
-  }
+  paint_bar(edit page, Bar { frame: Frame(x, y, angle), cells })
 }
 
 test "a table's rules don't enlarge a box, however they cross it" (
@@ -212,9 +211,7 @@ test "letters that stand on a rule or cross it are covered, but not their neighb
   descender = Bar { ..box, cells: Rect { left: 50, top: 2, right: 53, bottom: 28 } }
   neighbor = Bar { ..box, cells: Rect { left: 62, top: -12, right: 65, bottom: 16 } }
   var page = Bitmap(400, 400)
-  for bar in [rule, ascender, descender, neighbor] {
-    for run in bar.runs(400, 400) { page.paint(run, true) }
-  }
+  for bar in [rule, ascender, descender, neighbor] { paint_bar(edit page, bar) }
 
   cells = Rect { left: 0, top: -7, right: 60, bottom: 28 }
   expect follow(page, box, 32) == Findings {
@@ -434,8 +431,7 @@ test "a letter that crosses a ragged, bowed rule is covered, and has to be check
 ) {
   var page = Bitmap(768, 768)
   ScannedRule { ..drawn, angle: :odd(0) }.draw(edit page)
-  letter = bar_at(400, 344, 5, 40 + drawn.thickness + tail)
-  for run in letter.runs(768, 768) { page.paint(run, true) }
+  stroke(edit page, 400, 344, 5, 40 + drawn.thickness + tail)
 
   box = bar_at(340, 355, 120, 20)
   found = follow(page, box, 64)

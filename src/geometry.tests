@@ -1,9 +1,9 @@
 import ./bitmap { Bitmap }
-import ./pictures { SmallBox, SmallSide, bar_at, drawn, every_pixel }
+import ./pictures { SmallBox, SmallSide, bar_at, drawn, every_pixel, paint_bar }
 
 fn picture_of(bar: Bar, width: Side, height: Side) -> Bitmap {
   var picture = Bitmap(width, height)
-  for run in bar.runs(width, height) { picture.paint(run, true) }
+  paint_bar(edit picture, bar)
   picture
 }
 

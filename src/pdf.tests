@@ -3,7 +3,7 @@ import ./pictures { SmallSide, noise }
 
 type FewPages = List<(SmallSide, SmallSide, u16)> where 1 <= it.size <= 5
 
-fn file_of(pages: [Bitmap], dpi: Dpi) -> List<u8> {
+pub fn file_of(pages: [Bitmap], dpi: Dpi) -> List<u8> {
   var document = Document(dpi)
   for page in pages { document.add(Image.of(page)) }
   document.encode()

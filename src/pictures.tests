@@ -73,11 +73,13 @@ pub fn bar_at(x: Int, y: Int, width: Int, height: Int, angle: Degrees = 0) -> Ba
   Bar { frame: Frame(x, y, angle), cells: Rect { left: 0, top: 0, right: width, bottom: height } }
 }
 
+pub fn paint_bar(edit picture: Bitmap, bar: Bar) {
+  picture.paint_all(bar.runs(picture.width, picture.height), true)
+}
+
 // Draws in black, with a bar as the pen.
 pub fn stroke(edit picture: Bitmap, x: Int, y: Int, width: Int, height: Int, angle: Degrees = 0) {
-  for run in bar_at(x, y, width, height, angle).runs(picture.width, picture.height) {
-    picture.paint(run, true)
-  }
+  paint_bar(edit picture, bar_at(x, y, width, height, angle))
 }
 
 // The plain version of a mark, found a pixel at a time on the whole page.

@@ -2,7 +2,9 @@ import random
 import ./bitmap { Run }
 import ./font
 import ./geometry { Degrees, Frame, Rect }
-import ./pictures { Angle, Density, SmallBox, SmallLetter, bar_at, every_pixel, noise, stroke }
+import ./pictures {
+  Angle, Density, SmallBox, SmallLetter, bar_at, every_pixel, noise, paint_bar, stroke,
+}
 
 const small_print = Style { letter_size: 20 }
 
@@ -55,7 +57,7 @@ fn burn_word(place: Bar, length: Int, style: Style) -> (Bitmap, Bar) {
   var page = Bitmap(700, 500)
   for left in letter_starts(length) {
     letter = Bar { ..place, cells: Rect { left, top: -9, right: left + 6, bottom: 37 } }
-    page.paint_all(letter.runs(700, 500), true)
+    paint_bar(edit page, letter)
   }
 
   box = Bar { ..place, cells: Rect { left: 0, top: 0, right: length - 6, bottom: 25 } }
@@ -264,7 +266,7 @@ test "however a rule meets a clipped letter, it's covered or the clerk is asked 
   y = corner + rule.down * font.height * dot / 100
   cells = Rect { left: -page.width, top: 0, right: page.width, bottom: rule.thickness * scale }
   line = Bar { frame: Frame(x, y, rule.angle.degrees()), cells }
-  page.paint_all(line.runs(page.width, page.height), true)
+  paint_bar(edit page, line)
 
   // The box has only the rule and what lies along it, and ink that near can't be told from the
   // rule.
@@ -323,11 +325,11 @@ fn set_lines(edit page: Bitmap, frame: Frame, edit rng: random.Rng) -> List<Bar>
     length = 6 + rng.below(30)
     for left in -60..60 by length + 3 {
       cells = Rect { left, top: base + 8, right: left + length, bottom: base + 10 }
-      page.paint_all(Bar { frame, cells }.runs(page.width, page.height), true)
+      paint_bar(edit page, Bar { frame, cells })
     }
   }
 
-  for letter in letters { page.paint_all(letter.runs(page.width, page.height), true) }
+  for letter in letters { paint_bar(edit page, letter) }
   letters
 }
 
@@ -465,23 +467,19 @@ fn surround(edit page: Bitmap, box: Bar, letter: Int, edit rng: random.Rng) {
       Degrees.units(rng.below(360_000_000)),
     )
     cells = Rect { left: -page.width, top: 0, right: page.width, bottom: 2 + rng.below(letter / 8) }
-    page.paint_all(Bar { frame, cells }.runs(page.width, page.height), true)
+    paint_bar(edit page, Bar { frame, cells })
   }
 
   for _ in 0..rng.below(20) {
     public = bar_at(rng.below(page.width), rng.below(page.height), 1 + letter / 8, letter / 2)
-    if not share_a_pixel(public, box, page) {
-      page.paint_all(public.runs(page.width, page.height), true)
-    }
+    if not share_a_pixel(public, box, page) { paint_bar(edit page, public) }
   }
 
   largest = (letter - 1) / 8
   for _ in 0..rng.below(100) {
     (x, y) = (rng.below(page.width), rng.below(page.height))
     speck = bar_at(x, y, 1 + rng.below(largest), 1 + rng.below(largest))
-    if not has_ink_in(speck.grown(1), page) {
-      page.paint_all(speck.runs(page.width, page.height), true)
-    }
+    if not has_ink_in(speck.grown(1), page) { paint_bar(edit page, speck) }
   }
 }
 
