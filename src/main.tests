@@ -11,7 +11,28 @@ import ./pdf_reader
 import ./pictures { SmallBox, drawn, noise }
 
 const heading = "page,x,y,width,height,angle,code\n"
-const command = "-b boxes.csv -o out a.pbm b.pbm"
+
+// Runs a scene on a machine that has these scans, as a.pbm, b.pbm and so on, and these rows in
+// boxes.csv. The scene is given the command that burns them into out/.
+fn with_inputs(scans: [List<Bitmap>], rows: Str, scene: fn(Str)) {
+  scenarios.run(main, autostart: false, () => {
+    var command = "--boxes boxes.csv --out out"
+    for at, pages in scans {
+      name = "{Char(u8('a' + at))}.pbm"
+      write_file(name, pages.flat_map(page => pbm.encode(page)))
+      command.add(" {name}")
+    }
+
+    write_file("boxes.csv", "{heading}{rows}")
+    scene(command)
+  })
+}
+
+// How a run ends if it prints this summary, and these lines about its parts.
+fn finished(summary: Str, part_lines: Str = "") -> CommandResult {
+  exit_code = if summary.ends_with(" 0 to check") { 0 } else { 1 }
+  CommandResult { exit_code, stdout: "{summary}\n{part_lines}" }
+}
 
 // A page of specks, with one letter for a box to touch.
 fn scan_page(number: u16) -> Bitmap {
@@ -20,27 +41,25 @@ fn scan_page(number: u16) -> Bitmap {
   page
 }
 
-// Runs a scene on a machine with these boxes, and three pages in two scans.
-fn with_boxes(rows: Str, scene: fn()) {
-  scenarios.run(main, autostart: false, () => {
-    write_file("a.pbm", concat([pbm.encode(scan_page(1)), "\n", pbm.encode(scan_page(2))]))
-    write_file("b.pbm", pbm.encode(scan_page(3)))
-    write_file("boxes.csv", "{heading}{rows}")
-    scene()
-  })
+fn three_pages() -> List<List<Bitmap>> { [[scan_page(1), scan_page(2)], [scan_page(3)]] }
+
+fn written_bytes(name: Str) -> List<u8> {
+  read_file_bytes("out/{name}") else panic("{name} was written")
 }
 
-fn written_page(number: Int) -> Bitmap {
-  pbm.decode(read_file_bytes("out/pages/000{number}.pbm") else panic("the page was written")).0
-}
+fn written_text(name: Str) -> Text { read_file("out/{name}") else panic("{name} was written") }
 
-fn expect_refusal(message: Str) {
-  expect run_command(command) == CommandResult { exit_code: 2, stderr: "redact: {message}\n" }
+fn written_page(number: Int) -> Bitmap { pbm.decode(written_bytes("pages/000{number}.pbm")).0 }
+
+fn expect_refusal(result: CommandResult, message: Str) {
+  expect result == CommandResult { exit_code: 2, stderr: "redact: {message}\n" }
   expect read_file_bytes("out/pages/0001.pbm") is none
+  expect read_file_bytes("out/filing/0001.pdf") is none
 }
 
 test "pages count through the scans, and only those with boxes change" with scenarios {
-  with_boxes("2,20,20,200,40,3,B6", () => {
+  with_inputs(three_pages(), "2,20,20,200,40,3,B6", command => {
+    write_file("a.pbm", concat([pbm.encode(scan_page(1)), "\n", pbm.encode(scan_page(2))]))
     expect run_command(command).exit_code == 0
     expect written_page(1) == scan_page(1) and written_page(3) == scan_page(3)
     expect every x in 0..20 { written_page(2).is_black(22 + x, 40) }
@@ -48,7 +67,7 @@ test "pages count through the scans, and only those with boxes change" with scen
 }
 
 test "a scan's comments and padding bits aren't written" with scenarios {
-  with_boxes("1,20,20,200,40,0,B6", () => {
+  with_inputs(three_pages(), "1,20,20,200,40,0,B6", command => {
     write_file("b.pbm", concat(["P4\n# Jane Roe\n3 1\n", [0b010_11111]]))
     expect run_command(command).exit_code == 0
     expect read_file_bytes("out/pages/0003.pbm") == concat(["P4\n3 1\n", [0b010_00000]])
@@ -61,7 +80,7 @@ test "if a box can't be burned, no page is written" with scenarios {
     ("4,0,0,9,9,0,A", "the box on line 2 is for page 4, but the last page is 3"),
     ("3,300,0,9,9,0,A", "the box on line 2 is outside page 3, which is 300 by 100 pixels"),
   )
-  with_boxes(rows, () => expect_refusal(message))
+  with_inputs(three_pages(), rows, command => expect_refusal(run_command(command), message))
 }
 
 test "if a scan is damaged, no page is written" with scenarios {
@@ -70,32 +89,32 @@ test "if a scan is damaged, no page is written" with scenarios {
     ("P4 8 2 a", "page 3: it's cut short"),
     ("P4 8 1 a more", "page 4: it isn't a one-bit PBM page, which starts with P4 or P1"),
   )
-  with_boxes("1,0,0,9,9,0,A", () => {
+  with_inputs(three_pages(), "1,0,0,9,9,0,A", command => {
     write_file("b.pbm", scan)
-    expect_refusal("b.pbm: {message}")
+    expect_refusal(run_command(command), "b.pbm: {message}")
   })
 }
 
 test "a folder that exists is left alone" with scenarios {
-  with_boxes("1,0,0,9,9,0,A", () => {
+  with_inputs(three_pages(), "1,0,0,9,9,0,A", command => {
     write_file("out/notes", "mine")
-    expect_refusal("out: it already exists")
+    expect_refusal(run_command(command), "out: it already exists")
     expect read_file_bytes("out/notes") == "mine".bytes
   })
 }
 
 test "whatever fails, the folder is whole or missing" with scenarios {
-  with_boxes("2,20,20,200,40,3,B6", () => check_all_or_nothing(command))
+  with_inputs(three_pages(), "2,20,20,200,40,3,B6", command => check_all_or_nothing(command))
 }
 
 test "two runs into one folder don't mix their pages" with scenarios {
-  with_boxes("1,20,20,200,40,3,B6", () => {
+  with_inputs(three_pages(), "1,20,20,200,40,3,B6", command => {
     check_concurrent(command, "-b boxes.csv -o out b.pbm", busy: ["busy"])
   })
 }
 
 test "the options set how far a bar grows" with scenarios {
-  with_boxes("3,20,20,50,30,0,B6", () => {
+  with_inputs(three_pages(), "3,20,20,50,30,0,B6", command => {
     var expected = Bitmap(300, 100)
     write_file("b.pbm", pbm.encode(Bitmap(300, 100)))
     _ = run_command("{command} --margin 2 --round 80 --letter-size 20")
@@ -105,20 +124,19 @@ test "the options set how far a bar grows" with scenarios {
 }
 
 test "each blackout is reported, and one that needs checking sets the exit code" with scenarios {
-  with_boxes("3,150,20,10,30,-2.5,\"=1, 2\"\n3,20,20,50,30,0,B6", () => {
+  with_inputs(three_pages(), "3,150,20,10,30,-2.5,\"=1, 2\"\n3,20,20,50,30,0,B6", command => {
     var page = Bitmap(300, 100)
     pictures.stroke(edit page, 18, 12, 4, 30)
     write_file("b.pbm", pbm.encode(page))
-    expect run_command(command)
-      == CommandResult { exit_code: 1, stdout: "3 pages, 2 blackouts, 1 to check\n" }
+    expect run_command(command) == finished("3 pages, 2 blackouts, 1 to check")
     expected = """
       page,line,code,x,y,angle,left,top,right,bottom,check,notes
       3,2,"'=1, 2",150,20,-2.5,0,0,62,30,yes,no_ink room_for_code
       3,3,B6,20,20,0,-2,-8,50,30,no,over_ink
       """
-    written = read_file("out/blackouts.csv") else panic("the table was written")
+    written = written_text("blackouts.csv")
     expect csv.rows(written, ',') == csv.rows(expected, ',')
-    review = read_file("out/review.html") else panic("the sheet was written")
+    review = written_text("review.html")
     expect review.contains("Pages to check: <a href='#page-3'>3</a>")
     expect review.contains("Check: The box touches no ink")
   })
@@ -143,11 +161,13 @@ data Reported {
 Reported is csv.Csv
 
 fn reported_rows() -> List<Reported> {
-  written = read_file("out/blackouts.csv") else panic("the table was written")
+  written = written_text("blackouts.csv")
   var reader = csv.named_reader(written, ','), rows = List<Reported>()
   while reader.next() { rows.push(reader.decode<Reported>(csv.RecordOptions {})) }
   rows
 }
+
+fn reported_notes() -> List<Text> { reported_rows().map(row => row.notes) }
 
 fn Reported.blackout(self) -> burn.Blackout {
   cells = Rect { left: @left, top: @top, right: @right, bottom: @bottom }
@@ -181,14 +201,14 @@ test "the reports give just the bars that are in the written pages" (
     )
   }
 
-  with_boxes(rows, () => {
+  with_inputs(three_pages(), rows, command => {
     result = run_command("{command} --margin {margin % 8} --round {Int(step) + 1}")
     reported = reported_rows()
     expect result.exit_code == if reported.any(row => row.check == "yes") { 1 } else { 0 }
     expect reported.map(row => row.line).sorted() == List.filled_by(on_page.size + 1, at => at + 2)
     expect reported.all(row => row.code == "C{row.line}")
 
-    review = on_one_line(read_file("out/review.html") else panic("the sheet was written"))
+    review = on_one_line(written_text("review.html"))
     for number in 1..=3 {
       its_rows = reported.filter(row => row.page == number)
       var expected = scan_page(u16(number))
@@ -229,25 +249,15 @@ fn above_broken_rule(lefts: [Int]) -> Bitmap {
   page
 }
 
-// Runs at letter size 16, and expects this summary and these notes on the blackouts.
-fn expect_notes(pages: [Bitmap], rows: Str, summary: Str, notes: [Text], options: Str = "") {
-  write_file("scan.pbm", pages.flat_map(page => pbm.encode(page)))
-  write_file("boxes.csv", "{heading}{rows}")
-  exit_code = if summary.ends_with(" 0 to check") { 0 } else { 1 }
-  expect run_command("--boxes boxes.csv --out out --letter-size 16 {options} scan.pbm")
-    == CommandResult { exit_code, stdout: "{summary}\n" }
-  expect reported_rows().map(row => row.notes) == notes
-}
-
 const over_neighbor = "covers_neighbor over_ink"
 
 test "a bar that follows a broken rule over the next word needs checking" with scenarios {
-  scenarios.run(main, autostart: false, () => {
-    page = above_broken_rule([18, 36])
-    expect_notes([page], "1,16,8,16,14,0,A", "1 page, 1 blackout, 1 to check", [over_neighbor])
+  with_inputs([[above_broken_rule([18, 36])]], "1,16,8,16,14,0,A", command => {
+    expect run_command("{command} --letter-size 16") == finished("1 page, 1 blackout, 1 to check")
+    expect reported_notes() == [over_neighbor]
     expect reported_rows()[0].blackout().bar.cells
       == Rect { left: -1, top: 0, right: 28, bottom: 14 }
-    review = read_file("out/review.html") else panic("the sheet was written")
+    review = written_text("review.html")
     expect review.contains(
       "Check: Enlarged over a letter that no box touches, so public text may be hidden."
     )
@@ -262,8 +272,9 @@ test "a bar that follows a tail into the line above needs checking" with scenari
   }
 
   pictures.stroke(edit page, 23, 8, 1, 5)
-  scenarios.run(main, autostart: false, () => {
-    expect_notes([page], "1,16,12,18,12,0,A", "1 page, 1 blackout, 1 to check", [over_neighbor])
+  with_inputs([[page]], "1,16,12,18,12,0,A", command => {
+    expect run_command("{command} --letter-size 16") == finished("1 page, 1 blackout, 1 to check")
+    expect reported_notes() == [over_neighbor]
   })
 }
 
@@ -276,8 +287,9 @@ test "a letter that another box touches is no neighbor, unless that box is on an
     (1, "1,{second}\n{first}", "1 page, 2 blackouts, 0 to check", "over_ink"),
     (2, "{first}\n2,{second}", "2 pages, 2 blackouts, 1 to check", over_neighbor),
   )
-  scenarios.run(main, autostart: false, () => {
-    expect_notes(List.filled(pages, page), rows, summary, [notes, "over_ink"])
+  with_inputs([List.filled(pages, page)], rows, command => {
+    expect run_command("{command} --letter-size 16") == finished(summary)
+    expect reported_notes() == [notes, "over_ink"]
   })
 }
 
@@ -292,29 +304,27 @@ test "a speck, a mark that's too large and a letter just past the word need no c
     with scenarios {
   pages = [beside_word(36, 10, 4, 4), beside_word(43, 12, 17, 1), above_broken_rule([18, 44])]
   rows = "1,16,8,16,14,0,A\n2,16,8,16,14,0,A\n3,16,8,16,14,0,A"
-  scenarios.run(main, autostart: false, () => {
-    expect_notes(pages, rows, "3 pages, 3 blackouts, 0 to check", List.filled(3, "over_ink"))
+  with_inputs([pages], rows, command => {
+    expect run_command("{command} --letter-size 16") == finished("3 pages, 3 blackouts, 0 to check")
+    expect reported_notes() == List.filled(3, "over_ink")
   })
 }
 
 test "one pixel of the smallest neighbor or the largest needs checking" with scenarios {
   pages = [beside_word(43, 4, 1, 5), beside_word(43, 12, 16, 1)]
   rows = "1,16,8,16,14,0,A\n2,16,8,16,14,0,A"
-  scenarios.run(main, autostart: false, () => {
-    expect_notes(pages, rows, "2 pages, 2 blackouts, 2 to check", [over_neighbor, over_neighbor])
+  with_inputs([pages], rows, command => {
+    expect run_command("{command} --letter-size 16") == finished("2 pages, 2 blackouts, 2 to check")
+    expect reported_notes() == [over_neighbor, over_neighbor]
   })
 }
 
 test "letters under only the margin, the room for the code or rounding need no check"
     with scenarios {
-  scenarios.run(main, autostart: false, () => {
-    expect_notes(
-      [line_of_letters([8, 18, 34, 52])],
-      "1,16,12,9,5,0,(b)(6)",
-      "1 page, 1 blackout, 0 to check",
-      ["over_ink room_for_code"],
-      options: "--margin 3 --round 45",
-    )
+  with_inputs([[line_of_letters([8, 18, 34, 52])]], "1,16,12,9,5,0,(b)(6)", command => {
+    expect run_command("{command} --letter-size 16 --margin 3 --round 45")
+      == finished("1 page, 1 blackout, 0 to check")
+    expect reported_notes() == ["over_ink room_for_code"]
   })
 }
 
@@ -327,16 +337,10 @@ test "a neighbor is found along a box that's turned" with scenarios {
     }
   }
 
-  scenarios.run(main, autostart: false, () => {
-    expect_notes([page], "1,24,16,16,14,90,A", "1 page, 1 blackout, 1 to check", [over_neighbor])
+  with_inputs([[page]], "1,24,16,16,14,90,A", command => {
+    expect run_command("{command} --letter-size 16") == finished("1 page, 1 blackout, 1 to check")
+    expect reported_notes() == [over_neighbor]
   })
-}
-
-// Runs on one file of scans, into out/.
-fn run_on(pages: [Bitmap], rows: Str, options: Str) -> CommandResult {
-  write_file("scan.pbm", pages.flat_map(page => pbm.encode(page)))
-  write_file("boxes.csv", "{heading}{rows}")
-  run_command("--boxes boxes.csv --out out {options} scan.pbm")
 }
 
 // The mark is 16 pixels long, so it counts as a letter at size 16 and not at 15.
@@ -350,34 +354,27 @@ test "the resolution sets the letter size, unless that's given" with scenarios {
     ("--letter-size 16 --dpi 2400", 1),
     ("", 0),
   )
-  scenarios.run(main, autostart: false, () => {
-    expect run_on([beside_long_mark()], "1,16,8,16,14,0,A", options)
-      == CommandResult { exit_code: to_check, stdout: "1 page, 1 blackout, {to_check} to check\n" }
+  with_inputs([[beside_long_mark()]], "1,16,8,16,14,0,A", command => {
+    expect run_command("{command} {options}") == finished("1 page, 1 blackout, {to_check} to check")
   })
 }
 
 test "a resolution is from 50 to 2400" with scenarios {
-  (dpi, is_valid) = each((49, false), (50, true), (2400, true), (2401, false))
-  with_boxes("2,20,20,200,40,3,B6", () => {
-    result = run_command("{command} --dpi {dpi}")
-    expect (result.exit_code == 2) == not is_valid
-      and result.stderr.contains("--dpi") == not is_valid
+  with_inputs(three_pages(), "2,20,20,200,40,3,B6", command => {
+    for dpi in [49, 2401] {
+      expect_refusal(run_command("{command} --dpi {dpi}"), "--dpi must be 50 to 2400 (see --help)")
+    }
+
+    result = run_command("{command} --dpi {each(50, 2400)}")
+    expect result.exit_code != 2 and result.stderr == ""
   })
 }
 
-fn part_file(number: Int) -> List<u8> {
-  read_file_bytes("out/filing/000{number}.pdf") else panic("the part was written")
-}
+fn part_file(number: Int) -> List<u8> { written_bytes("filing/000{number}.pdf") }
 
 fn expect_part(number: Int, page_numbers: [Int]) {
   expect pdf_reader.pages_of(part_file(number)).map(page => page.pixels)
     == page_numbers.map(page_number => written_page(page_number))
-}
-
-fn expect_nothing_written(result: CommandResult, message: Str) {
-  expect result == CommandResult { exit_code: 2, stderr: "redact: {message}\n" }
-  expect read_file_bytes("out/pages/0001.pbm") is none
-  expect read_file_bytes("out/filing/0001.pdf") is none
 }
 
 const letter_box = "1,16,8,16,18,0,A"
@@ -385,35 +382,36 @@ const letter_box = "1,16,8,16,18,0,A"
 fn two_letters() -> Bitmap { line_of_letters([18, 50]) }
 
 test "--pdf files the burned page" with scenarios {
-  scenarios.run(main, autostart: false, () => {
-    expect run_on([two_letters()], letter_box, "--pdf")
-      == CommandResult { stdout: "1 page, 1 blackout, 0 to check\nfiling/0001.pdf: page 1\n" }
+  with_inputs([[two_letters()]], letter_box, command => {
+    expect run_command("{command} --pdf")
+      == finished("1 page, 1 blackout, 0 to check", "filing/0001.pdf: page 1\n")
     expect_part(1, [1])
     expect written_page(1) != two_letters()
   })
 }
 
 // The second page has no boxes, and the last box on the third touches no ink.
-fn run_on_three_pages(options: Str) -> CommandResult {
+fn mixed_pages() -> List<Bitmap> {
   var third = Bitmap(44, 52)
   for top in [6, 30] { draw_letter(edit third, 4, top) }
-  rows = "3,2,2,16,18,0,B\n3,2,26,16,18,0,A\n{letter_box}\n3,24,2,16,18,0,A"
-  run_on([two_letters(), Bitmap(8, 8), third], rows, options)
+  [two_letters(), Bitmap(8, 8), third]
 }
 
+const mixed_boxes = "3,2,2,16,18,0,B\n3,2,26,16,18,0,A\n1,16,8,16,18,0,A\n3,24,2,16,18,0,A"
+
 test "every page is filed, even if a blackout needs checking" with scenarios {
-  scenarios.run(main, autostart: false, () => {
-    stdout = "3 pages, 4 blackouts, 1 to check\nfiling/0001.pdf: pages 1 to 3\n"
-    expect run_on_three_pages("--pdf") == CommandResult { exit_code: 1, stdout }
+  with_inputs([mixed_pages()], mixed_boxes, command => {
+    expect run_command("{command} --pdf")
+      == finished("3 pages, 4 blackouts, 1 to check", "filing/0001.pdf: pages 1 to 3\n")
     expect_part(1, [1, 2, 3])
   })
 }
 
 test "a filed page's size comes from --dpi, whatever the letter size" with scenarios {
   (options, width, height) = each(("", 15.36, 7.68), ("--dpi 73", 63.1232, 31.5616))
-  scenarios.run(main, autostart: false, () => {
-    expect run_on([beside_long_mark()], "1,16,8,16,14,0,A", "--pdf {options} --letter-size 64")
-      == CommandResult { stdout: "1 page, 1 blackout, 0 to check\nfiling/0001.pdf: page 1\n" }
+  with_inputs([[beside_long_mark()]], "1,16,8,16,14,0,A", command => {
+    expect run_command("{command} --pdf {options} --letter-size 64")
+      == finished("1 page, 1 blackout, 0 to check", "filing/0001.pdf: page 1\n")
     page = pdf_reader.pages_of(part_file(1))[0]
     expect page.width == width and page.height == height
   })
@@ -423,13 +421,12 @@ test "a page over 200 inches is refused, but only with --pdf" with scenarios {
   (fitting, too_long) =
     each((Bitmap(10_000, 1), Bitmap(8, 10_001)), (Bitmap(8, 10_000), Bitmap(10_001, 1)))
   pages = [two_letters(), fitting, too_long, too_long]
-  scenarios.run(main, autostart: false, () => {
-    expect_nothing_written(
-      run_on(pages, letter_box, "--pdf --dpi 50"),
+  with_inputs([pages], letter_box, command => {
+    expect_refusal(
+      run_command("{command} --pdf --dpi 50"),
       "page 3 is over 200 inches across or down at 50 dpi, which PDF readers can't show",
     )
-    expect run_on(pages, letter_box, "--dpi 50")
-      == CommandResult { stdout: "4 pages, 1 blackout, 0 to check\n" }
+    expect run_command("{command} --dpi 50") == finished("4 pages, 1 blackout, 0 to check")
     expect read_file_bytes("out/filing/0001.pdf") is none
   })
 }
@@ -449,8 +446,8 @@ test "parts are filled in order, each with as many pages as fit" with scenarios 
     filing/0003.pdf: page 6
 
     """
-  scenarios.run(main, autostart: false, () => {
-    expect run_on(pages, letter_box, "--pdf --max-bytes 20000") == CommandResult { stdout }
+  with_inputs([pages], letter_box, command => {
+    expect run_command("{command} --pdf --max-bytes 20000") == CommandResult { stdout }
     expect_part(1, [1, 2, 3])
     expect_part(2, [4, 5])
     expect_part(3, [6])
@@ -458,18 +455,21 @@ test "parts are filled in order, each with as many pages as fit" with scenarios 
   })
 }
 
-fn size_of_part(name: Str) -> Int { (read_file_bytes(name) else panic("it was written")).size }
+// Files the pages with no limit, into a folder of their own.
+fn size_as_one_part(command: Str) -> Int {
+  _ = run_command("{command} --pdf --out whole")
+  (read_file_bytes("whole/filing/0001.pdf") else panic("the part was written")).size
+}
 
 test "a part of exactly --max-bytes fits" with scenarios {
-  with_boxes("2,20,20,200,40,3,B6", () => {
-    _ = run_command("-b boxes.csv -o whole --pdf a.pbm b.pbm")
-    size = size_of_part("whole/filing/0001.pdf")
+  with_inputs(three_pages(), "2,20,20,200,40,3,B6", command => {
+    size = size_as_one_part(command)
     (max_bytes, parts) = each(
       (size, "filing/0001.pdf: pages 1 to 3\n"),
       (size - 1, "filing/0001.pdf: pages 1 to 2\nfiling/0002.pdf: page 3\n"),
     )
     expect run_command("{command} --pdf --max-bytes {max_bytes}")
-      == CommandResult { stdout: "3 pages, 1 blackout, 0 to check\n{parts}" }
+      == finished("3 pages, 1 blackout, 0 to check", "{parts}")
   })
 }
 
@@ -484,53 +484,52 @@ test "the first page that can't be filed is named, for either reason" with scena
     (large, long, size, "page 3 {too_long}"),
     (long, large, 5000, "page 2 {too_long}"),
   )
-  scenarios.run(main, autostart: false, () => {
-    options = "--pdf --dpi 50 --max-bytes {max_bytes}"
-    expect_nothing_written(run_on([two_letters(), second, third], letter_box, options), message)
+  with_inputs([[two_letters(), second, third]], letter_box, command => {
+    expect_refusal(run_command("{command} --pdf --dpi 50 --max-bytes {max_bytes}"), message)
   })
 }
 
 test "--max-bytes is 1 or more, and needs --pdf" with scenarios {
-  (options, message) = each(
-    ("--max-bytes 20000", "--max-bytes needs --pdf"),
-    ("--pdf --max-bytes 0", "must be 1 or more"),
-    ("--pdf --max-bytes 1", "page 1 needs a part of"),
-  )
-  scenarios.run(main, autostart: false, () => {
-    result = run_on([two_letters()], letter_box, options)
-    expect result.exit_code == 2 and result.stdout == "" and result.stderr.contains(message)
-    expect read_file_bytes("out/pages/0001.pbm") is none
+  with_inputs([[two_letters()]], letter_box, command => {
+    size = size_as_one_part(command)
+    too_large = "page 1 needs a part of {size} bytes by itself, which is over --max-bytes"
+    (options, message) = each(
+      ("--max-bytes 20000", "--max-bytes needs --pdf (see --help)"),
+      ("--pdf --max-bytes 0", "--max-bytes: must be 1 or more (see --help)"),
+      ("--pdf --max-bytes 1", too_large),
+    )
+    expect_refusal(run_command("{command} {options}"), message)
   })
 }
 
 test "whatever fails, a folder with parts is whole or missing" with scenarios {
   set_time_limit(120s)
-  with_boxes("2,20,20,200,40,3,B6", () => check_all_or_nothing("{command} --pdf --max-bytes 5000"))
+  with_inputs(
+    three_pages(),
+    "2,20,20,200,40,3,B6",
+    command => check_all_or_nothing("{command} --pdf --max-bytes 5000"),
+  )
 }
 
 const index_heading = "page,part,page_in_part,code,blackouts\n"
-
-fn written_index() -> Text {
-  read_file("out/filing/index.csv") else panic("the index was written")
-}
 
 test "the index counts each code on each page, and says where that's filed" with scenarios {
   (options, rows) = each(
     ("--pdf", "1,1,1,A,1\n3,1,3,A,2\n3,1,3,B,1\n"),
     ("--pdf --max-bytes 1000", "1,1,1,A,1\n3,3,1,A,2\n3,3,1,B,1\n"),
   )
-  scenarios.run(main, autostart: false, () => {
-    _ = run_on_three_pages(options)
-    expect written_index() == "{index_heading}{rows}"
+  with_inputs([mixed_pages()], mixed_boxes, command => {
+    _ = run_command("{command} {options}")
+    expect written_text("filing/index.csv") == "{index_heading}{rows}"
   })
 }
 
 test "the index is sorted by a code's own bytes, and writes it as blackouts.csv does"
     with scenarios {
   codes = ["§ 5", "a", "=1", "B", "10", "9", "(b)", "\"x, \"\"y\"\"\"", "A", "a"]
-  with_boxes(codes.map(code => "2,20,20,200,40,0,{code}").join("\n"), () => {
+  with_inputs(three_pages(), codes.map(code => "2,20,20,200,40,0,{code}").join("\n"), command => {
     _ = run_command("{command} --pdf")
-    listed = csv.rows(written_index(), ',')[1..]
+    listed = csv.rows(written_text("filing/index.csv"), ',')[1..]
     expect listed.map(row => "{row[3]}: {row[4]}").join("; ")
       == "(b): 1; 10: 1; 9: 1; '=1: 1; A: 1; B: 1; a: 2; x, \"y\": 1; § 5: 1"
     expect Set.of(listed.map(row => row[3])) == Set.of(reported_rows().map(row => Text(row.code)))
@@ -558,9 +557,9 @@ test "the filing is the same whatever was hidden, and however the boxes were dra
   seed: u16,
   other_seed: u16,
 ) with scenarios {
-  scenarios.run(main, autostart: false, () => {
-    pages = [two_words(seed), two_letters()]
-    _ = run_on(pages, "1,10,20,40,20,0,B\n1,80,20,40,20,0,A", "--pdf --max-bytes 1100")
+  pages: List<Bitmap> = [two_words(seed), two_letters()]
+  with_inputs([pages], "1,10,20,40,20,0,B\n1,80,20,40,20,0,A", command => {
+    _ = run_command("{command} --pdf --max-bytes 1100")
 
     // These boxes come in another order, and clip their words.
     write_file("roe.pbm", concat([pbm.encode(two_words(other_seed)), pbm.encode(two_letters())]))
@@ -568,21 +567,19 @@ test "the filing is the same whatever was hidden, and however the boxes were dra
     _ = run_command("-b hasty.csv -o other --pdf --max-bytes 1100 roe.pbm")
     expect read_file("other/blackouts.csv") != read_file("out/blackouts.csv")
     for name in ["pages/0001.pbm", "filing/0001.pdf", "filing/0002.pdf", "filing/index.csv"] {
-      written = read_file_bytes("out/{name}") else panic("{name} was written")
-      expect read_file_bytes("other/{name}") == written
+      expect read_file_bytes("other/{name}") == written_bytes(name)
     }
   })
 }
 
 test "--pdf adds to the sheet where each page is filed, and changes nothing else" with scenarios {
-  with_boxes("2,20,20,200,40,3,B6\n3,20,20,50,30,0,A", () => {
+  with_inputs(three_pages(), "2,20,20,200,40,3,B6\n3,20,20,50,30,0,A", _ => {
     plain = run_command("-b boxes.csv -o plain b.pbm b.pbm a.pbm")
     filed = run_command("-b boxes.csv -o out --pdf --max-bytes 4000 b.pbm b.pbm a.pbm")
     parts = "filing/0001.pdf: pages 1 to 2\nfiling/0002.pdf: pages 3 to 4\n"
     expect filed == CommandResult { ..plain, stdout: plain.stdout + parts }
     for name in ["blackouts.csv", "pages/0002.pbm", "pages/0003.pbm", "review/0002.png"] {
-      written = read_file_bytes("out/{name}") else panic("{name} was written")
-      expect read_file_bytes("plain/{name}") == written
+      expect read_file_bytes("plain/{name}") == written_bytes(name)
     }
 
     var expected = read_file("plain/review.html") else panic("the sheet was written")
@@ -609,30 +606,16 @@ fn letter_with(added: [(Int, Int, Int, Int)]) -> Bitmap {
 
 const dotted_box = "40,40,20,20,0,A"
 
-// Puts a box of one pixel on each burned page. Those that land on white have to be checked.
-fn probe(places: [(Int, Int)]) -> CommandResult {
-  var rows = "", scans = ""
-  for at, (x, y) in places {
-    rows.add("{at + 1},{x},{y},1,1,0,B\n")
-    scans.add(" out/pages/000{at + 1}.pbm")
-  }
-
-  write_file("probes.csv", "{heading}{rows}")
-  run_command("--boxes probes.csv --out probed{scans}")
-}
-
 test "a dot above a box is covered with --dots, and not without" with scenarios {
-  (options, row, on_white) = each(
-    ("--dots", "1,2,A,40,40,0,0,-10,20,20,no,over_ink", 0),
-    ("", "1,2,A,40,40,0,0,0,20,20,no,", 1),
+  (options, row, is_covered) = each(
+    ("--dots", "1,2,A,40,40,0,0,-10,20,20,no,over_ink", true),
+    ("", "1,2,A,40,40,0,0,0,20,20,no,", false),
   )
-  scenarios.run(main, autostart: false, () => {
-    expect run_on([letter_with([(47, 30, 3, 3)])], "1,{dotted_box}", options)
-      == CommandResult { stdout: "1 page, 1 blackout, 0 to check\n" }
-    written = read_file("out/blackouts.csv") else panic("the table was written")
+  with_inputs([[letter_with([(47, 30, 3, 3)])]], "1,{dotted_box}", command => {
+    expect run_command("{command} {options}") == finished("1 page, 1 blackout, 0 to check")
+    written = written_text("blackouts.csv")
     expect csv.rows(written, ',')[1..] == csv.rows(row, ',')
-    expect probe([(41, 30)])
-      == CommandResult { exit_code: on_white, stdout: "1 page, 1 blackout, {on_white} to check\n" }
+    expect written_page(1).is_black(41, 30) == is_covered
   })
 }
 
@@ -644,11 +627,11 @@ test "--dots leaves a mark that's too far, too large, or near only another dot" 
     letter_with([(68, 50, 2, 2)]),
   ]
   rows = "1,{dotted_box}\n2,{dotted_box}\n3,{dotted_box}\n4,{dotted_box}"
-  scenarios.run(main, autostart: false, () => {
-    expect run_on(pages, rows, "--dots")
-      == CommandResult { stdout: "4 pages, 4 blackouts, 0 to check\n" }
-    expect probe([(41, 39), (41, 39), (41, 33), (60, 41)])
-      == CommandResult { exit_code: 1, stdout: "4 pages, 4 blackouts, 4 to check\n" }
+  with_inputs([pages], rows, command => {
+    expect run_command("{command} --dots") == finished("4 pages, 4 blackouts, 0 to check")
+    for at, (x, y) in [(41, 39), (41, 39), (41, 33), (60, 41)] {
+      expect not written_page(at + 1).is_black(x, y)
+    }
   })
 }
 
@@ -661,11 +644,12 @@ test "--dots covers the largest dot, and those by a corner, a clipped letter or 
     letter_with([(50, 31, 2, 2)]),
   ]
   rows = "1,{dotted_box}\n2,{dotted_box}\n3,{dotted_box}\n4,60,40,20,20,90,A"
-  scenarios.run(main, autostart: false, () => {
-    summary = "4 pages, 4 blackouts, 0 to check\n"
-    expect run_on(pages, rows, "--dots --margin 2 --round 16 --pdf")
-      == CommandResult { stdout: "{summary}filing/0001.pdf: pages 1 to 4\n" }
-    expect probe([(39, 32), (85, 70), (39, 19), (39, 76)]) == CommandResult { stdout: summary }
+  with_inputs([pages], rows, command => {
+    expect run_command("{command} --dots --margin 2 --round 16 --pdf")
+      == finished("4 pages, 4 blackouts, 0 to check", "filing/0001.pdf: pages 1 to 4\n")
+    for at, (x, y) in [(39, 32), (85, 70), (39, 19), (39, 76)] {
+      expect written_page(at + 1).is_black(x, y)
+    }
   })
 }
 
@@ -680,13 +664,12 @@ const first_box = "1,4,4,20,22,0,A"
 const second_box = "1,46,4,20,22,0,B"
 
 test "a second --boxes is refused" with scenarios {
-  scenarios.run(main, autostart: false, () => {
-    write_file("scan.pbm", pbm.encode(two_names()))
-    write_file("first.csv", "{heading}{first_box}")
+  with_inputs([[two_names()]], first_box, command => {
     write_file("more.csv", "{heading}{second_box}")
-    result = run_command("--boxes first.csv -b more.csv --out out --pdf scan.pbm")
-    expect result.exit_code == 2 and result.stdout == "" and result.stderr.contains("--boxes")
-    expect read_file_bytes("out/pages/0001.pbm") is none
+    expect_refusal(
+      run_command("{command} -b more.csv --pdf"),
+      "--boxes: may be given only once (see --help)",
+    )
   })
 }
 
@@ -703,14 +686,13 @@ data GivenList { spelling: Spelling, is_second_file: Bool, is_after_scan: Bool }
 test "every box on the command line is burned, or nothing is written" (lists: List<GivenList>)
     with scenarios {
   given = lists.first_items(3)
-  var arguments = "--out out scan.pbm"
+  var arguments = "--out out a.pbm"
   for list in given {
     option = "{list.spelling.before_file}{if list.is_second_file { "B" } else { "A" }}.csv"
     arguments = if list.is_after_scan { "{arguments} {option}" } else { "{option} {arguments}" }
   }
 
-  scenarios.run(main, autostart: false, () => {
-    write_file("scan.pbm", pbm.encode(two_names()))
+  with_inputs([[two_names()]], "", _ => {
     write_file("A.csv", "{heading}{first_box}")
     write_file("B.csv", "{heading}{second_box}")
     result = run_command(arguments)
@@ -724,37 +706,30 @@ test "every box on the command line is burned, or nothing is written" (lists: Li
 }
 
 test "any other option may be repeated, and its last value counts" with scenarios {
-  scenarios.run(main, autostart: false, () => {
-    expect run_on([two_names()], first_box, "--margin 3 --dots --margin 1 --dots").exit_code == 0
+  with_inputs([[two_names()]], first_box, command => {
+    expect run_command("{command} --margin 3 --dots --margin 1 --dots").exit_code == 0
     expect reported_rows()[0].left == -1
   })
 }
 
 test "the help says that --boxes is required, and not that it can be repeated" with scenarios {
-  scenarios.run(main, autostart: false, () => {
+  with_inputs([], "", _ => {
     expect run_command("--help").stdout.contains("angle and code (required)\n")
   })
 }
 
-fn run_on_columns(table: Str) -> CommandResult {
-  write_file("scan.pbm", pbm.encode(two_names()))
-  write_file("boxes.csv", table)
-  run_command("--boxes boxes.csv --out out scan.pbm")
-}
-
 test "other columns are ignored, even if they have the same heading" with scenarios {
   table = "Note,page,x,y,width,height,angle,code,note,note\na,{first_box},b,c\nd,{second_box},,e\n"
-  scenarios.run(main, autostart: false, () => {
-    expect run_on_columns(table) == CommandResult { stdout: "1 page, 2 blackouts, 0 to check\n" }
+  with_inputs([[two_names()]], "", command => {
+    write_file("boxes.csv", table)
+    expect run_command(command) == finished("1 page, 2 blackouts, 0 to check")
   })
 }
 
 test "one of the seven columns that's given twice is refused" with scenarios {
-  scenarios.run(main, autostart: false, () => {
-    expect_nothing_written(
-      run_on_columns("page,x,y,width,height,angle,code,X\n{first_box},46\n"),
-      "boxes.csv: two columns have the same name, on line 1",
-    )
+  with_inputs([[two_names()]], "", command => {
+    write_file("boxes.csv", "page,x,y,width,height,angle,code,X\n{first_box},46\n")
+    expect_refusal(run_command(command), "boxes.csv: two columns have the same name, on line 1")
   })
 }
 
@@ -768,9 +743,8 @@ test "shading with 5-pixel gaps needs checking at 200 dpi" with scenarios {
   var page = Bitmap(130, 110)
   draw_large_letter(edit page, 50, 10)
   for y in 45..110 by 6 { pictures.stroke(edit page, 0, y, 130, 1) }
-  scenarios.run(main, autostart: false, () => {
-    expect run_on([page, page.transposed()], "1,44,6,30,60,0,A\n2,6,44,60,30,0,A", "--dpi 200")
-      == CommandResult { exit_code: 1, stdout: "2 pages, 2 blackouts, 2 to check\n" }
+  with_inputs([[page, page.transposed()]], "1,44,6,30,60,0,A\n2,6,44,60,30,0,A", command => {
+    expect run_command("{command} --dpi 200") == finished("2 pages, 2 blackouts, 2 to check")
     expect reported_rows().all(row => row.notes == "shading rule_left_out")
   })
 }
@@ -780,15 +754,13 @@ test "a bump on a slanted rule doesn't enlarge a bar, which still needs checking
   for x in 0..180 { pictures.stroke(edit page, x, 60 + x / 10, 1, 3) }
   pictures.stroke(edit page, 77, 63, 3, 4)
   draw_large_letter(edit page, 110, 36)
-  scenarios.run(main, autostart: false, () => {
-    expect run_on([page], "1,50,64,80,40,0,A", "")
-      == CommandResult { exit_code: 1, stdout: "1 page, 1 blackout, 1 to check\n" }
+  with_inputs([[page]], "1,50,64,80,40,0,A", command => {
+    expect run_command(command) == finished("1 page, 1 blackout, 1 to check")
     expect reported_rows()[0].top == 0
 
-    // This box has the letter, and ends just above the bar.
-    write_file("probe.csv", "{heading}1,106,32,20,32,0,B")
-    expect run_command("--boxes probe.csv --out probed out/pages/0001.pbm")
-      == CommandResult { stdout: "1 page, 1 blackout, 0 to check\n" }
+    // The bar is just the box, so the rows above it are as they were.
+    burned = written_page(1)
+    expect every x in 0..180, y in 0..64 { burned.is_black(x, y) == page.is_black(x, y) }
   })
 }
 
@@ -813,12 +785,11 @@ test "a box that touches only specks and rules may be misplaced" with scenarios 
     ([form_line], none),
     ([(60, 12, 1, 1), (50, 20, 1, 1), form_line], 90),
   ])
-  scenarios.run(main, autostart: false, () => {
-    expect run_on(pages, form_boxes, options)
-      == CommandResult { exit_code: 1, stdout: "4 pages, 4 blackouts, 4 to check\n" }
-    expect reported_rows().map(row => row.notes)
+  with_inputs([pages], form_boxes, command => {
+    expect run_command("{command} {options}") == finished("4 pages, 4 blackouts, 4 to check")
+    expect reported_notes()
       == ["no_letter", "no_letter", "no_letter rule_left_out", "no_letter rule_left_out"]
-    review = read_file("out/review.html") else panic("the sheet was written")
+    review = written_text("review.html")
     expect review.count("Check: The box touches only specks or rules, so it may be misplaced.") == 4
   })
 }
@@ -830,8 +801,7 @@ test "a box that touches a letter, or a mark just too large for a speck, passes"
     ([form_line], 50),
     ([(70, 20, 1, 1)], 50),
   ])
-  scenarios.run(main, autostart: false, () => {
-    expect run_on(pages, form_boxes, "--dots")
-      == CommandResult { stdout: "4 pages, 4 blackouts, 0 to check\n" }
+  with_inputs([pages], form_boxes, command => {
+    expect run_command("{command} --dots") == finished("4 pages, 4 blackouts, 0 to check")
   })
 }
