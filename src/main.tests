@@ -8,7 +8,9 @@ import server/scenarios {
 import ./burn
 import ./geometry { Bar, Degrees, Frame, Rect }
 import ./pdf_reader
-import ./pictures { SmallBox, drawn, noise }
+import ./pictures {
+  Patch, SmallBox, large_letter, line_of_letters, noise, page_of, ring, small_letter, stroke,
+}
 
 const heading = "page,x,y,width,height,angle,code\n"
 
@@ -37,7 +39,7 @@ fn finished(summary: Str, part_lines: Str = "") -> CommandResult {
 // A page of specks, with one letter for a box to touch.
 fn scan_page(number: u16) -> Bitmap {
   var page = noise(300, 100, number, percent_black: 5)
-  draw_large_letter(edit page, 100, 32)
+  for (x, y, width, height) in large_letter(100, 32) { stroke(edit page, x, y, width, height) }
   page
 }
 
@@ -125,9 +127,7 @@ test "the options set how far a bar grows" with scenarios {
 
 test "each blackout is reported, and one that needs checking sets the exit code" with scenarios {
   with_inputs(three_pages(), "3,150,20,10,30,-2.5,\"=1, 2\"\n3,20,20,50,30,0,B6", command => {
-    var page = Bitmap(300, 100)
-    pictures.stroke(edit page, 18, 12, 4, 30)
-    write_file("b.pbm", pbm.encode(page))
+    write_file("b.pbm", pbm.encode(page_of(300, 100, [(18, 12, 4, 30)])))
     expect run_command(command) == finished("3 pages, 2 blackouts, 1 to check")
     expected = """
       page,line,code,x,y,angle,left,top,right,bottom,check,notes
@@ -228,50 +228,29 @@ test "the reports give just the bars that are in the written pages" (
   })
 }
 
-// A letter like an o, 6 pixels wide.
-fn draw_letter(edit page: Bitmap, left: Int, top: Int, height: Int = 8) {
-  pictures.stroke(edit page, left, top, 6, height)
-  for y in top + 1..top + height - 1 {
-    page.paint(bitmap.Run { y, from: left + 1, to: left + 5 }, false)
-  }
-}
-
-fn line_of_letters(lefts: [Int]) -> Bitmap {
-  var page = Bitmap(64, 32)
-  for left in lefts { draw_letter(edit page, left, 10) }
-  page
-}
-
 // The rule's pieces are 14 pixels long, so at letter size 16 they pass for letters.
-fn above_broken_rule(lefts: [Int]) -> Bitmap {
-  var page = line_of_letters(lefts)
-  for left in 0..64 by 15 { pictures.stroke(edit page, left, 20, 14, 1) }
-  page
-}
+const broken_rule: List<Patch> = List.filled_by(5, at => (15 * at, 20, 14, 1))
+
+// A box on this letter follows the rule as far as column 43.
+const letter_on_rule = line_of_letters([18]) + broken_rule
 
 const over_neighbor = "covers_neighbor over_ink"
 
 test "a bar that follows a broken rule over the next word needs checking" with scenarios {
-  with_inputs([[above_broken_rule([18, 36])]], "1,16,8,16,14,0,A", command => {
+  page = page_of(64, 32, letter_on_rule + line_of_letters([36]))
+  with_inputs([[page]], "1,16,8,16,14,0,A", command => {
     expect run_command("{command} --letter-size 16") == finished("1 page, 1 blackout, 1 to check")
     expect reported_notes() == [over_neighbor]
     expect reported_rows()[0].blackout().bar.cells
       == Rect { left: -1, top: 0, right: 28, bottom: 14 }
-    review = written_text("review.html")
-    expect review.contains(
-      "Check: Enlarged over a letter that no box touches, so public text may be hidden."
-    )
+    expect written_text("review.html")
+      .contains("Check: Enlarged over a letter that no box touches, so public text may be hidden.")
   })
 }
 
 test "a bar that follows a tail into the line above needs checking" with scenarios {
-  var page = Bitmap(64, 32)
-  for left in [18, 26] {
-    draw_letter(edit page, left, 2, height: 6)
-    draw_letter(edit page, left, 15)
-  }
-
-  pictures.stroke(edit page, 23, 8, 1, 5)
+  lines = [18, 26].flat_map(left => ring(left, 2, 6, 6, 1) + small_letter(left, 15))
+  page = page_of(64, 32, lines + [(23, 8, 1, 5)])
   with_inputs([[page]], "1,16,12,18,12,0,A", command => {
     expect run_command("{command} --letter-size 16") == finished("1 page, 1 blackout, 1 to check")
     expect reported_notes() == [over_neighbor]
@@ -280,7 +259,7 @@ test "a bar that follows a tail into the line above needs checking" with scenari
 
 test "a letter that another box touches is no neighbor, unless that box is on another page"
     with scenarios {
-  page = above_broken_rule([18, 36])
+  page = page_of(64, 32, letter_on_rule + line_of_letters([36]))
   (first, second) = ("1,16,8,16,14,0,A", "40,9,16,10,0,B")
   (pages, rows, summary, notes) = each(
     (1, "{first}\n1,{second}", "1 page, 2 blackouts, 0 to check", "over_ink"),
@@ -293,16 +272,13 @@ test "a letter that another box touches is no neighbor, unless that box is on an
   })
 }
 
-// Adds a mark beside the first letter, whose box follows the rule as far as column 43.
-fn beside_word(left: Int, top: Int, width: Int, height: Int) -> Bitmap {
-  var page = above_broken_rule([18])
-  pictures.stroke(edit page, left, top, width, height)
-  page
-}
-
 test "a speck, a mark that's too large and a letter just past the word need no check"
     with scenarios {
-  pages = [beside_word(36, 10, 4, 4), beside_word(43, 12, 17, 1), above_broken_rule([18, 44])]
+  pages = [
+    page_of(64, 32, letter_on_rule + [(36, 10, 4, 4)]),
+    page_of(64, 32, letter_on_rule + [(43, 12, 17, 1)]),
+    page_of(64, 32, letter_on_rule + line_of_letters([44])),
+  ]
   rows = "1,16,8,16,14,0,A\n2,16,8,16,14,0,A\n3,16,8,16,14,0,A"
   with_inputs([pages], rows, command => {
     expect run_command("{command} --letter-size 16") == finished("3 pages, 3 blackouts, 0 to check")
@@ -311,7 +287,10 @@ test "a speck, a mark that's too large and a letter just past the word need no c
 }
 
 test "one pixel of the smallest neighbor or the largest needs checking" with scenarios {
-  pages = [beside_word(43, 4, 1, 5), beside_word(43, 12, 16, 1)]
+  pages = [
+    page_of(64, 32, letter_on_rule + [(43, 4, 1, 5)]),
+    page_of(64, 32, letter_on_rule + [(43, 12, 16, 1)]),
+  ]
   rows = "1,16,8,16,14,0,A\n2,16,8,16,14,0,A"
   with_inputs([pages], rows, command => {
     expect run_command("{command} --letter-size 16") == finished("2 pages, 2 blackouts, 2 to check")
@@ -321,7 +300,8 @@ test "one pixel of the smallest neighbor or the largest needs checking" with sce
 
 test "letters under only the margin, the room for the code or rounding need no check"
     with scenarios {
-  with_inputs([[line_of_letters([8, 18, 34, 52])]], "1,16,12,9,5,0,(b)(6)", command => {
+  page = page_of(64, 32, line_of_letters([8, 18, 34, 52]))
+  with_inputs([[page]], "1,16,12,9,5,0,(b)(6)", command => {
     expect run_command("{command} --letter-size 16 --margin 3 --round 45")
       == finished("1 page, 1 blackout, 0 to check")
     expect reported_notes() == ["over_ink room_for_code"]
@@ -329,7 +309,7 @@ test "letters under only the margin, the room for the code or rounding need no c
 }
 
 test "a neighbor is found along a box that's turned" with scenarios {
-  level = above_broken_rule([18, 36])
+  level = page_of(64, 32, letter_on_rule + line_of_letters([36]))
   var page = Bitmap(32, 64)
   for y in 0..32 {
     for x in 0..64 {
@@ -344,7 +324,7 @@ test "a neighbor is found along a box that's turned" with scenarios {
 }
 
 // The mark is 16 pixels long, so it counts as a letter at size 16 and not at 15.
-fn beside_long_mark() -> Bitmap { beside_word(43, 12, 16, 1) }
+fn beside_long_mark() -> Bitmap { page_of(64, 32, letter_on_rule + [(43, 12, 16, 1)]) }
 
 test "the resolution sets the letter size, unless that's given" with scenarios {
   (options, to_check) = each(
@@ -379,7 +359,7 @@ fn expect_part(number: Int, page_numbers: [Int]) {
 
 const letter_box = "1,16,8,16,18,0,A"
 
-fn two_letters() -> Bitmap { line_of_letters([18, 50]) }
+fn two_letters() -> Bitmap { page_of(64, 32, line_of_letters([18, 50])) }
 
 test "--pdf files the burned page" with scenarios {
   with_inputs([[two_letters()]], letter_box, command => {
@@ -392,9 +372,7 @@ test "--pdf files the burned page" with scenarios {
 
 // The second page has no boxes, and the last box on the third touches no ink.
 fn mixed_pages() -> List<Bitmap> {
-  var third = Bitmap(44, 52)
-  for top in [6, 30] { draw_letter(edit third, 4, top) }
-  [two_letters(), Bitmap(8, 8), third]
+  [two_letters(), Bitmap(8, 8), page_of(44, 52, small_letter(4, 6) + small_letter(4, 30))]
 }
 
 const mixed_boxes = "3,2,2,16,18,0,B\n3,2,26,16,18,0,A\n1,16,8,16,18,0,A\n3,24,2,16,18,0,A"
@@ -540,7 +518,7 @@ test "the index is sorted by a code's own bytes, and writes it as blackouts.csv 
 fn two_words(seed: u16) -> Bitmap {
   var page = Bitmap(150, 60)
   for left in [10, 80] {
-    pictures.stroke(edit page, left, 20, 40, 20)
+    stroke(edit page, left, 20, 40, 20)
     inside = noise(38, 18, seed +% u16(left))
     for y in 0..18 {
       for x in 0..38 {
@@ -596,22 +574,15 @@ test "--pdf adds to the sheet where each page is filed, and changes nothing else
   })
 }
 
-// A page with a letter in the middle of `dotted_box`, and these marks as (x, y, width, height).
-fn letter_with(added: [(Int, Int, Int, Int)]) -> Bitmap {
-  var page = Bitmap(104, 96)
-  draw_letter(edit page, 46, 44)
-  for (x, y, width, height) in added { pictures.stroke(edit page, x, y, width, height) }
-  page
-}
-
 const dotted_box = "40,40,20,20,0,A"
+const letter_in_box = small_letter(46, 44)
 
 test "a dot above a box is covered with --dots, and not without" with scenarios {
   (options, row, is_covered) = each(
     ("--dots", "1,2,A,40,40,0,0,-10,20,20,no,over_ink", true),
     ("", "1,2,A,40,40,0,0,0,20,20,no,", false),
   )
-  with_inputs([[letter_with([(47, 30, 3, 3)])]], "1,{dotted_box}", command => {
+  with_inputs([[page_of(104, 96, letter_in_box + [(47, 30, 3, 3)])]], "1,{dotted_box}", command => {
     expect run_command("{command} {options}") == finished("1 page, 1 blackout, 0 to check")
     written = written_text("blackouts.csv")
     expect csv.rows(written, ',')[1..] == csv.rows(row, ',')
@@ -621,10 +592,10 @@ test "a dot above a box is covered with --dots, and not without" with scenarios 
 
 test "--dots leaves a mark that's too far, too large, or near only another dot" with scenarios {
   pages = [
-    letter_with([(47, 29, 3, 3)]),
-    letter_with([(42, 34, 17, 2)]),
-    letter_with([(47, 27, 3, 3), (47, 34, 3, 3)]),
-    letter_with([(68, 50, 2, 2)]),
+    page_of(104, 96, letter_in_box + [(47, 29, 3, 3)]),
+    page_of(104, 96, letter_in_box + [(42, 34, 17, 2)]),
+    page_of(104, 96, letter_in_box + [(47, 27, 3, 3), (47, 34, 3, 3)]),
+    page_of(104, 96, letter_in_box + [(68, 50, 2, 2)]),
   ]
   rows = "1,{dotted_box}\n2,{dotted_box}\n3,{dotted_box}\n4,{dotted_box}"
   with_inputs([pages], rows, command => {
@@ -638,10 +609,10 @@ test "--dots leaves a mark that's too far, too large, or near only another dot" 
 test "--dots covers the largest dot, and those by a corner, a clipped letter or a turned box"
     with scenarios {
   pages = [
-    letter_with([(42, 34, 16, 2)]),
-    letter_with([(67, 67, 4, 2)]),
-    letter_with([(46, 21, 2, 2), (46, 30, 2, 14)]),
-    letter_with([(50, 31, 2, 2)]),
+    page_of(104, 96, letter_in_box + [(42, 34, 16, 2)]),
+    page_of(104, 96, letter_in_box + [(67, 67, 4, 2)]),
+    page_of(104, 96, letter_in_box + [(46, 21, 2, 2), (46, 30, 2, 14)]),
+    page_of(104, 96, letter_in_box + [(50, 31, 2, 2)]),
   ]
   rows = "1,{dotted_box}\n2,{dotted_box}\n3,{dotted_box}\n4,60,40,20,20,90,A"
   with_inputs([pages], rows, command => {
@@ -654,11 +625,7 @@ test "--dots covers the largest dot, and those by a corner, a clipped letter or 
 }
 
 // A page with two letters, which `first_box` and `second_box` cover.
-fn two_names() -> Bitmap {
-  var page = Bitmap(80, 32)
-  for left in [8, 50] { pictures.stroke(edit page, left, 6, 12, 18) }
-  page
-}
+fn two_names() -> Bitmap { page_of(80, 32, [(8, 6, 12, 18), (50, 6, 12, 18)]) }
 
 const first_box = "1,4,4,20,22,0,A"
 const second_box = "1,46,4,20,22,0,B"
@@ -733,16 +700,9 @@ test "one of the seven columns that's given twice is refused" with scenarios {
   })
 }
 
-// A letter like an o, 12 by 18 pixels, with strokes 2 thick.
-fn draw_large_letter(edit page: Bitmap, left: Int, top: Int) {
-  for y in [top, top + 16] { pictures.stroke(edit page, left, y, 12, 2) }
-  for x in [left, left + 10] { pictures.stroke(edit page, x, top, 2, 18) }
-}
-
 test "shading with 5-pixel gaps needs checking at 200 dpi" with scenarios {
-  var page = Bitmap(130, 110)
-  draw_large_letter(edit page, 50, 10)
-  for y in 45..110 by 6 { pictures.stroke(edit page, 0, y, 130, 1) }
+  var page = page_of(130, 110, large_letter(50, 10))
+  for y in 45..110 by 6 { stroke(edit page, 0, y, 130, 1) }
   with_inputs([[page, page.transposed()]], "1,44,6,30,60,0,A\n2,6,44,60,30,0,A", command => {
     expect run_command("{command} --dpi 200") == finished("2 pages, 2 blackouts, 2 to check")
     expect reported_rows().all(row => row.notes == "shading rule_left_out")
@@ -750,10 +710,9 @@ test "shading with 5-pixel gaps needs checking at 200 dpi" with scenarios {
 }
 
 test "a bump on a slanted rule doesn't enlarge a bar, which still needs checking" with scenarios {
-  var page = Bitmap(180, 110)
-  for x in 0..180 { pictures.stroke(edit page, x, 60 + x / 10, 1, 3) }
-  pictures.stroke(edit page, 77, 63, 3, 4)
-  draw_large_letter(edit page, 110, 36)
+  var page = page_of(180, 110, large_letter(110, 36))
+  for x in 0..180 { stroke(edit page, x, 60 + x / 10, 1, 3) }
+  stroke(edit page, 77, 63, 3, 4)
   with_inputs([[page]], "1,50,64,80,40,0,A", command => {
     expect run_command(command) == finished("1 page, 1 blackout, 1 to check")
     expect reported_rows()[0].top == 0
@@ -764,27 +723,17 @@ test "a bump on a slanted rule doesn't enlarge a bar, which still needs checking
   })
 }
 
-// Pages that each have these marks as (x, y, width, height), and perhaps a letter at some column.
-fn small_forms(forms: [(List<(Int, Int, Int, Int)>, Int?)]) -> List<Bitmap> {
-  forms.map(((added, letter_left)) => {
-    var page = Bitmap(140, 48)
-    for (x, y, width, height) in added { pictures.stroke(edit page, x, y, width, height) }
-    if letter_left is some(left) { draw_large_letter(edit page, left, 8) }
-    page
-  })
-}
-
 const form_line = (0, 36, 140, 2)
 const form_boxes = "1,40,6,40,34,0,A\n2,40,6,40,34,0,A\n3,40,6,40,34,0,A\n4,40,6,40,34,0,A"
 
 test "a box that touches only specks and rules may be misplaced" with scenarios {
   options = each("", "--dots")
-  pages = small_forms([
-    ([(50, 20, 1, 1)], none),
-    ([(50, 14, 7, 7)], none),
-    ([form_line], none),
-    ([(60, 12, 1, 1), (50, 20, 1, 1), form_line], 90),
-  ])
+  pages = [
+    page_of(140, 48, [(50, 20, 1, 1)]),
+    page_of(140, 48, [(50, 14, 7, 7)]),
+    page_of(140, 48, [form_line]),
+    page_of(140, 48, large_letter(90, 8) + [(60, 12, 1, 1), (50, 20, 1, 1), form_line]),
+  ]
   with_inputs([pages], form_boxes, command => {
     expect run_command("{command} {options}") == finished("4 pages, 4 blackouts, 4 to check")
     expect reported_notes()
@@ -795,12 +744,12 @@ test "a box that touches only specks and rules may be misplaced" with scenarios 
 }
 
 test "a box that touches a letter, or a mark just too large for a speck, passes" with scenarios {
-  pages = small_forms([
-    ([(50, 20, 8, 1)], none),
-    ([(50, 14, 1, 8)], none),
-    ([form_line], 50),
-    ([(70, 20, 1, 1)], 50),
-  ])
+  pages = [
+    page_of(140, 48, [(50, 20, 8, 1)]),
+    page_of(140, 48, [(50, 14, 1, 8)]),
+    page_of(140, 48, large_letter(50, 8) + [form_line]),
+    page_of(140, 48, large_letter(50, 8) + [(70, 20, 1, 1)]),
+  ]
   with_inputs([pages], form_boxes, command => {
     expect run_command("{command} --dots") == finished("4 pages, 4 blackouts, 0 to check")
   })

@@ -82,6 +82,33 @@ pub fn stroke(edit picture: Bitmap, x: Int, y: Int, width: Int, height: Int, ang
   paint_bar(edit picture, bar_at(x, y, width, height, angle))
 }
 
+// A black rectangle, as (x, y, width, height).
+pub type Patch = (Int, Int, Int, Int)
+
+// Returns a white page with these patches on it.
+pub fn page_of(width: Int, height: Int, patches: [Patch]) -> Bitmap {
+  var page = Bitmap(width, height)
+  for (x, y, across, down) in patches { stroke(edit page, x, y, across, down) }
+  page
+}
+
+// A letter like an o.
+pub fn ring(left: Int, top: Int, width: Int, height: Int, thickness: Int) -> List<Patch> {
+  [
+    (left, top, width, thickness),
+    (left, top + height - thickness, width, thickness),
+    (left, top, thickness, height),
+    (left + width - thickness, top, thickness, height),
+  ]
+}
+
+pub fn small_letter(left: Int, top: Int) -> List<Patch> { ring(left, top, 6, 8, 1) }
+pub fn large_letter(left: Int, top: Int) -> List<Patch> { ring(left, top, 12, 18, 2) }
+
+pub fn line_of_letters(lefts: [Int]) -> List<Patch> {
+  lefts.flat_map(left => small_letter(left, 10))
+}
+
 // The plain version of a mark, found a pixel at a time on the whole page.
 fn mark_at(page: Bitmap, start: (Int, Int), edit seen: Set<(Int, Int)>) -> List<(Int, Int)> {
   var mark = List<(Int, Int)>(), waiting: List<(Int, Int)> = [start]
