@@ -1,8 +1,28 @@
 // Boxes on ink that isn't followed, or that may be in the wrong place.
 import server/scenarios { run_command }
 import ../main { finished, with_inputs }
-import ../pictures { large_letter, page_of, stroke }
+import ../pictures { large_letter, page_of, ring, stroke }
 import ./written { reported_notes, reported_rows, written_page, written_text }
+
+test "ink that goes on, a letter on a rule, solid black and a cut code each need checking"
+    with scenarios {
+  pages = [
+    page_of(100, 44, List.filled_by(100, x => (x, 8 + (x % 28 - 14).abs(), 1, 2))),
+    page_of(100, 44, ring(24, 10, 8, 12, 2) + [(0, 22, 100, 2)]),
+    page_of(100, 44, ring(24, 8, 8, 8, 2) + [(0, 20, 100, 24)]),
+    page_of(100, 44, ring(90, 10, 8, 12, 2)),
+  ]
+  rows = "1,20,6,20,20,0,A\n2,20,14,20,12,0,A\n3,20,6,20,20,0,A\n4,88,8,11,16,0,(b)(6)"
+  with_inputs([pages], rows, command => {
+    expect run_command("{command} --letter-size 16") == finished("4 pages, 4 blackouts, 4 to check")
+    expect reported_notes() == [
+      "runs_on over_ink",
+      "joined_to_rule over_ink rule_left_out",
+      "solid_black rule_left_out",
+      "code_unreadable room_for_code",
+    ]
+  })
+}
 
 test "shading with 5-pixel gaps needs checking at 200 dpi" with scenarios {
   var page = page_of(130, 110, large_letter(50, 10))

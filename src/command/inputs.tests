@@ -1,7 +1,9 @@
 // Reading the scans and the boxes.
 import server/scenarios { read_file_bytes, run_command, write_file }
-import ../main { expect_refusal, finished, with_inputs }
+import ../bitmap { Bitmap }
+import ../main { expect_refusal, finished, heading, with_inputs }
 import ../pbm
+import ../pictures { large_letter, page_of }
 import ./samples { first_box, scan_page, second_box, three_pages, two_names }
 import ./written { written_page }
 
@@ -55,5 +57,34 @@ test "one of the seven columns that's given twice is refused" with scenarios {
   with_inputs([[two_names()]], "", command => {
     write_file("boxes.csv", "page,x,y,width,height,angle,code,X\n{first_box},46\n")
     expect_refusal(run_command(command), "boxes.csv: two columns have the same name, on line 1")
+  })
+}
+
+fn one_letter() -> Bitmap { page_of(100, 80, large_letter(44, 30)) }
+
+test "boxes are read as a spreadsheet saves them, with a remark of two lines" with scenarios {
+  columns = "\u{feff}Code, Why ,Angle,Height,Width,Y,X,Page"
+  row = "\"§ 5\",\"Roe, Jane,\r\na minor\",30,24,44,16,40,1"
+  with_inputs([[one_letter()]], "", command => {
+    write_file("boxes.csv", "{columns}\r\n\r\n{row}\r\n")
+    expect run_command("{command} --pdf --max-bytes 1 --max-bytes 5000")
+      == finished("1 page, 1 blackout, 0 to check", "filing/0001.pdf: page 1\n")
+  })
+}
+
+test "one good box isn't burned if what comes after it is refused" with scenarios {
+  box = "40,26,20,26,0,A"
+  with_inputs([[one_letter()]], "1,{box}\n2,{box}\n", command => {
+    expect_refusal(run_command(command), "the box on line 3 is for page 2, but the last page is 1")
+
+    write_file("boxes.csv", "{heading.trim()},why\n1,{box},a name\n1,{box},\"\n1,{box},\"\n")
+    expect_refusal(
+      run_command(command),
+      "boxes.csv: a quote on line 3 isn't closed until a later line, and may have swallowed a box",
+    )
+
+    write_file("boxes.csv", "{heading}1,{box}\n")
+    write_file("cut.pbm", "P1\n8 2\n00000000\n0000")
+    expect_refusal(run_command("{command} cut.pbm"), "cut.pbm: page 2: it's cut short")
   })
 }

@@ -1,10 +1,10 @@
 // The command line.
-import server/scenarios { read_file_bytes, run_command, write_file }
+import server/scenarios { CommandResult, read_file_bytes, run_command, write_file }
 import ../bitmap { Bitmap }
 import ../burn
 import ../main { expect_refusal, finished, heading, with_inputs }
 import ../pbm
-import ../pictures
+import ../pictures { large_letter, page_of }
 import ./samples { beside_long_mark, first_box, second_box, three_pages, two_names }
 import ./written { reported_rows, written_page }
 
@@ -15,6 +15,28 @@ test "the options set how far a bar grows" with scenarios {
     _ = run_command("{command} --margin 2 --round 80 --letter-size 20")
     burn.burn(edit expected, [burn.Blackout { bar: pictures.bar_at(18, 18, 80, 34), code: "B6" }])
     expect written_page(3) == expected
+  })
+}
+
+test "--round hides a short word's length, and a clipped letter can take a bar to the next step"
+    with scenarios {
+  words: List<List<Int>> = [[22], [22, 38, 52], [22, 38, 55]]
+  pages = words.map(lefts => page_of(140, 48, lefts.flat_map(left => large_letter(left, 14))))
+  with_inputs([pages], "1,20,18,16,16,0,A\n2,20,18,40,16,0,A\n3,20,18,40,16,0,A", command => {
+    expect run_command("{command} --round 50 --margin 2")
+      == finished("3 pages, 3 blackouts, 0 to check")
+    expect reported_rows().map(row => row.right) == [48, 48, 98]
+    expect written_page(1) == written_page(2)
+
+    // The burned pages can be the scans of a second run. Its last two boxes are just past a bar.
+    rows = "1,67,12,1,1,0,B\n2,67,35,1,1,0,B\n3,117,12,1,1,0,B\n4,68,20,1,1,0,B\n5,68,20,1,1,0,B"
+    write_file("more.csv", "{heading}{rows}")
+    scans = [1, 2, 3, 1, 2].map(number => "out/pages/000{number}.pbm").join(" ")
+    expect run_command("--boxes more.csv --out again --letter-size 128 {scans}")
+      == finished("5 pages, 5 blackouts, 2 to check")
+
+    expect run_command(command)
+      == CommandResult { exit_code: 2, stderr: "redact: out: it already exists\n" }
   })
 }
 
