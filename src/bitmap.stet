@@ -1,4 +1,4 @@
-// One-bit pictures, packed 64 pixels to a word.
+// One-bit pictures. A strip is 64 pixels of a row, packed into one number.
 part proofs/bitmap
 
 // Bounding a page's sides keeps the geometry of slanted bars exact in 64 bits.
@@ -18,35 +18,35 @@ pub spec fn in_runs(runs: [Run], x: Int, y: Int) -> Bool {
   last.has(x, y) or in_runs(runs[..runs.size - 1], x, y)
 }
 
-// A set bit is black. A word's highest bit is its leftmost pixel, as in PBM and PNG. Each row
-// starts a new word, and the bits past its end are always clear.
-pub type Bitmap { pub readonly width: Side, pub readonly height: Side, words: List<u64> }
+// A set bit is black. A strip's highest bit is its leftmost pixel, as in PBM and PNG. Each row
+// starts a new strip, and the bits past its end are always clear.
+pub type Bitmap { pub readonly width: Side, pub readonly height: Side, strips: List<u64> }
 
 const all_black = u64.max_value()
 
 pub fn Bitmap.new(width: Side, height: Side) -> Bitmap {
-  Bitmap { width, height, words: List.filled(width.ceil_div(64) * height, u64(0)) }
+  Bitmap { width, height, strips: List.filled(width.ceil_div(64) * height, u64(0)) }
 }
 
 fn Bitmap.stride(self) -> Int { (@width + 63) / 64 }
 
-fn Bitmap.row(self, y: Int) -> [u64] { @words[y * @stride()..(y + 1) * @stride()] }
+fn Bitmap.row(self, y: Int) -> [u64] { @strips[y * @stride()..(y + 1) * @stride()] }
 
 // Everything beyond the edges is white.
 pub fn Bitmap.is_black(self, x: Int, y: Int) -> Bool {
   claim result == @pixel(x, y)
 
-  0 <= x < @width and 0 <= y < @height and has_pixel(@words[y * @stride() + x / 64], x % 64)
+  0 <= x < @width and 0 <= y < @height and has_pixel(@strips[y * @stride() + x / 64], x % 64)
 }
 
 // The same, for claims.
 pub spec fn Bitmap.pixel(self, x: Int, y: Int) -> Bool {
   0 <= x < @width
     and 0 <= y < @height
-    and has_pixel(@words.get(y * @stride() + x / 64) else 0, x % 64)
+    and has_pixel(@strips.get(y * @stride() + x / 64) else 0, x % 64)
 }
 
-fn has_pixel(word: u64, at: Int) -> Bool { (word >> (63 - at)) & 1 == 1 }
+fn has_pixel(strip: u64, at: Int) -> Bool { (strip >> (63 - at)) & 1 == 1 }
 
 // Makes a run black or white.
 pub fn Bitmap.paint(edit self, run: Run, is_black: Bool) {
@@ -58,10 +58,10 @@ pub fn Bitmap.paint(edit self, run: Run, is_black: Bool) {
 
   start = run.y * @stride()
   for index in run.from / 64..(run.to + 63) / 64 {
-    invariant index == run.from / 64 or start + index <= @words.size
+    invariant index == run.from / 64 or start + index <= @strips.size
 
-    edit word = @words[start + index]
-    word = painted(word, max(run.from - 64 * index, 0), min(run.to - 64 * index, 64), is_black)
+    edit strip = @strips[start + index]
+    strip = painted(strip, max(run.from - 64 * index, 0), min(run.to - 64 * index, 64), is_black)
   }
 }
 
@@ -74,14 +74,14 @@ pub fn Bitmap.paint_all(edit self, runs: [Run], is_black: Bool) {
   for run in runs { @paint(run, is_black) }
 }
 
-fn painted(word: u64, from: Int, to: Int, is_black: Bool) -> u64 {
+fn painted(strip: u64, from: Int, to: Int, is_black: Bool) -> u64 {
   require 0 <= from < to <= 64
   claim every at in 0..64 {
-    has_pixel(result, at) == if from <= at < to { is_black } else { has_pixel(word, at) }
+    has_pixel(result, at) == if from <= at < to { is_black } else { has_pixel(strip, at) }
   } by bits
 
   mask = (all_black >> from) & (all_black <<% (64 - to))
-  if is_black { word | mask } else { word & ~mask }
+  if is_black { strip | mask } else { strip & ~mask }
 }
 
 // Returns how many bytes a row takes at eight pixels to a byte.
@@ -116,7 +116,7 @@ pub fn Bitmap.unpack(width: Side, height: Side, packed: [u8]) -> Bitmap {
     }
 
     bytes = packed[y * row_size..(y + 1) * row_size]
-    unpack_row(bytes, width, edit bitmap.words[y * stride..(y + 1) * stride])
+    unpack_row(bytes, width, edit bitmap.strips[y * stride..(y + 1) * stride])
   }
 
   bitmap
@@ -159,38 +159,38 @@ pub fn Bitmap.pack_row(self, y: Int, edit output: List<u8>) {
 
   start = output.size
   output.grow_by(8 * @stride(), 0)
-  for index, word in @row(y) {
+  for index, strip in @row(y) {
     invariant every x in 0..min(64 * index, @width) {
       packed_pixel(output, start, x) == @pixel(x, y)
     }
 
-    output.store_be64(start + 8 * index, word)
-    proof same_pixels(output, start + 8 * index, word)
+    output.store_be64(start + 8 * index, strip)
+    proof same_pixels(output, start + 8 * index, strip)
   }
 
   output.truncate(start + packed_row_size(@width))
 }
 
-// Copies a part of the picture. Its left edge has to start a word, so that no bits need shifting.
+// Copies a part of the picture. Its left edge has to start a strip, so that no bits need shifting.
 pub fn Bitmap.crop(self, left: Size, top: Size, width: Side, height: Side) -> Bitmap {
   require left % 64 == 0, left + width <= @width, top + height <= @height
   claim result.width == width and result.height == height
   claim every x in 0..width, y in 0..height { result.pixel(x, y) == @pixel(left + x, top + y) }
 
   stride = width.ceil_div(64)
-  var words = List<u64>()
-  words.reserve(stride * height)
+  var strips = List<u64>()
+  strips.reserve(stride * height)
   for y in top..top + height {
-    invariant words.size == (y - top) * stride
+    invariant strips.size == (y - top) * stride
     invariant every row in 0..y - top, x in 0..width {
-      has_pixel(words.get(row * stride + x / 64) else 0, x % 64) == @pixel(left + x, top + row)
+      has_pixel(strips.get(row * stride + x / 64) else 0, x % 64) == @pixel(left + x, top + row)
     }
 
-    words.extend(@row(y)[left / 64..left / 64 + stride])
-    words[words.size - 1] &= all_black <<% (64 * stride - width)
+    strips.extend(@row(y)[left / 64..left / 64 + stride])
+    strips[strips.size - 1] &= all_black <<% (64 * stride - width)
   }
 
-  Bitmap { width, height, words }
+  Bitmap { width, height, strips }
 }
 
 // Returns the column of a run's first pixel that has this color, or the run's end if none has.
@@ -242,20 +242,20 @@ pub fn Bitmap.run_through(self, x: Int, y: Int) -> Run {
 }
 
 // Returns the 64 pixels that start at (x, y), with white for those that are off the picture.
-pub inline fn Bitmap.word_at(self, x: Int, y: Int) -> u64 {
+pub inline fn Bitmap.strip_at(self, x: Int, y: Int) -> u64 {
   if not (0 <= y < @height) { return 0 }
   (row, index, shift) = (@row(y), x >> 6, x & 63)
   ((row.get(index) else 0) <<% shift) | ((row.get(index + 1) else 0) >> 1 >> (63 - shift))
 }
 
-// Blackens those of the 64 pixels from (x, y) that are set in `word`, and are within its sides.
-pub inline fn Bitmap.add_word(edit self, x: Int, y: Int, word: u64) {
+// Blackens those of the 64 pixels from (x, y) that are set in `strip`, and are within its sides.
+pub inline fn Bitmap.add_strip(edit self, x: Int, y: Int, strip: u64) {
   require 0 <= y < @height
 
   (stride, index, shift) = (@stride(), x >> 6, x & 63)
-  edit row = @words[y * stride..(y + 1) * stride]
-  if 0 <= index < stride { row[index] |= word >> shift }
-  if 0 <= index + 1 < stride { row[index + 1] |= word <<% 1 <<% (63 - shift) }
+  edit row = @strips[y * stride..(y + 1) * stride]
+  if 0 <= index < stride { row[index] |= strip >> shift }
+  if 0 <= index + 1 < stride { row[index + 1] |= strip <<% 1 <<% (63 - shift) }
   row[stride - 1] &= all_black <<% (64 * stride - @width)
 }
 
@@ -263,7 +263,7 @@ pub inline fn Bitmap.add_word(edit self, x: Int, y: Int, word: u64) {
 pub fn Bitmap.erase(edit self, other: Bitmap) {
   require other.width == @width, other.height == @height
 
-  for index, word in other.words { @words[index] &= ~word }
+  for index, strip in other.strips { @strips[index] &= ~strip }
 }
 
 // Returns the picture with its rows and columns swapped.
@@ -273,10 +273,10 @@ pub fn Bitmap.transposed(self) -> Bitmap {
     for left in 0..@width by 64 {
       var block = [u64(0); 64]
       for y in 0..min(64, @height - top) { block[y] = @row(top + y)[left / 64] }
-      if block.all(word => word == 0) { continue }
+      if block.all(strip => strip == 0) { continue }
       transpose(edit block)
       for x in 0..min(64, @width - left) {
-        swapped.words[(left + x) * swapped.stride() + top / 64] = block[x]
+        swapped.strips[(left + x) * swapped.stride() + top / 64] = block[x]
       }
     }
   }

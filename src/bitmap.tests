@@ -40,7 +40,7 @@ test "a crop has just the pixels of its part" (width: SmallSide, seed: u16) {
   expect part == expected
 }
 
-test "runs are found across the ends of words" (a: SmallSide, b: SmallSide) {
+test "runs are found across the ends of strips" (a: SmallSide, b: SmallSide) {
   run = Run { y: 0, from: min(a, b) - 1, to: max(a, b) }
   var picture = Bitmap(150, 1)
   picture.paint(run, true)
@@ -49,10 +49,10 @@ test "runs are found across the ends of words" (a: SmallSide, b: SmallSide) {
   for x in run.from..run.to { expect picture.run_through(x, 0) == run }
 }
 
-test "a word can be read and added anywhere" (x: i8, seed: u16) {
+test "a strip can be read and added anywhere" (x: i8, seed: u16) {
   source = noise(100, 1, seed)
   var target = Bitmap(90, 1), expected = Bitmap(90, 1)
-  target.add_word(x, 0, source.word_at(x, 0))
+  target.add_strip(x, 0, source.strip_at(x, 0))
   for at in Int(x)..Int(x) + 64 {
     if source.is_black(at, 0) { pictures.blacken(edit expected, at, 0) }
   }

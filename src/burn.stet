@@ -55,11 +55,11 @@ pub spec fn is_in_code(blackouts: [Blackout], x: Int, y: Int, width: Side, heigh
   }
 }
 
-// Whether a burned page has the whole code, in dots of at least this size, with no other code
+// Whether a burned page has the whole code, in tiles of at least this size, with no other code
 // printed over it.
-pub fn Blackout.is_legible(self, page: Bitmap, smallest_dot: Int) -> Bool {
+pub fn Blackout.is_legible(self, page: Bitmap, smallest_tile_size: Int) -> Bool {
   printed = Label.of(@bar, @code) else return false
-  if printed.dot < smallest_dot { return false }
+  if printed.tile_size < smallest_tile_size { return false }
   if not printed.area.grown(-1).is_within(page.width, page.height) { return false }
 
   for run in printed.area.runs(page.width, page.height) {

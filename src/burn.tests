@@ -45,7 +45,7 @@ test "a code survives another bar, but not another code or the page's edge" {
   first = Blackout { bar: bar_at(10, 10, 40, 20), code: "B6" }
   beside = Blackout { bar: bar_at(30, 10, 100, 20), code: "B7" }
   on_top = Blackout { bar: bar_at(14, 10, 40, 20), code: "B7" }
-  expect first.is_legible(burned([first, beside], 150, 40), smallest_dot: 2)
-  expect not first.is_legible(burned([first, on_top], 150, 40), smallest_dot: 2)
-  expect not first.is_legible(burned([first], 35, 40), smallest_dot: 2)
+  expect first.is_legible(burned([first, beside], 150, 40), smallest_tile_size: 2)
+  expect not first.is_legible(burned([first, on_top], 150, 40), smallest_tile_size: 2)
+  expect not first.is_legible(burned([first], 35, 40), smallest_tile_size: 2)
 }

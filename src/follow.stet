@@ -286,7 +286,7 @@ fn is_plainly_ragged_edge(piece: [Run], ruled: Bitmap, letter: LetterSize) -> Bo
 
 fn has_black_near(ink: Bitmap, x: Int, y: Int, distance: Int) -> Bool {
   for near_y in y - distance..=y + distance {
-    if ink.word_at(x - distance, near_y).leading_zeros() <= 2 * distance { return true }
+    if ink.strip_at(x - distance, near_y).leading_zeros() <= 2 * distance { return true }
   }
 
   false

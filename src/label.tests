@@ -6,10 +6,10 @@ test "a code's pixels are inside its bar" (box: SmallBox) {
 }
 
 test "a bar that's given room holds its code" (box: SmallBox) {
-  (bar, dot) = (box.bar(), each(1, 2, 3))
-  cells = with_room(bar.cells, "(b)(6)", dot)
+  (bar, tile_size) = (box.bar(), each(1, 2, 3))
+  cells = with_room(bar.cells, "(b)(6)", tile_size)
   expect cells.union(bar.cells) == cells
-  expect Label.of(Bar { ..bar, cells }, "(b)(6)") is some(label) and label.dot >= dot
+  expect Label.of(Bar { ..bar, cells }, "(b)(6)") is some(label) and label.tile_size >= tile_size
 }
 
 test "a bar that has room isn't enlarged" {

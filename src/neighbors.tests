@@ -5,7 +5,7 @@ test "a mark that a word covers only the tip of is measured whole, and so are th
   (letter, angle) = (each(18, 64, 128), each(Degrees.units(0), 45))
   (dx, dy) = each((1, 0), (-1, 0), (0, 1), (0, -1), (1, 1), (-1, -1))
 
-  // At this place, a crop that's a pixel too narrow on the left isn't rounded out to a whole word.
+  // At this place, a crop that's a pixel too narrow on the left isn't rounded out to a whole strip.
   middle = 191 + letter
   frame = Frame(middle - 9, middle + 5, angle)
   word = Bar { frame, cells: frame.cells_of(Run { y: middle, from: middle, to: middle + 1 }) }

@@ -3,7 +3,7 @@ import random
 import ./bitmap { Bitmap, Run }
 import ./geometry { Bar, Degrees, Frame, Rect }
 
-// Wide enough for a row to take three words.
+// Wide enough for a row to take three strips.
 pub type SmallSide = Int where 1 <= it <= 150
 
 pub fn blacken(edit picture: Bitmap, x: Int, y: Int) {

@@ -17,7 +17,7 @@ pub data Style {
 }
 
 // The letter size stands in for the scan's resolution, so that codes stay large enough to read.
-fn Style.smallest_dot(self) -> Int { (@letter_size / 32).clamp(1, label.largest_dot) }
+fn Style.smallest_tile_size(self) -> Int { (@letter_size / 32).clamp(1, label.largest_tile_size) }
 
 // What the review sheet can say about a blackout.
 pub table Note    | needs_check: Bool | message: Str {
@@ -73,12 +73,12 @@ fn Style.cells_for(self, word: Rect, code: Code) -> Rect {
   claim result.holds(word.grown(@margin))
   claim result.left == word.left - @margin and result.right == result.left + @length_for(word, code)
 
-  rounded(label.with_room(word.grown(@margin), code, @smallest_dot()), @length_step)
+  rounded(label.with_room(word.grown(@margin), code, @smallest_tile_size()), @length_step)
 }
 
 // The first multiple of the step that holds the code, and the word with both its margins.
 spec fn Style.length_for(self, word: Rect, code: Code) -> Int {
-  steps_for_code = (@smallest_dot() * label.label_width(code)).ceil_div(@length_step)
+  steps_for_code = (@smallest_tile_size() * label.label_width(code)).ceil_div(@length_step)
   max(@steps_for(word), steps_for_code) * @length_step
 }
 
@@ -201,7 +201,7 @@ fn plan(scan: Bitmap, boxed: Bitmap, box: DrawnBox, style: Style) -> Redaction {
 
   if findings.meets_rule { notes.push(:rule_left_out) }
   padded = word.cells.grown(style.margin)
-  if label.with_room(padded, box.code, style.smallest_dot()) != padded {
+  if label.with_room(padded, box.code, style.smallest_tile_size()) != padded {
     notes.push(:room_for_code)
   }
 
@@ -293,7 +293,7 @@ fn with_code_checked(take redaction: Redaction, page: Bitmap, style: Style) -> R
   claim result.notes.has(:covers_neighbor) == (old redaction.notes).has(:covers_neighbor)
   claim result.may_be_misplaced() == (old redaction).may_be_misplaced()
 
-  if not redaction.blackout.is_legible(page, style.smallest_dot()) {
+  if not redaction.blackout.is_legible(page, style.smallest_tile_size()) {
     redaction.notes.insert(0, :code_unreadable)
   }
 

@@ -32,7 +32,7 @@ test "a box that's tiny, or hangs off the page, still shows its code" {
   var page = Bitmap(400, 200)
   bar = each(bar_at(100, 100, 1, 1), bar_at(-900, -50, 1000, 80), bar_at(0, 0, 400, 200))
   redactions = redact(edit page, [box_of(bar, "(b)(7)(C)")], small_print)
-  expect redactions[0].blackout.is_legible(page, smallest_dot: 1)
+  expect redactions[0].blackout.is_legible(page, smallest_tile_size: 1)
 }
 
 test "with rounding, a short word and a longer one leave the same page" {
@@ -167,23 +167,23 @@ test "a letter that a box clips in a shaded cell needs checking" {
   expect needs_check_anyway(redactions[0])
 }
 
-// A capital or a digit, in dots of `weight` pixels at 300 dpi.
+// A capital or a digit, in tiles of `weight` pixels at 300 dpi.
 data BlockLetter { at: LetterIndex, weight: Weight }
 
 const capitals = "ABCDEFGHIJKLMNOPQRSTUVWXYZ0123456789"
 type LetterIndex = Int where 0 <= it < 36
 type Weight = Int where 2 <= it <= 7
 
-// Returns the letter's pixels, from the frame's corner. Its dots overlap, since those that only met
-// at their corners would come apart at a slant.
+// Returns the letter's pixels, from the frame's corner. Its tiles overlap, since those that only
+// met at their corners would come apart at a slant.
 fn BlockLetter.ink(self, frame: Frame, letter_size: Int, page: Bitmap) -> List<Run> {
   glyph = font.glyph(Char(capitals[@at])) else panic("the font has capitals and digits")
-  dot = @weight * letter_size / 64
+  tile = @weight * letter_size / 64
   var strokes = List<Bar>()
   for y in 0..font.height {
     for x in 0..font.width {
-      cells = Rect { left: x * dot, top: y * dot, right: (x + 1) * dot, bottom: (y + 1) * dot }
-      if glyph.has_dot(x, y) { strokes.push(Bar { frame, cells }.grown(1)) }
+      cells = Rect { left: x * tile, top: y * tile, right: (x + 1) * tile, bottom: (y + 1) * tile }
+      if glyph.has_tile(x, y) { strokes.push(Bar { frame, cells }.grown(1)) }
     }
   }
 
@@ -228,9 +228,9 @@ test "on any shading, a clipped letter is covered or the clerk is asked to check
   ink = letter.ink(frame, size, page)
   page.paint_all(ink, true)
 
-  // The box misses the letter's top two rows of dots.
-  dot = letter.weight * scale
-  box = Bar { frame, cells: Rect { left: -9, top: 2 * dot, right: size, bottom: 8 * dot } }
+  // The box misses the letter's top two rows of tiles.
+  tile = letter.weight * scale
+  box = Bar { frame, cells: Rect { left: -9, top: 2 * tile, right: size, bottom: 8 * tile } }
   redaction = redact(edit page, [box_of(box)], Style { letter_size: size })[0]
   bar = redaction.blackout.bar
   expect needs_check_anyway(redaction)
@@ -257,20 +257,20 @@ test "however a rule meets a clipped letter, it's covered or the clerk is asked 
   is_fine: Bool,
 ) {
   (size, scale) = if is_fine { (128, 2) } else { (64, 1) }
-  (corner, dot) = (4 * size, letter.weight * scale)
+  (corner, tile) = (4 * size, letter.weight * scale)
   var page = Bitmap(9 * size, 9 * size)
   ink = letter.ink(Frame(corner, corner, 0), size, page)
   page.paint_all(ink, true)
 
-  x = corner + rule.across * font.width * dot / 100
-  y = corner + rule.down * font.height * dot / 100
+  x = corner + rule.across * font.width * tile / 100
+  y = corner + rule.down * font.height * tile / 100
   cells = Rect { left: -page.width, top: 0, right: page.width, bottom: rule.thickness * scale }
   line = Bar { frame: Frame(x, y, rule.angle.degrees()), cells }
   paint_bar(edit page, line)
 
   // The box has only the rule and what lies along it, and ink that near can't be told from the
   // rule.
-  box = Bar { ..line, cells: Rect { ..cells, left: -2 * dot, right: 2 * dot } }
+  box = Bar { ..line, cells: Rect { ..cells, left: -2 * tile, right: 2 * tile } }
   if every run in ink, at in run.from..run.to { not box.covers(at, run.y) } { return }
   redaction = redact(edit page, [box_of(box)], Style { letter_size: size })[0]
 

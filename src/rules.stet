@@ -30,7 +30,7 @@ fn steep_rules(ink: Bitmap, length: Int) -> Bitmap {
   var above = List<u64>(), below = List<u64>()
   for y in length - 1..ink.height by length {
     for x in 0..ink.width by 64 {
-      if slack.word_at(x, y) == 0 { continue }
+      if slack.strip_at(x, y) == 0 { continue }
       for slope in slopes {
         (up, down) = (Ray { x, y, slope, direction: -1 }, Ray { x, y, slope, direction: 1 })
         up.trace(slack, length, edit above)
@@ -61,7 +61,7 @@ fn Ray.trace(self, ink: Bitmap, length: Int, edit in_ink: List<u64>) {
   var lines = u64.max_value()
   for step in 0..length {
     (x, y) = @at(step)
-    lines &= ink.word_at(x, y)
+    lines &= ink.strip_at(x, y)
     if lines == 0 { return }
     in_ink.push(lines)
   }
@@ -75,7 +75,7 @@ fn Ray.mark(self, in_ink: [u64], opposite: [u64], length: Int, edit lines: Bitma
   for step in reverse 0..in_ink.size {
     if opposite.get(length - 1 - step) is some(rest) { long_enough |= in_ink[step] & rest }
     (x, y) = @at(step)
-    lines.add_word(x, y, long_enough)
+    lines.add_strip(x, y, long_enough)
   }
 }
 
@@ -84,8 +84,8 @@ fn widened(picture: Bitmap) -> Bitmap {
   var wide = copy picture
   for y in 0..picture.height {
     for x in 0..picture.width by 64 {
-      sides = picture.word_at(x - 1, y) | picture.word_at(x + 1, y)
-      if sides != 0 { wide.add_word(x, y, sides) }
+      sides = picture.strip_at(x - 1, y) | picture.strip_at(x + 1, y)
+      if sides != 0 { wide.add_strip(x, y, sides) }
     }
   }
 
@@ -147,10 +147,10 @@ fn thickened(picture: Bitmap, by: Int) -> Bitmap {
   for y in 0..picture.height {
     for x in 0..picture.width by 64 {
       var wide = u64(0)
-      for dx in -before..=after { wide |= picture.word_at(x - dx, y) }
+      for dx in -before..=after { wide |= picture.strip_at(x - dx, y) }
       if wide == 0 { continue }
       for near_y in max(y - before, 0)..min(y + after + 1, picture.height) {
-        thick.add_word(x, near_y, wide)
+        thick.add_strip(x, near_y, wide)
       }
     }
   }
@@ -161,11 +161,11 @@ fn thickened(picture: Bitmap, by: Int) -> Bitmap {
 // Returns which of the 64 pixels from (x, y) are the top left corner of a black square.
 fn square_corners(ink: Bitmap, x: Int, y: Int, side: Int) -> u64 {
   // The far corner rules out most places at once.
-  var corners = ink.word_at(x, y) & ink.word_at(x + side - 1, y + side - 1)
+  var corners = ink.strip_at(x, y) & ink.strip_at(x + side - 1, y + side - 1)
   for dy in 0..side {
     for dx in 0..side {
       if corners == 0 { return 0 }
-      corners &= ink.word_at(x + dx, y + dy)
+      corners &= ink.strip_at(x + dx, y + dy)
     }
   }
 
