@@ -5,9 +5,7 @@ import ./bitmap { Bitmap, Run }
 import ./geometry { Bar, Rect }
 import ./marks
 import ./rules
-
-// The most pixels that a letter takes, both across the page and down it.
-pub type LetterSize = Int where 4 <= it <= 4096
+import ./sizes { LetterSize }
 
 // What was found at a box.
 pub data Findings {
@@ -23,15 +21,20 @@ pub data Findings {
 
 // Whether a bar covers the whole of each letter-sized mark that a box touches.
 pub spec fn covers_letters(bar: Bar, page: Bitmap, box: Bar, letter: Int) -> Bool {
+  covers_small_marks(bar, page, box, letter)
+}
+
+// The same for marks of up to any size, such as a dot's.
+spec fn covers_small_marks(bar: Bar, page: Bitmap, box: Bar, size: Int) -> Bool {
   every mark: List<Run> {
-    if is_touched_letter(mark, page, box, letter) { is_covered(mark, page, bar) }
+    if is_small_and_touched(mark, page, box, size) { is_covered(mark, page, bar) }
   }
 }
 
-// Whether a mark is letter-sized, and the box covers at least one of its pixels.
-spec fn is_touched_letter(mark: [Run], page: Bitmap, box: Bar, letter: Int) -> Bool {
+// Whether a mark is at most this size, and the box covers at least one of its pixels.
+spec fn is_small_and_touched(mark: [Run], page: Bitmap, box: Bar, size: Int) -> Bool {
   marks.is_mark(mark, page)
-    and marks.fits_in(mark, letter)
+    and marks.fits_in(mark, size)
     and any x in 0..page.width, y in 0..page.height {
       bitmap.in_runs(mark, x, y) and box.covers(x, y)
     }
@@ -129,7 +132,7 @@ fn follow_on_copy(take ink: Bitmap, box: Bar, letter: LetterSize) -> Findings {
       found.has_ink = true
       if is_no_larger_than(mark, letter) {
         found.cells = found.cells.union(box.frame.cells_around(mark))
-        if not is_no_larger_than(mark, largest_speck(letter)) { found.has_letter = true }
+        if not is_no_larger_than(mark, sizes.largest_speck(letter)) { found.has_letter = true }
       } else {
         has_large = true
         large.paint_all(mark, true)
@@ -153,19 +156,19 @@ pub fn follow_dots(page: Bitmap, word: Bar, letter: LetterSize) -> Rect {
   // Nothing else enlarges it: not a rule, a public letter or a dot that's near only another dot.
   claim is_just_for_dots(result, page, word, letter)
 
-  reach = word.grown(letter / 8)
+  (reach, dot_size) = (word.grown(sizes.dot_reach(letter)), sizes.largest_dot(letter))
   (ink, local) = surroundings(page, reach, letter)
   spec crop = ink
-  cells = follow_dots_on_copy(ink, local, letter / 4, word.cells)
-  proof back_on_page(page, reach, crop, local, letter / 4, cells)
-  proof dots_are_small_letters(page, word, reach, letter)
-  proof needed_on_page(page, reach, crop, local, letter / 4, word.cells, cells)
+  cells = follow_dots_on_copy(ink, local, dot_size, word.cells)
+  proof back_on_page(page, reach, crop, local, dot_size, cells)
+  proof dots_are_small_marks(page, word, reach, letter)
+  proof needed_on_page(page, reach, crop, local, dot_size, word.cells, cells)
   cells
 }
 
 fn follow_dots_on_copy(take ink: Bitmap, reach: Bar, dot_size: Int, word: Rect) -> Rect {
   claim result.holds(word)
-  claim covers_letters(Bar { ..reach, cells: result }, old ink, reach, dot_size)
+  claim covers_small_marks(Bar { ..reach, cells: result }, old ink, reach, dot_size)
   claim is_needed(result, word, old ink, reach, dot_size)
 
   spec scan = ink
@@ -189,7 +192,7 @@ fn follow_dots_on_copy(take ink: Bitmap, reach: Bar, dot_size: Int, word: Rect) 
       proof marks.lifts_whole(mark, scan, before, ink)
       if is_no_larger_than(mark, dot_size) {
         prove bitmap.in_runs(touched, rest.from, rest.y)
-        prove is_touched_letter(mark, scan, reach, dot_size)
+        prove is_small_and_touched(mark, scan, reach, dot_size)
         proof needs_its_runs(mark, scan, reach, dot_size)
         cells = cells.union(reach.frame.cells_around(mark))
       }
@@ -201,9 +204,6 @@ fn follow_dots_on_copy(take ink: Bitmap, reach: Bar, dot_size: Int, word: Rect) 
   proof none_is_left(scan, ink, touched, reach, dot_size, cells)
   cells
 }
-
-// A speck is under an eighth of the letter size, both across the page and down it.
-fn largest_speck(letter: LetterSize) -> Int { (letter - 1) / 8 }
 
 fn rule_length(letter: LetterSize) -> Int { 2 * letter }
 

@@ -7,7 +7,6 @@ import system
 import ./bitmap { Bitmap, Side }
 import ./boxes { DrawnBox }
 import ./filing { MaxBytes, Part, Place }
-import ./follow { LetterSize }
 import ./pbm
 import ./pdf { Dpi }
 import ./plan { Margin, Style }
@@ -16,6 +15,7 @@ import ./public_index
 import ./report { PageReport }
 import ./scans
 import ./sheet
+import ./sizes { LetterSize }
 
 // Burns blackouts into scanned one-bit pages. Pages count from 1, through all of the PBM scans.
 // Exits with 1 if some blackouts need checking, and with 2 if nothing was written.

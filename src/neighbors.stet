@@ -4,9 +4,9 @@ part proofs/neighbors
 
 import ./bitmap { Bitmap, Run }
 import ./boxes { DrawnBox }
-import ./follow { LetterSize }
 import ./geometry { Bar, Rect }
 import ./marks
+import ./sizes { LetterSize }
 
 // Whether a word covers at least one pixel of a neighbor. `boxed` is black where the boxes are.
 pub spec fn covers_one(word: Bar, page: Bitmap, boxed: Bitmap, letter: Int) -> Bool {
@@ -117,6 +117,6 @@ fn is_neighbor(mark: [Run], boxed: Bitmap, letter: LetterSize) -> Bool {
   claim result == counts_as_neighbor(mark, boxed, letter)
 
   bounds = marks.bounds(mark)
-  letter / 4 < max(bounds.width(), bounds.height()) <= letter
+  sizes.largest_dot(letter) < max(bounds.width(), bounds.height()) <= letter
     and mark.all(run => boxed.find(run, true) == run.to)
 }

@@ -2,10 +2,11 @@
 import ./bitmap { Bitmap, Side }
 import ./boxes { Code, DrawnBox }
 import ./burn { Blackout }
-import ./follow { LetterSize }
+import ./follow
 import ./geometry { Bar, Rect }
 import ./label
 import ./neighbors
+import ./sizes { LetterSize }
 
 pub type Margin = Int where 0 <= it <= bitmap.max_side
 

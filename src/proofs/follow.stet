@@ -2,10 +2,11 @@
 // reach.
 part of follow
 
-// Whether each letter that the box touches is either covered already, or still whole in the ink.
-spec fn is_on_course(scan: Bitmap, ink: Bitmap, box: Bar, letter: Int, cells: Rect) -> Bool {
+// Whether each small mark that the box touches is either covered already, or still whole in the
+// ink.
+spec fn is_on_course(scan: Bitmap, ink: Bitmap, box: Bar, size: Int, cells: Rect) -> Bool {
   marks.is_part_of(ink, scan) and every mark: List<Run> {
-    if is_touched_letter(mark, scan, box, letter) {
+    if is_small_and_touched(mark, scan, box, size) {
       marks.is_mark(mark, ink) or is_covered(mark, scan, Bar { ..box, cells })
     }
   }
@@ -17,70 +18,63 @@ proof fn stays_on_course(
   after: Bitmap,
   lifted: [Run],
   box: Bar,
-  letter: Int,
+  size: Int,
   cells_before: Rect,
   cells: Rect,
 ) {
-  require is_on_course(scan, before, box, letter, cells_before), cells.holds(cells_before)
+  require is_on_course(scan, before, box, size, cells_before), cells.holds(cells_before)
   require marks.is_mark(lifted, before), marks.is_erased(lifted, before, after)
-  require not marks.fits_in(lifted, letter) or is_covered(lifted, scan, Bar { ..box, cells })
-  claim is_on_course(scan, after, box, letter, cells)
+  require not marks.fits_in(lifted, size) or is_covered(lifted, scan, Bar { ..box, cells })
+  claim is_on_course(scan, after, box, size, cells)
 
   prove every mark: List<Run> {
-    if marks.is_mark(mark, before) and marks.fits_in(mark, letter) {
+    if marks.is_mark(mark, before) and marks.fits_in(mark, size) {
       marks.is_mark(mark, after) or is_covered(mark, scan, Bar { ..box, cells })
     }
   } by {
     marks.all_or_none(mark, lifted, before, after)
-    if marks.is_within(lifted, mark) { marks.part_fits(lifted, mark, before, letter) }
+    if marks.is_within(lifted, mark) { marks.part_fits(lifted, mark, before, size) }
   }
 }
 
-proof fn none_is_left(
-  scan: Bitmap,
-  ink: Bitmap,
-  touched: [Run],
-  box: Bar,
-  letter: Int,
-  cells: Rect,
-) {
-  require is_on_course(scan, ink, box, letter, cells), marks.is_white(touched, ink)
+proof fn none_is_left(scan: Bitmap, ink: Bitmap, touched: [Run], box: Bar, size: Int, cells: Rect) {
+  require is_on_course(scan, ink, box, size, cells), marks.is_white(touched, ink)
   require every x in 0..scan.width, y in 0..scan.height {
     bitmap.in_runs(touched, x, y) == box.covers(x, y)
   }
 
-  claim covers_letters(Bar { ..box, cells }, scan, box, letter)
+  claim covers_small_marks(Bar { ..box, cells }, scan, box, size)
 }
 
-// Whether `ink` is a crop that has all of the page within a letter of the box, and `local` is the
+// Whether `ink` is a crop that has all of the page within `size` of the box, and `local` is the
 // box's place on it.
-spec fn is_copy_around(page: Bitmap, box: Bar, ink: Bitmap, local: Bar, letter: Int) -> Bool {
+spec fn is_copy_around(page: Bitmap, box: Bar, ink: Bitmap, local: Bar, size: Int) -> Bool {
   (left, top) = (box.frame.x - local.frame.x, box.frame.y - local.frame.y)
   marks.is_crop(ink, page, left, top)
     and geometry.is_same_shape(box, local)
     and every x in 0..page.width, y in 0..page.height {
-      if box.covers(x, y) { marks.has_room(ink, page, left, top, letter, x, y) }
+      if box.covers(x, y) { marks.has_room(ink, page, left, top, size, x, y) }
     }
 }
 
-// Each letter that the box touches on the page is one that it touches on the crop.
-proof fn back_on_page(page: Bitmap, box: Bar, ink: Bitmap, local: Bar, letter: Int, cells: Rect) {
-  require is_copy_around(page, box, ink, local, letter)
-  require covers_letters(Bar { ..local, cells }, ink, local, letter)
-  claim covers_letters(Bar { ..box, cells }, page, box, letter)
+// Each small mark that the box touches on the page is one that it touches on the crop.
+proof fn back_on_page(page: Bitmap, box: Bar, ink: Bitmap, local: Bar, size: Int, cells: Rect) {
+  require is_copy_around(page, box, ink, local, size)
+  require covers_small_marks(Bar { ..local, cells }, ink, local, size)
+  claim covers_small_marks(Bar { ..box, cells }, page, box, size)
 
   (left, top) = (box.frame.x - local.frame.x, box.frame.y - local.frame.y)
   prove every mark: List<Run> {
-    if is_touched_letter(mark, page, box, letter) { is_covered(mark, page, Bar { ..box, cells }) }
+    if is_small_and_touched(mark, page, box, size) { is_covered(mark, page, Bar { ..box, cells }) }
   } by {
     moved = marks.moved(mark, left, top)
     prove every x in 0..page.width, y in 0..page.height {
       if bitmap.in_runs(mark, x, y) and box.covers(x, y) {
         marks.is_moved(moved, ink, mark, page, left, top)
-          and is_touched_letter(moved, ink, local, letter)
+          and is_small_and_touched(moved, ink, local, size)
       }
     } by {
-      marks.on_crop(mark, page, ink, left, top, letter, x, y)
+      marks.on_crop(mark, page, ink, left, top, size, x, y)
       geometry.moves_along(box, local, x, y)
       prove bitmap.in_runs(moved, x - left, y - top)
     }
@@ -107,13 +101,13 @@ proof fn covered_on_page(
 }
 
 // To the reach, the dots are what letters are to a box, at a quarter of the size.
-proof fn dots_are_small_letters(page: Bitmap, word: Bar, reach: Bar, letter: LetterSize) {
+proof fn dots_are_small_marks(page: Bitmap, word: Bar, reach: Bar, letter: LetterSize) {
   require every x in 0..page.width, y in 0..page.height {
     reach.covers(x, y) == word.is_near(x, y, letter / 8)
   }
 
   claim every mark: List<Run> {
-    is_dot_in_reach(mark, page, word, letter) == is_touched_letter(mark, page, reach, letter / 4)
+    is_dot_in_reach(mark, page, word, letter) == is_small_and_touched(mark, page, reach, letter / 4)
   }
 }
 
@@ -129,7 +123,7 @@ pub proof fn keeps_dots(bar: Bar, larger: Bar, page: Bitmap, word: Bar, letter: 
 // Whether these cells are within every rectangle that holds `start` and the marks to be covered.
 spec fn is_needed(cells: Rect, start: Rect, scan: Bitmap, box: Bar, size: Int) -> Bool {
   every other: Rect {
-    if other.holds(start) and covers_letters(Bar { ..box, cells: other }, scan, box, size) {
+    if other.holds(start) and covers_small_marks(Bar { ..box, cells: other }, scan, box, size) {
       other.holds(cells)
     }
   }
@@ -137,13 +131,13 @@ spec fn is_needed(cells: Rect, start: Rect, scan: Bitmap, box: Bar, size: Int) -
 
 // A rectangle that covers a mark has both ends of each of its runs.
 proof fn needs_its_runs(mark: [Run], scan: Bitmap, box: Bar, size: Int) {
-  require is_touched_letter(mark, scan, box, size)
+  require is_small_and_touched(mark, scan, box, size)
   claim every run in mark {
     0 <= run.y < scan.height and 0 <= run.from < run.to <= scan.width
   }
 
   claim every other: Rect {
-    if covers_letters(Bar { ..box, cells: other }, scan, box, size) {
+    if covers_small_marks(Bar { ..box, cells: other }, scan, box, size) {
       every run in mark { other.holds(box.frame.cells_of(run)) }
     }
   }
@@ -169,8 +163,8 @@ proof fn needed_on_page(
   claim is_needed(cells, start, page, box, size)
 
   prove every other: Rect {
-    if covers_letters(Bar { ..box, cells: other }, page, box, size) {
-      covers_letters(Bar { ..local, cells: other }, ink, local, size)
+    if covers_small_marks(Bar { ..box, cells: other }, page, box, size) {
+      covers_small_marks(Bar { ..local, cells: other }, ink, local, size)
     }
   } by {
     onto_copy(page, box, ink, local, size, other)
@@ -180,17 +174,20 @@ proof fn needed_on_page(
 // With a pixel to spare, each small mark that the box touches on the crop is whole on the page.
 proof fn onto_copy(page: Bitmap, box: Bar, ink: Bitmap, local: Bar, size: Int, cells: Rect) {
   require is_copy_around(page, box, ink, local, size + 1)
-  require covers_letters(Bar { ..box, cells }, page, box, size)
-  claim covers_letters(Bar { ..local, cells }, ink, local, size)
+  require covers_small_marks(Bar { ..box, cells }, page, box, size)
+  claim covers_small_marks(Bar { ..local, cells }, ink, local, size)
 
   (left, top) = (box.frame.x - local.frame.x, box.frame.y - local.frame.y)
   prove every there: List<Run> {
-    if is_touched_letter(there, ink, local, size) { is_covered(there, ink, Bar { ..local, cells }) }
+    if is_small_and_touched(there, ink, local, size) {
+      is_covered(there, ink, Bar { ..local, cells })
+    }
   } by {
     mark = marks.moved(there, -left, -top)
     prove every x in 0..ink.width, y in 0..ink.height {
       if bitmap.in_runs(there, x, y) and local.covers(x, y) {
-        marks.is_shifted(there, ink, mark, left, top) and is_touched_letter(mark, page, box, size)
+        marks.is_shifted(there, ink, mark, left, top)
+          and is_small_and_touched(mark, page, box, size)
       }
     } by {
       marks.off_crop(there, ink, page, left, top, size, x, y)
@@ -258,21 +255,23 @@ proof fn speck_on_copy(
       is_in_speck(x, y, ink, letter)
     }
   } by {
-    marks.on_crop(mark, page, ink, left, top, largest_speck(letter), left + x, top + y)
+    marks.on_crop(mark, page, ink, left, top, sizes.largest_speck(letter), left + x, top + y)
   }
 }
 
 proof fn lifts_a_speck(lifted: [Run], scan: Bitmap, box: Bar, letter: LetterSize, x: Int, y: Int) {
   require marks.is_mark(lifted, scan), bitmap.in_runs(lifted, x, y), box.covers(x, y)
-  claim if touches_only_specks(box, scan, letter) { marks.fits_in(lifted, largest_speck(letter)) }
+  claim if touches_only_specks(box, scan, letter) {
+    marks.fits_in(lifted, sizes.largest_speck(letter))
+  }
 
   prove scan.pixel(x, y)
   prove every mark: List<Run> {
     if is_speck(mark, scan, letter) and bitmap.in_runs(mark, x, y) {
-      marks.fits_in(lifted, largest_speck(letter))
+      marks.fits_in(lifted, sizes.largest_speck(letter))
     }
   } by {
     marks.spreads(lifted, mark, scan, x, y)
-    marks.part_fits(lifted, mark, scan, largest_speck(letter))
+    marks.part_fits(lifted, mark, scan, sizes.largest_speck(letter))
   }
 }
