@@ -3,7 +3,7 @@ part proofs/follow
 
 import ./bitmap { Bitmap, Run }
 import ./geometry { Bar, Rect }
-import ./marks
+import ./marks { Search }
 import ./rules
 import ./sizes { LetterSize }
 
@@ -109,40 +109,25 @@ fn follow_on_copy(take ink: Bitmap, box: Bar, letter: LetterSize) -> Findings {
   spec scan = ink
   var found = Findings { cells: box.cells }
   var large = Bitmap(ink.width, ink.height), has_large = false
-  var mark = List<Run>()
   touched = box.runs(ink.width, ink.height)
-  for at, run in touched {
-    // No ink is left in the box at the end, so by then each of its letters has been covered.
-    invariant marks.is_white(touched[..at], ink)
+  var search = Search(ink, touched)
+  while search.next() {
+    invariant has_covered(search, box, letter, found.cells) and found.cells.holds(box.cells)
+    invariant if touches_only_specks(box, scan, letter) { not found.has_letter and not has_large }
 
-    var rest = copy run
-    loop {
-      invariant is_on_course(scan, ink, box, letter, found.cells) and found.cells.holds(box.cells)
-      invariant marks.has_whole_marks_of(ink, scan)
-      invariant if touches_only_specks(box, scan, letter) { not found.has_letter and not has_large }
-      invariant rest.y == run.y and rest.to == run.to and run.from <= rest.from <= rest.to
-      invariant every x in run.from..rest.from { not ink.pixel(x, run.y) }
-
-      spec before = ink
-      spec cells_before = found.cells
-      if not marks.lift_next(edit ink, edit rest, edit mark) { break }
-      proof marks.lifts_whole(mark, scan, before, ink)
-      prove bitmap.in_runs(touched, rest.from, rest.y)
-      proof lifts_a_speck(mark, scan, box, letter, rest.from, rest.y)
-      found.has_ink = true
-      if is_no_larger_than(mark, letter) {
-        found.cells = found.cells.union(box.frame.cells_around(mark))
-        if not is_no_larger_than(mark, sizes.largest_speck(letter)) { found.has_letter = true }
-      } else {
-        has_large = true
-        large.paint_all(mark, true)
-      }
-
-      proof stays_on_course(scan, before, ink, mark, box, letter, cells_before, found.cells)
+    mark = search.mark
+    proof finds_a_speck(mark, scan, box, letter)
+    found.has_ink = true
+    if is_no_larger_than(mark, letter) {
+      found.cells = found.cells.union(box.frame.cells_around(mark))
+      if not is_no_larger_than(mark, sizes.largest_speck(letter)) { found.has_letter = true }
+    } else {
+      has_large = true
+      large.paint_all(mark, true)
     }
   }
 
-  proof none_is_left(scan, ink, touched, box, letter, found.cells)
+  proof covers_all(search, scan, box, letter, found.cells)
   if has_large { found.follow_large(large, box, letter) }
   found
 }
@@ -172,36 +157,20 @@ fn follow_dots_on_copy(take ink: Bitmap, reach: Bar, dot_size: Int, word: Rect) 
   claim is_needed(result, word, old ink, reach, dot_size)
 
   spec scan = ink
-  var cells = word, mark = List<Run>()
   touched = reach.runs(ink.width, ink.height)
-  for at, run in touched {
-    // No ink is left in reach at the end, so by then each dot there has been covered.
-    invariant marks.is_white(touched[..at], ink)
+  var cells = word, search = Search(ink, touched)
+  while search.next() {
+    invariant has_covered(search, reach, dot_size, cells) and cells.holds(word)
+    invariant is_needed(cells, word, scan, reach, dot_size)
 
-    var rest = copy run
-    loop {
-      invariant is_on_course(scan, ink, reach, dot_size, cells) and cells.holds(word)
-      invariant marks.has_whole_marks_of(ink, scan)
-        and is_needed(cells, word, scan, reach, dot_size)
-      invariant rest.y == run.y and rest.to == run.to and run.from <= rest.from <= rest.to
-      invariant every x in run.from..rest.from { not ink.pixel(x, run.y) }
-
-      spec before = ink
-      spec cells_before = cells
-      if not marks.lift_next(edit ink, edit rest, edit mark) { break }
-      proof marks.lifts_whole(mark, scan, before, ink)
-      if is_no_larger_than(mark, dot_size) {
-        prove bitmap.in_runs(touched, rest.from, rest.y)
-        prove is_small_and_touched(mark, scan, reach, dot_size)
-        proof needs_its_runs(mark, scan, reach, dot_size)
-        cells = cells.union(reach.frame.cells_around(mark))
-      }
-
-      proof stays_on_course(scan, before, ink, mark, reach, dot_size, cells_before, cells)
+    if is_no_larger_than(search.mark, dot_size) {
+      prove is_small_and_touched(search.mark, scan, reach, dot_size)
+      proof needs_its_runs(search.mark, scan, reach, dot_size)
+      cells = cells.union(reach.frame.cells_around(search.mark))
     }
   }
 
-  proof none_is_left(scan, ink, touched, reach, dot_size, cells)
+  proof covers_all(search, scan, reach, dot_size, cells)
   cells
 }
 
@@ -222,10 +191,11 @@ fn Findings.follow_large(edit self, large: Bitmap, box: Bar, letter: LetterSize)
   keep_only(edit pieces, reach.grown(2))
 
   var cells = box.cells, is_only_edges = true
-  var touched = box.runs(large.width, large.height)
-  while not touched.is_empty() {
+  var search = Search(pieces, box.runs(large.width, large.height))
+  loop {
     var beyond_rules = List<Run>()
-    marks.lift(edit pieces, touched, piece => {
+    while search.next() {
+      piece = search.mark
       cells = cells.union(box.frame.cells_around(piece))
       var is_joined = false
       each_way_into_rule(piece, ruled, stroke => {
@@ -238,9 +208,10 @@ fn Findings.follow_large(edit self, large: Bitmap, box: Bar, letter: LetterSize)
       // So any piece that's left unfollowed has to be checked.
       is_only_edges = is_only_edges and is_joined and is_ragged_edge(piece, ruled, letter)
       if is_joined { @is_joined_to_rule = true }
-    })
+    }
 
-    touched = beyond_rules
+    if beyond_rules.is_empty() { break }
+    search.turn_to(beyond_rules)
   }
 
   if not is_only_edges {
@@ -252,11 +223,12 @@ fn Findings.follow_large(edit self, large: Bitmap, box: Bar, letter: LetterSize)
   // The box may have touched only a stroke that lies along a rule, and was taken for part of it.
   // The rest of that letter can't be told from a neighbor on the same rule, so it's left to the
   // clerk.
-  marks.lift(edit pieces, reach.runs(large.width, large.height), piece => {
-    if not is_plainly_ragged_edge(piece, ruled, letter) {
-      each_way_into_rule(piece, ruled, _ => { @is_joined_to_rule = true })
+  search.turn_to(reach.runs(large.width, large.height))
+  while search.next() {
+    if not is_plainly_ragged_edge(search.mark, ruled, letter) {
+      each_way_into_rule(search.mark, ruled, _ => { @is_joined_to_rule = true })
     }
-  })
+  }
 
   keep_only(edit ruled, reach)
   @meets_solid = rules.has_solid_square(ruled, thickest_crossing(letter))
@@ -302,9 +274,11 @@ fn is_shaded(take ink: Bitmap, box: Bar, letter: LetterSize) -> Bool {
 
   // If the box touches only the first line, the square's far side may be in a gap.
   var large = Bitmap(ink.width, ink.height)
-  marks.lift(edit ink, box.grown(side + widest_gap).runs(ink.width, ink.height), mark => {
-    if not is_no_larger_than(mark, letter) { large.paint_all(mark, true) }
-  })
+  touched = box.grown(side + widest_gap).runs(ink.width, ink.height)
+  var search = Search(ink, touched)
+  while search.next() {
+    if not is_no_larger_than(search.mark, letter) { large.paint_all(search.mark, true) }
+  }
 
   // Finding rules is slow, and most boxes can do without it.
   var near = copy large

@@ -49,18 +49,83 @@ pub spec fn is_erased(runs: [Run], before: Bitmap, after: Bitmap) -> Bool {
     }
 }
 
-// Erases each mark that has a pixel in `touched`, and passes it to `visit`.
-pub fn lift(edit ink: Bitmap, touched: [Run], visit: fn([Run])) {
-  var mark = List<Run>()
-  for run in touched {
-    var rest = copy run
-    while lift_next(edit ink, edit rest, edit mark) { visit(mark) }
+// Whether two marks of this ink are one, though their runs may be in another order.
+pub spec fn is_same(mark: [Run], other: [Run], ink: Bitmap) -> Bool {
+  (every size: Int { fits_in(mark, size) == fits_in(other, size) })
+    and every x in 0..ink.width, y in 0..ink.height {
+      bitmap.in_runs(mark, x, y) == bitmap.in_runs(other, x, y)
+    }
+}
+
+pub spec fn is_among(mark: [Run], others: [List<Run>], ink: Bitmap) -> Bool {
+  any other in others { is_same(mark, other, ink) }
+}
+
+// Finds the marks that have a pixel in some runs, one at a time. It erases each from its ink, so
+// none is found twice.
+pub type Search {
+  pub readonly scan: ProofOnly<Bitmap>,  // the ink as it was at the start
+  pub readonly found: ProofOnly<List<List<Run>>> = proof_only([]),
+  pub readonly ink: Bitmap,
+  pub readonly touched: List<Run>,
+  pub readonly mark: List<Run> = [],  // the latest that was found
+  started: Size = 0,                  // how many of the runs it has come to
+  rest: Run = no_run,                 // what's left to search of the latest run
+}
+  claim has_whole_marks_of(@ink, @scan) and has_lost_only(@found, @ink, @scan)
+  claim @started <= @touched.size and has_come_to(@rest, @touched[..@started], @ink)
+
+const no_run = Run { y: 0, from: 0, to: 0 }
+
+pub fn Search.new(take ink: Bitmap, take touched: List<Run>) -> Search {
+  claim result.scan == old ink and result.touched == old touched and result.found.is_empty()
+
+  Search { scan: proof_only(ink), ink, touched }
+}
+
+// Goes on to search other runs, in the ink that's left.
+pub fn Search.turn_to(edit self, take touched: List<Run>) {
+  (@touched, @started, @rest) = (touched, 0, no_run)
+}
+
+pub spec fn Search.is_looking_for(self, mark: [Run]) -> Bool {
+  is_mark(mark, @scan) and any x in 0..@ink.width, y in 0..@ink.height {
+    bitmap.in_runs(mark, x, y) and bitmap.in_runs(@touched, x, y)
   }
+}
+
+pub spec fn Search.has_found_all(self) -> Bool {
+  every mark: List<Run> {
+    if @is_looking_for(mark) { is_among(mark, @found, @scan) }
+  }
+}
+
+// Puts the next mark in `mark`. Returns false if there are no more.
+pub fn Search.next(edit self) -> Bool {
+  claim @scan == old @scan and @touched == old @touched
+  claim if result {
+    @is_looking_for(@mark) and @found == old @found + [@mark]
+  } else {
+    @has_found_all() and @found == old @found
+  }
+
+  while not lift_next(edit @ink, edit @rest, edit @mark) {
+    invariant @ink == old @ink
+    invariant @started <= @touched.size and has_come_to(@rest, @touched[..@started], @ink)
+
+    @rest = @touched.get(@started) else return false
+    @started += 1
+  }
+
+  proof lifts_whole(@mark, @scan, old @ink, @ink)
+  proof lifts_no_other(@mark, old @ink, @ink)
+  @found = proof_only(@found + [@mark])
+  true
 }
 
 // Moves the start of `rest` to its first black pixel, erases the mark there and puts it in `mark`.
 // Returns false if the rest is white.
-pub fn lift_next(edit ink: Bitmap, edit rest: Run, edit mark: List<Run>) -> Bool {
+fn lift_next(edit ink: Bitmap, edit rest: Run, edit mark: List<Run>) -> Bool {
   claim rest.y == old rest.y and rest.to == old rest.to
   claim every x in old rest.from..rest.from { not ink.pixel(x, rest.y) }
   claim if result {

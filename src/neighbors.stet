@@ -5,7 +5,7 @@ part proofs/neighbors
 import ./bitmap { Bitmap, Run }
 import ./boxes { DrawnBox }
 import ./geometry { Bar, Rect }
-import ./marks
+import ./marks { Search }
 import ./sizes { LetterSize }
 
 // Whether a word covers at least one pixel of a neighbor. `boxed` is black where the boxes are.
@@ -82,34 +82,15 @@ fn is_under_on_copy(word: Bar, take ink: Bitmap, boxed: Bitmap, letter: LetterSi
   claim result == covers_one(word, old ink, boxed, letter)
 
   spec scan = ink
-  var mark = List<Run>()
   covered = word.runs(ink.width, ink.height)
-  for at, run in covered {
-    // No ink is left in the word at the end, so any neighbor under it would have been lifted.
-    invariant marks.is_white(covered[..at], ink)
+  var search = Search(ink, covered)
+  while search.next() {
+    invariant every mark in search.found { not counts_as_neighbor(mark, boxed, letter) }
 
-    // Only marks that aren't neighbors are lifted without ending the search.
-    invariant keeps_neighbors(scan, ink, boxed, letter)
-
-    var rest = copy run
-    loop {
-      invariant marks.is_white(covered[..at], ink)
-      invariant rest.y == run.y and rest.to == run.to and run.from <= rest.from <= rest.to
-      invariant every x in run.from..rest.from { not ink.pixel(x, run.y) }
-
-      spec before = ink
-      if not marks.lift_next(edit ink, edit rest, edit mark) { break }
-      proof marks.lifts_whole(mark, scan, before, ink)
-      if is_neighbor(mark, boxed, letter) {
-        prove bitmap.in_runs(covered, rest.from, rest.y)
-        return true
-      }
-
-      proof still_keeps_neighbors(scan, before, ink, mark, boxed, letter)
-    }
+    if is_neighbor(search.mark, boxed, letter) { return true }
   }
 
-  proof none_is_left(word, scan, ink, covered, boxed, letter)
+  proof none_is_left(search, scan, word, boxed, letter)
   false
 }
 

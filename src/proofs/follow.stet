@@ -2,45 +2,18 @@
 // reach.
 part of follow
 
-// Whether each small mark that the box touches is either covered already, or still whole in the
-// ink.
-spec fn is_on_course(scan: Bitmap, ink: Bitmap, box: Bar, size: Int, cells: Rect) -> Bool {
-  marks.is_part_of(ink, scan) and every mark: List<Run> {
-    if is_small_and_touched(mark, scan, box, size) {
-      marks.is_mark(mark, ink) or is_covered(mark, scan, Bar { ..box, cells })
-    }
+// Whether these cells, in the box's frame, have each small mark that a search has found so far.
+spec fn has_covered(search: Search, box: Bar, size: Int, cells: Rect) -> Bool {
+  every mark in search.found {
+    if marks.fits_in(mark, size) { is_covered(mark, search.scan, Bar { ..box, cells }) }
   }
 }
 
-proof fn stays_on_course(
-  scan: Bitmap,
-  before: Bitmap,
-  after: Bitmap,
-  lifted: [Run],
-  box: Bar,
-  size: Int,
-  cells_before: Rect,
-  cells: Rect,
-) {
-  require is_on_course(scan, before, box, size, cells_before), cells.holds(cells_before)
-  require marks.is_mark(lifted, before), marks.is_erased(lifted, before, after)
-  require not marks.fits_in(lifted, size) or is_covered(lifted, scan, Bar { ..box, cells })
-  claim is_on_course(scan, after, box, size, cells)
-
-  prove every mark: List<Run> {
-    if marks.is_mark(mark, before) and marks.fits_in(mark, size) {
-      marks.is_mark(mark, after) or is_covered(mark, scan, Bar { ..box, cells })
-    }
-  } by {
-    marks.all_or_none(mark, lifted, before, after)
-    if marks.is_within(lifted, mark) { marks.part_fits(lifted, mark, before, size) }
-  }
-}
-
-proof fn none_is_left(scan: Bitmap, ink: Bitmap, touched: [Run], box: Bar, size: Int, cells: Rect) {
-  require is_on_course(scan, ink, box, size, cells), marks.is_white(touched, ink)
+// So once it has found them all, they have each small mark that the box touches.
+proof fn covers_all(search: Search, scan: Bitmap, box: Bar, size: Int, cells: Rect) {
+  require search.scan == scan, search.has_found_all(), has_covered(search, box, size, cells)
   require every x in 0..scan.width, y in 0..scan.height {
-    bitmap.in_runs(touched, x, y) == box.covers(x, y)
+    bitmap.in_runs(search.touched, x, y) == box.covers(x, y)
   }
 
   claim covers_small_marks(Bar { ..box, cells }, scan, box, size)
@@ -259,19 +232,32 @@ proof fn speck_on_copy(
   }
 }
 
-proof fn lifts_a_speck(lifted: [Run], scan: Bitmap, box: Bar, letter: LetterSize, x: Int, y: Int) {
-  require marks.is_mark(lifted, scan), bitmap.in_runs(lifted, x, y), box.covers(x, y)
-  claim if touches_only_specks(box, scan, letter) {
-    marks.fits_in(lifted, sizes.largest_speck(letter))
+proof fn finds_a_speck(found: [Run], scan: Bitmap, box: Bar, letter: LetterSize) {
+  require marks.is_mark(found, scan)
+  require any x in 0..scan.width, y in 0..scan.height {
+    bitmap.in_runs(found, x, y) and box.covers(x, y)
   }
 
-  prove scan.pixel(x, y)
-  prove every mark: List<Run> {
-    if is_speck(mark, scan, letter) and bitmap.in_runs(mark, x, y) {
-      marks.fits_in(lifted, sizes.largest_speck(letter))
+  claim if touches_only_specks(box, scan, letter) {
+    marks.fits_in(found, sizes.largest_speck(letter))
+  }
+
+  prove every x in 0..scan.width, y in 0..scan.height {
+    if bitmap.in_runs(found, x, y) and is_in_speck(x, y, scan, letter) {
+      marks.fits_in(found, sizes.largest_speck(letter))
     }
   } by {
-    marks.spreads(lifted, mark, scan, x, y)
-    marks.part_fits(lifted, mark, scan, sizes.largest_speck(letter))
+    prove every mark: List<Run> {
+      if is_speck(mark, scan, letter) and bitmap.in_runs(mark, x, y) {
+        marks.fits_in(found, sizes.largest_speck(letter))
+      }
+    } by {
+      marks.spreads(found, mark, scan, x, y)
+      marks.part_fits(found, mark, scan, sizes.largest_speck(letter))
+    }
+  }
+
+  prove every x in 0..scan.width, y in 0..scan.height {
+    if bitmap.in_runs(found, x, y) { scan.pixel(x, y) }
   }
 }

@@ -10,9 +10,10 @@ pub spec fn is_part_of(ink: Bitmap, more: Bitmap) -> Bool {
     }
 }
 
-pub spec fn is_white(runs: [Run], ink: Bitmap) -> Bool {
+// Whether `rest` is a part of these runs, and has all of the ink that's left in them.
+spec fn has_come_to(rest: Run, runs: [Run], ink: Bitmap) -> Bool {
   every x in 0..ink.width, y in 0..ink.height {
-    if bitmap.in_runs(runs, x, y) { not ink.pixel(x, y) }
+    if ink.pixel(x, y) { bitmap.in_runs(runs, x, y) == rest.has(x, y) }
   }
 }
 
@@ -316,5 +317,28 @@ pub proof fn lifts_whole(lifted: [Run], scan: Bitmap, before: Bitmap, after: Bit
     if scan.pixel(x, y) { before.pixel(x, y) }
   } by {
     prove before.pixel(min(max(x, run.from), run.to - 1), run.y)
+  }
+}
+
+// Whether each of the scan's marks is either one of these, or still whole in the ink.
+spec fn has_lost_only(lifted: [List<Run>], ink: Bitmap, scan: Bitmap) -> Bool {
+  every mark: List<Run> {
+    if is_mark(mark, scan) { is_mark(mark, ink) or is_among(mark, lifted, scan) }
+  }
+}
+
+// Lifting a mark leaves every other one whole.
+proof fn lifts_no_other(lifted: [Run], before: Bitmap, after: Bitmap) {
+  require is_mark(lifted, before), is_erased(lifted, before, after)
+  claim every mark: List<Run> {
+    if is_mark(mark, before) { is_mark(mark, after) or is_same(mark, lifted, before) }
+  } by {
+    all_or_none(mark, lifted, before, after)
+    if is_within(mark, lifted) and is_within(lifted, mark) {
+      prove every size: Int { fits_in(mark, size) == fits_in(lifted, size) } by {
+        if fits_in(mark, size) { part_fits(lifted, mark, before, size) }
+        if fits_in(lifted, size) { part_fits(mark, lifted, before, size) }
+      }
+    }
   }
 }

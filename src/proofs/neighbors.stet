@@ -1,54 +1,22 @@
 // Shows that the search under a word finds a neighbor just when there is one.
 part of neighbors
 
-// Whether only whole marks have been lifted from the scan, and none of them was a neighbor.
-spec fn keeps_neighbors(scan: Bitmap, ink: Bitmap, boxed: Bitmap, letter: Int) -> Bool {
-  marks.has_whole_marks_of(ink, scan) and every mark: List<Run> {
-    if marks.is_mark(mark, scan) and counts_as_neighbor(mark, boxed, letter) {
-      marks.is_mark(mark, ink)
-    }
-  }
-}
-
-proof fn still_keeps_neighbors(
-  scan: Bitmap,
-  before: Bitmap,
-  after: Bitmap,
-  lifted: [Run],
-  boxed: Bitmap,
-  letter: Int,
-) {
-  require keeps_neighbors(scan, before, boxed, letter), marks.has_whole_marks_of(after, scan)
-  require marks.is_mark(lifted, before), marks.is_erased(lifted, before, after)
-  require not counts_as_neighbor(lifted, boxed, letter)
-  claim keeps_neighbors(scan, after, boxed, letter)
-
-  prove every mark: List<Run> {
-    if marks.is_mark(mark, before) and counts_as_neighbor(mark, boxed, letter) {
-      marks.is_mark(mark, after)
-    }
-  } by {
-    marks.all_or_none(mark, lifted, before, after)
-    if marks.is_within(lifted, mark) and marks.is_within(mark, lifted) {
-      marks.part_fits(lifted, mark, before, letter)
-    }
-  }
-}
-
-proof fn none_is_left(
-  word: Bar,
-  scan: Bitmap,
-  ink: Bitmap,
-  covered: [Run],
-  boxed: Bitmap,
-  letter: Int,
-) {
-  require keeps_neighbors(scan, ink, boxed, letter), marks.is_white(covered, ink)
+proof fn none_is_left(search: Search, scan: Bitmap, word: Bar, boxed: Bitmap, letter: Int) {
+  require search.scan == scan, boxed.width == scan.width, boxed.height == scan.height
+  require search.has_found_all()
+  require every mark in search.found { not counts_as_neighbor(mark, boxed, letter) }
   require every x in 0..scan.width, y in 0..scan.height {
-    bitmap.in_runs(covered, x, y) == word.covers(x, y)
+    bitmap.in_runs(search.touched, x, y) == word.covers(x, y)
   }
 
   claim not covers_one(word, scan, boxed, letter)
+
+  prove every mark: List<Run> { not is_covered_neighbor(mark, word, scan, boxed, letter) } by {
+    prove if is_covered_neighbor(mark, word, scan, boxed, letter) { search.is_looking_for(mark) }
+    prove every other in search.found {
+      if marks.is_same(mark, other, scan) { not counts_as_neighbor(mark, boxed, letter) }
+    }
+  }
 }
 
 // A box touches every mark that it covers some of, so a word that's just its box has no neighbor.
