@@ -171,6 +171,9 @@ pub fn Bitmap.pack_row(self, y: Int, edit output: List<u8>) {
   output.truncate(start + packed_row_size(@width))
 }
 
+// Returns the column at which the strip that has column `x` starts.
+pub fn strip_start(x: Size) -> Size { x - x % 64 }
+
 // Copies a part of the picture. Its left edge has to start a strip, so that no bits need shifting.
 pub fn Bitmap.crop(self, left: Size, top: Size, width: Side, height: Side) -> Bitmap {
   require left % 64 == 0, left + width <= @width, top + height <= @height

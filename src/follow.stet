@@ -2,6 +2,7 @@
 part proofs/follow
 
 import ./bitmap { Bitmap, Run }
+import ./crop
 import ./geometry { Bar, Rect }
 import ./marks { Search }
 import ./rules
@@ -143,11 +144,11 @@ pub fn follow_dots(page: Bitmap, word: Bar, letter: LetterSize) -> Rect {
 
   (reach, dot_size) = (word.grown(sizes.dot_reach(letter)), sizes.largest_dot(letter))
   (ink, local) = surroundings(page, reach, letter)
-  spec crop = ink
+  spec scan = ink
   cells = follow_dots_on_copy(ink, local, dot_size, word.cells)
-  proof back_on_page(page, reach, crop, local, dot_size, cells)
+  proof back_on_page(page, reach, scan, local, dot_size, cells)
   proof dots_are_small_marks(page, word, reach, letter)
-  proof needed_on_page(page, reach, crop, local, dot_size, word.cells, cells)
+  proof needed_on_page(page, reach, scan, local, dot_size, word.cells, cells)
   cells
 }
 
@@ -331,19 +332,10 @@ fn keep_only(edit ink: Bitmap, bar: Bar) {
 // That goes a rule's length past all that can be covered, so no letter or rule that matters is
 // mistaken for something else by being cut short.
 fn surroundings(page: Bitmap, box: Bar, letter: LetterSize) -> (Bitmap, Bar) {
-  claim is_copy_around(page, box, result.0, result.1, letter)
+  claim crop.is_around(page, box, result.0, result.1, letter)
 
-  whole = Rect { left: 0, top: 0, right: page.width, bottom: page.height }
-  area = box.grown(letter + 2).bounds().grown(rule_length(letter)).intersection(whole)
-  left = area.left - area.left % 64
-  spec reach = box.grown(letter + 2)
-  prove every x in 0..page.width, y in 0..page.height {
-    if box.covers(x, y) { reach.bounds().has(x, y) }
-  } by {
-    geometry.inside_bounds(reach, x, y)
-  }
-
-  (page.crop(left, area.top, area.right - left, area.height()), box.on_crop(left, area.top))
+  (ink, reach) = crop.around(page, box.grown(letter + 2), rule_length(letter))
+  (ink, Bar { ..reach, cells: box.cells })
 }
 
 fn is_no_larger_than(mark: [Run], size: Int) -> Bool {

@@ -4,7 +4,8 @@ part proofs/neighbors
 
 import ./bitmap { Bitmap, Run }
 import ./boxes { DrawnBox }
-import ./geometry { Bar, Rect }
+import ./crop
+import ./geometry { Bar }
 import ./marks { Search }
 import ./sizes { LetterSize }
 
@@ -61,18 +62,8 @@ pub fn is_under(word: Bar, page: Bitmap, boxed: Bitmap, letter: LetterSize) -> B
   claim result == covers_one(word, page, boxed, letter)
 
   // Any mark that this crop cuts short is still too large for a letter.
-  whole = Rect { left: 0, top: 0, right: page.width, bottom: page.height }
-  area = word.bounds().grown(letter + 1).intersection(whole)
-  left = area.left - area.left % 64
-  ink = page.crop(left, area.top, area.right - left, area.height())
-  boxed_here = boxed.crop(left, area.top, ink.width, ink.height)
-  local = word.on_crop(left, area.top)
-  prove every x in 0..page.width, y in 0..page.height {
-    if word.covers(x, y) { marks.has_room(ink, page, left, area.top, letter + 1, x, y) }
-  } by {
-    geometry.inside_bounds(word, x, y)
-  }
-
+  (ink, local) = crop.around(page, word, letter + 1)
+  (boxed_here, _) = crop.around(boxed, word, letter + 1)
   proof same_on_crop(word, page, boxed, local, ink, boxed_here, letter)
   is_under_on_copy(local, ink, boxed_here, letter)
 }

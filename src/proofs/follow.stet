@@ -19,20 +19,9 @@ proof fn covers_all(search: Search, scan: Bitmap, box: Bar, size: Int, cells: Re
   claim covers_small_marks(Bar { ..box, cells }, scan, box, size)
 }
 
-// Whether `ink` is a crop that has all of the page within `size` of the box, and `local` is the
-// box's place on it.
-spec fn is_copy_around(page: Bitmap, box: Bar, ink: Bitmap, local: Bar, size: Int) -> Bool {
-  (left, top) = (box.frame.x - local.frame.x, box.frame.y - local.frame.y)
-  marks.is_crop(ink, page, left, top)
-    and geometry.is_same_shape(box, local)
-    and every x in 0..page.width, y in 0..page.height {
-      if box.covers(x, y) { marks.has_room(ink, page, left, top, size, x, y) }
-    }
-}
-
 // Each small mark that the box touches on the page is one that it touches on the crop.
 proof fn back_on_page(page: Bitmap, box: Bar, ink: Bitmap, local: Bar, size: Int, cells: Rect) {
-  require is_copy_around(page, box, ink, local, size)
+  require crop.is_around(page, box, ink, local, size)
   require covers_small_marks(Bar { ..local, cells }, ink, local, size)
   claim covers_small_marks(Bar { ..box, cells }, page, box, size)
 
@@ -132,7 +121,7 @@ proof fn needed_on_page(
   start: Rect,
   cells: Rect,
 ) {
-  require is_copy_around(page, box, ink, local, size + 1), is_needed(cells, start, ink, local, size)
+  require crop.is_around(page, box, ink, local, size + 1), is_needed(cells, start, ink, local, size)
   claim is_needed(cells, start, page, box, size)
 
   prove every other: Rect {
@@ -146,7 +135,7 @@ proof fn needed_on_page(
 
 // With a pixel to spare, each small mark that the box touches on the crop is whole on the page.
 proof fn onto_copy(page: Bitmap, box: Bar, ink: Bitmap, local: Bar, size: Int, cells: Rect) {
-  require is_copy_around(page, box, ink, local, size + 1)
+  require crop.is_around(page, box, ink, local, size + 1)
   require covers_small_marks(Bar { ..box, cells }, page, box, size)
   claim covers_small_marks(Bar { ..local, cells }, ink, local, size)
 
@@ -196,7 +185,7 @@ proof fn covered_on_copy(
 
 // A speck that the box touches on the page is one on the crop too.
 proof fn specks_on_copy(page: Bitmap, box: Bar, ink: Bitmap, local: Bar, letter: LetterSize) {
-  require is_copy_around(page, box, ink, local, letter)
+  require crop.is_around(page, box, ink, local, letter)
   claim if touches_only_specks(box, page, letter) { touches_only_specks(local, ink, letter) }
 
   (left, top) = (box.frame.x - local.frame.x, box.frame.y - local.frame.y)
