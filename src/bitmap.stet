@@ -48,6 +48,8 @@ pub spec fn Bitmap.pixel(self, x: Int, y: Int) -> Bool {
 
 fn has_pixel(strip: u64, at: Int) -> Bool { (strip >> (63 - at)) & 1 == 1 }
 
+pub fn Bitmap.is_blank(self) -> Bool { @strips.all(strip => strip == 0) }
+
 // Makes a run black or white.
 pub fn Bitmap.paint(edit self, run: Run, is_black: Bool) {
   require 0 <= run.y < @height, 0 <= run.from < run.to <= @width

@@ -30,3 +30,10 @@ pub fn around(page: Bitmap, bar: Bar, room: Size) -> (Bitmap, Bar) {
 
   (page.crop(left, area.top, area.right - left, area.height()), bar.on_crop(left, area.top))
 }
+
+// Whitens all of the ink that the bar doesn't cover.
+pub fn keep_only(edit ink: Bitmap, bar: Bar) {
+  var outside = copy ink
+  outside.paint_all(bar.runs(ink.width, ink.height), false)
+  ink.erase(outside)
+}

@@ -98,7 +98,8 @@ pub fn follow(page: Bitmap, box: Bar, letter: LetterSize) -> Findings {
   proof specks_on_copy(page, box, ink, local, letter)
   var found = follow_on_copy(ink, local, letter)
   proof back_on_page(page, box, ink, local, letter, found.cells)
-  found.meets_shading = found.meets_rule and not found.meets_solid and is_shaded(ink, local, letter)
+  found.meets_shading =
+    found.meets_rule and not found.meets_solid and rules.is_shaded(ink, local, letter)
   found
 }
 
@@ -119,9 +120,9 @@ fn follow_on_copy(take ink: Bitmap, box: Bar, letter: LetterSize) -> Findings {
     mark = search.mark
     proof finds_a_speck(mark, scan, box, letter)
     found.has_ink = true
-    if is_no_larger_than(mark, letter) {
+    if marks.is_no_larger_than(mark, letter) {
       found.cells = found.cells.union(box.frame.cells_around(mark))
-      if not is_no_larger_than(mark, sizes.largest_speck(letter)) { found.has_letter = true }
+      if not marks.is_no_larger_than(mark, sizes.largest_speck(letter)) { found.has_letter = true }
     } else {
       has_large = true
       large.paint_all(mark, true)
@@ -164,7 +165,7 @@ fn follow_dots_on_copy(take ink: Bitmap, reach: Bar, dot_size: Int, word: Rect) 
     invariant has_covered(search, reach, dot_size, cells) and cells.holds(word)
     invariant is_needed(cells, word, scan, reach, dot_size)
 
-    if is_no_larger_than(search.mark, dot_size) {
+    if marks.is_no_larger_than(search.mark, dot_size) {
       prove is_small_and_touched(search.mark, scan, reach, dot_size)
       proof needs_its_runs(search.mark, scan, reach, dot_size)
       cells = cells.union(reach.frame.cells_around(search.mark))
@@ -175,21 +176,18 @@ fn follow_dots_on_copy(take ink: Bitmap, reach: Bar, dot_size: Int, word: Rect) 
   cells
 }
 
-fn rule_length(letter: LetterSize) -> Int { 2 * letter }
-
 // Follows the marks that are too large for letters. Without their rules they fall into pieces, such
 // as letters that stood on a line, and those that the box touches are covered.
 fn Findings.follow_large(edit self, large: Bitmap, box: Bar, letter: LetterSize) {
   claim @cells.holds(old @cells)
 
-  var pieces = rules.remove(large, rule_length(letter))
-  var ruled = copy large
-  ruled.erase(pieces)
-  @meets_rule = pieces != large
+  (ruled, rest) = rules.separate(large, letter)
+  var pieces = rest
+  @meets_rule = not ruled.is_empty()
 
   // The pieces are kept a little past the reach, to see whether they go on.
   reach = box.grown(letter)
-  keep_only(edit pieces, reach.grown(2))
+  crop.keep_only(edit pieces, reach.grown(2))
 
   var cells = box.cells, is_only_edges = true
   var search = Search(pieces, box.runs(large.width, large.height))
@@ -199,15 +197,14 @@ fn Findings.follow_large(edit self, large: Bitmap, box: Bar, letter: LetterSize)
       piece = search.mark
       cells = cells.union(box.frame.cells_around(piece))
       var is_joined = false
-      each_way_into_rule(piece, ruled, stroke => {
+      ruled.each_crossing(piece, (last, beyond) => {
         is_joined = true
-        (last, beyond) = stroke.cross(ruled, thickest_crossing(letter))
         cells = cells.union(box.frame.cells_of(last))
         if large.is_black(beyond.from, beyond.y) { beyond_rules.push(beyond) }
       })
 
       // So any piece that's left unfollowed has to be checked.
-      is_only_edges = is_only_edges and is_joined and is_ragged_edge(piece, ruled, letter)
+      is_only_edges = is_only_edges and is_joined and ruled.is_too_slight_to_follow(piece)
       if is_joined { @is_joined_to_rule = true }
     }
 
@@ -226,106 +223,12 @@ fn Findings.follow_large(edit self, large: Bitmap, box: Bar, letter: LetterSize)
   // clerk.
   search.turn_to(reach.runs(large.width, large.height))
   while search.next() {
-    if not is_plainly_ragged_edge(search.mark, ruled, letter) {
-      each_way_into_rule(search.mark, ruled, _ => { @is_joined_to_rule = true })
+    if not ruled.is_too_slight_to_check(search.mark) and ruled.is_joined_to(search.mark) {
+      @is_joined_to_rule = true
     }
   }
 
-  keep_only(edit ruled, reach)
-  @meets_solid = rules.has_solid_square(ruled, thickest_crossing(letter))
-}
-
-// How far a ragged edge may stick out past a rule's fringe. In small print, even a pixel could be
-// much of a letter.
-fn bump_depth(letter: LetterSize) -> Int { min(letter / 32, rules.fringe) }
-
-// Whether a piece is only a bit of a rule's edge.
-fn is_ragged_edge(piece: [Run], ruled: Bitmap, letter: LetterSize) -> Bool {
-  // Some of a slanted rule's fringe may not be in `ruled`.
-  depth = bump_depth(letter)
-  piece.all(run => every x in run.from..run.to {
-    has_black_near(ruled, x, run.y, depth)
-      or any near_x in x - depth..=x + depth, y in run.y - depth..=run.y + depth {
-        rules.is_in_fringe(ruled, near_x, y, letter / 2)
-      }
-  })
-}
-
-// This misses some bumps on a slanted rule, but takes fewer short strokes for bumps.
-fn is_plainly_ragged_edge(piece: [Run], ruled: Bitmap, letter: LetterSize) -> Bool {
-  depth = bump_depth(letter)
-  piece.all(run => every x in run.from..run.to { has_black_near(ruled, x, run.y, depth) })
-}
-
-fn has_black_near(ink: Bitmap, x: Int, y: Int, distance: Int) -> Bool {
-  for near_y in y - distance..=y + distance {
-    if ink.strip_at(x - distance, near_y).leading_zeros() <= 2 * distance { return true }
-  }
-
-  false
-}
-
-// A letter's stroke is followed through a rule as thick as this, with its fringes.
-fn thickest_crossing(letter: LetterSize) -> Int { letter / 5 + 2 * rules.fringe + 2 }
-
-// Whether the rules near a box lie so close together that letters could be lost among them. The
-// lines of hatching aren't joined, so this looks at those that the box doesn't touch too.
-fn is_shaded(take ink: Bitmap, box: Bar, letter: LetterSize) -> Bool {
-  (side, widest_gap) = (thickest_crossing(letter), max(letter / 8, 2 * rules.fringe))
-
-  // If the box touches only the first line, the square's far side may be in a gap.
-  var large = Bitmap(ink.width, ink.height)
-  touched = box.grown(side + widest_gap).runs(ink.width, ink.height)
-  var search = Search(ink, touched)
-  while search.next() {
-    if not is_no_larger_than(search.mark, letter) { large.paint_all(search.mark, true) }
-  }
-
-  // Finding rules is slow, and most boxes can do without it.
-  var near = copy large
-  keep_only(edit near, box.grown(letter))
-  if not rules.has_shaded_square(near, side, widest_gap) { return false }
-
-  near.erase(rules.remove(large, rule_length(letter)))
-  rules.has_shaded_square(near, side, widest_gap)
-}
-
-// A pixel of a piece, and the step that leads from it into a rule.
-data Stroke { x: Int, y: Int, dx: Int, dy: Int }
-
-fn Stroke.pixel(self, steps: Int) -> Run {
-  x = @x + steps * @dx
-  Run { y: @y + steps * @dy, from: x, to: x + 1 }
-}
-
-fn each_way_into_rule(piece: [Run], ruled: Bitmap, visit: fn(Stroke)) {
-  for run in piece {
-    for dy in -1..=1 {
-      for dx in -1..=1 {
-        for x in run.from..run.to {
-          if ruled.is_black(x + dx, run.y + dy) { visit(Stroke { x, y: run.y, dx, dy }) }
-        }
-      }
-    }
-  }
-}
-
-// Returns the stroke's last pixel in the rule, and the next one. A stroke goes straight, so it can
-// come out on the far side, as the tail of a g does, but can't reach the next letter on its own
-// side. If it doesn't come out within `limit` pixels, it's taken to end in the rule's fringe.
-fn Stroke.cross(self, ruled: Bitmap, limit: Int) -> (Run, Run) {
-  for steps in 1..=limit {
-    next = @pixel(steps + 1)
-    if not ruled.is_black(next.from, next.y) { return (@pixel(steps), next) }
-  }
-
-  (@pixel(rules.fringe), @pixel(rules.fringe + 1))
-}
-
-fn keep_only(edit ink: Bitmap, bar: Bar) {
-  var outside = copy ink
-  outside.paint_all(bar.runs(ink.width, ink.height), false)
-  ink.erase(outside)
+  @meets_solid = ruled.has_solid_black(reach)
 }
 
 // Copies the part of the page around a box that's on it, and returns the box's place on the copy.
@@ -334,13 +237,6 @@ fn keep_only(edit ink: Bitmap, bar: Bar) {
 fn surroundings(page: Bitmap, box: Bar, letter: LetterSize) -> (Bitmap, Bar) {
   claim crop.is_around(page, box, result.0, result.1, letter)
 
-  (ink, reach) = crop.around(page, box.grown(letter + 2), rule_length(letter))
+  (ink, reach) = crop.around(page, box.grown(letter + 2), rules.shortest(letter))
   (ink, Bar { ..reach, cells: box.cells })
-}
-
-fn is_no_larger_than(mark: [Run], size: Int) -> Bool {
-  claim result == marks.fits_in(mark, size)
-
-  bounds = marks.bounds(mark)
-  bounds.width() <= size and bounds.height() <= size
 }

@@ -198,6 +198,13 @@ fn lift_run(edit ink: Bitmap, x: Int, y: Int) -> Run {
   run
 }
 
+pub fn is_no_larger_than(mark: [Run], size: Int) -> Bool {
+  claim result == fits_in(mark, size)
+
+  rect = bounds(mark)
+  rect.width() <= size and rect.height() <= size
+}
+
 // Returns the smallest upright rectangle around a mark.
 pub fn bounds(mark: [Run]) -> Rect {
   claim every run in mark { result.holds(bounds_of_run(run)) }
