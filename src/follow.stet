@@ -5,6 +5,7 @@ import ./bitmap { Bitmap, Run }
 import ./crop
 import ./geometry { Bar, Rect }
 import ./marks { Search }
+import ./pieces
 import ./rules
 import ./sizes { LetterSize }
 
@@ -176,58 +177,22 @@ fn follow_dots_on_copy(take ink: Bitmap, reach: Bar, dot_size: Int, word: Rect) 
   cells
 }
 
-// Follows the marks that are too large for letters. Without their rules they fall into pieces, such
-// as letters that stood on a line, and those that the box touches are covered.
-fn Findings.follow_large(edit self, large: Bitmap, box: Bar, letter: LetterSize) {
+// Follows the marks that are too large for letters, apart from their rules. The bar grows by at
+// most a letter's size.
+fn Findings.follow_large(edit self, take large: Bitmap, box: Bar, letter: LetterSize) {
   claim @cells.holds(old @cells)
 
-  (ruled, rest) = rules.separate(large, letter)
-  var pieces = rest
-  @meets_rule = not ruled.is_empty()
-
-  // The pieces are kept a little past the reach, to see whether they go on.
   reach = box.grown(letter)
-  crop.keep_only(edit pieces, reach.grown(2))
-
-  var cells = box.cells, is_only_edges = true
-  var search = Search(pieces, box.runs(large.width, large.height))
-  loop {
-    var beyond_rules = List<Run>()
-    while search.next() {
-      piece = search.mark
-      cells = cells.union(box.frame.cells_around(piece))
-      var is_joined = false
-      ruled.each_crossing(piece, (last, beyond) => {
-        is_joined = true
-        cells = cells.union(box.frame.cells_of(last))
-        if large.is_black(beyond.from, beyond.y) { beyond_rules.push(beyond) }
-      })
-
-      // So any piece that's left unfollowed has to be checked.
-      is_only_edges = is_only_edges and is_joined and ruled.is_too_slight_to_follow(piece)
-      if is_joined { @is_joined_to_rule = true }
-    }
-
-    if beyond_rules.is_empty() { break }
-    search.turn_to(beyond_rules)
-  }
-
-  if not is_only_edges {
+  (ruled, rest) = rules.separate(large, letter)
+  followed = pieces.follow(rest, ruled, box, reach)
+  if not followed.is_only_bumps {
     @has_letter = true
-    @cells = @cells.union(cells.intersection(reach.cells))
-    @runs_on = cells.union(reach.cells) != reach.cells
+    @cells = @cells.union(followed.cells.intersection(reach.cells))
+    @runs_on = followed.cells.union(reach.cells) != reach.cells
   }
 
-  // The box may have touched only a stroke that lies along a rule, and was taken for part of it.
-  // The rest of that letter can't be told from a neighbor on the same rule, so it's left to the
-  // clerk.
-  search.turn_to(reach.runs(large.width, large.height))
-  while search.next() {
-    if not ruled.is_too_slight_to_check(search.mark) and ruled.is_joined_to(search.mark) {
-      @is_joined_to_rule = true
-    }
-  }
-
+  @is_joined_to_rule = followed.is_joined_to_rule
+  @meets_rule = not ruled.is_empty()
   @meets_solid = ruled.has_solid_black(reach)
 }
 
