@@ -9,11 +9,16 @@ import ./pieces
 import ./rules
 import ./sizes { LetterSize }
 
+// The most that a box's ink amounts to.
+pub type Contact =
+  | nothing
+  | specks_or_rules  // A rule's ragged edge counts as part of it.
+  | letter
+
 // What was found at a box.
 pub data Findings {
   cells: Rect,  // the cells to black out, in the box's frame
-  has_ink: Bool = false,
-  has_letter: Bool = false,  // its ink is more than specks, and rules with their ragged edges
+  contact: Contact = :nothing,
   meets_rule: Bool = false,  // its ink includes a rule, which was left out
   meets_solid: Bool = false,  // some of what was left out is too thick to be a table's rule
   meets_shading: Bool = false,  // or it's among other lines, with only narrow gaps between them
@@ -93,7 +98,7 @@ pub spec fn is_just_for_dots(cells: Rect, page: Bitmap, word: Bar, letter: Int) 
 pub fn follow(page: Bitmap, box: Bar, letter: LetterSize) -> Findings {
   claim result.cells.holds(box.cells)
   claim covers_letters(Bar { ..box, cells: result.cells }, page, box, letter)
-  claim if touches_only_specks(box, page, letter) { not result.has_letter }
+  claim if touches_only_specks(box, page, letter) { result.contact != :letter }
 
   (ink, local) = surroundings(page, box, letter)
   proof specks_on_copy(page, box, ink, local, letter)
@@ -107,7 +112,7 @@ pub fn follow(page: Bitmap, box: Bar, letter: LetterSize) -> Findings {
 fn follow_on_copy(take ink: Bitmap, box: Bar, letter: LetterSize) -> Findings {
   claim result.cells.holds(box.cells)
   claim covers_letters(Bar { ..box, cells: result.cells }, old ink, box, letter)
-  claim if touches_only_specks(box, old ink, letter) { not result.has_letter }
+  claim if touches_only_specks(box, old ink, letter) { result.contact != :letter }
 
   spec scan = ink
   var found = Findings { cells: box.cells }
@@ -116,14 +121,16 @@ fn follow_on_copy(take ink: Bitmap, box: Bar, letter: LetterSize) -> Findings {
   var search = Search(ink, touched)
   while search.next() {
     invariant has_covered(search, box, letter, found.cells) and found.cells.holds(box.cells)
-    invariant if touches_only_specks(box, scan, letter) { not found.has_letter and not has_large }
+    invariant if touches_only_specks(box, scan, letter) {
+      found.contact != :letter and not has_large
+    }
 
     mark = search.mark
     proof finds_a_speck(mark, scan, box, letter)
-    found.has_ink = true
+    if found.contact == :nothing { found.contact = :specks_or_rules }
     if marks.is_no_larger_than(mark, letter) {
       found.cells = found.cells.union(box.frame.cells_around(mark))
-      if not marks.is_no_larger_than(mark, sizes.largest_speck(letter)) { found.has_letter = true }
+      if not marks.is_no_larger_than(mark, sizes.largest_speck(letter)) { found.contact = :letter }
     } else {
       has_large = true
       large.paint_all(mark, true)
@@ -186,7 +193,7 @@ fn Findings.follow_large(edit self, take large: Bitmap, box: Bar, letter: Letter
   (ruled, rest) = rules.separate(large, letter)
   followed = pieces.follow(rest, ruled, box, reach)
   if not followed.is_only_bumps {
-    @has_letter = true
+    @contact = :letter
     @cells = @cells.union(followed.cells.intersection(reach.cells))
     @runs_on = followed.cells.union(reach.cells) != reach.cells
   }

@@ -28,12 +28,13 @@ fn expect_plain_findings(page: Bitmap, box: Bar, letter: LetterSize) {
     }
   }
 
-  expect found.has_ink == not touched.is_empty()
+  expect (found.contact == :nothing) == touched.is_empty()
   expect found.cells.union(box.cells) == found.cells
   has_letter = touched.any(mark => fits_in(mark, letter) and not is_plain_speck(mark, letter))
-  if has_letter { expect found.has_letter }
+  if has_letter { expect found.contact == :letter }
   if touched.all(mark => fits_in(mark, letter)) {
-    expect found == Findings { cells: needed, has_ink: found.has_ink, has_letter }
+    expect found == Findings { cells: needed, contact: found.contact }
+    expect (found.contact == :letter) == has_letter
   }
 }
 
@@ -48,7 +49,8 @@ test "a speck is under an eighth of the letter size, both across and down" {
     // The box touches only the mark's first pixel.
     var page = Bitmap(100, 100)
     for step in 0..length { blacken(edit page, 50 + dx * step, 50 + dy * step) }
-    expect follow(page, bar_at(41, 41, 10, 10), letter).has_letter == (length > largest)
+    expect follow(page, bar_at(41, 41, 10, 10), letter).contact
+      == if length > largest { :letter } else { :specks_or_rules }
   }
 }
 
@@ -105,7 +107,7 @@ test "a mark of just the letter size is covered when a box touches only its corn
     middle + dx * (letter - 1),
     middle + dy * (letter - 1),
   )
-  expect found == Findings { cells: found.cells, has_ink: true, has_letter: true }
+  expect found == Findings { cells: found.cells, contact: :letter }
 }
 
 test "a mark that only the enlarged bar touches isn't followed" {
@@ -125,8 +127,7 @@ test "letters that have run together are covered, and reported if they go on too
   var page = Bitmap(400, 300)
   scribble(edit page, 100, 200, 95)
   cells = Rect { left: -5, top: -5, right: 95, bottom: 20 }
-  expect follow(page, bar_at(105, 100, 90, 20), 20)
-    == Findings { cells, has_ink: true, has_letter: true }
+  expect follow(page, bar_at(105, 100, 90, 20), 20) == Findings { cells, contact: :letter }
 
   cut = follow(page, bar_at(105, 100, 40, 20), 20)
   expect cut.runs_on and cut.cells == Rect { left: -5, top: -5, right: 60, bottom: 20 }
@@ -153,7 +154,7 @@ test "a table's rules don't enlarge a box, however they cross it" (
   }
 
   found = follow(page, box, 12)
-  expect found.cells == box.cells and not found.runs_on and not found.has_letter
+  expect found.cells == box.cells and not found.runs_on and found.contact != :letter
   expect follow_dots(page, box, 12) == box.cells
 }
 
@@ -161,7 +162,8 @@ test "a rule that ends just past the box doesn't enlarge it" (angle: Angle, thic
   var page = Bitmap(200, 200)
   draw_rule(edit page, 100, 100, 35, thickness, angle.degrees())
   box = bar_at(75, 75, 50, 50)
-  expect follow(page, box, 20) == Findings { cells: box.cells, has_ink: true, meets_rule: true }
+  expect follow(page, box, 20)
+    == Findings { cells: box.cells, contact: :specks_or_rules, meets_rule: true }
 }
 
 test "solid black doesn't enlarge a box, and is reported" {
@@ -214,13 +216,8 @@ test "letters that stand on a rule or cross it are covered, but not their neighb
   for bar in [rule, ascender, descender, neighbor] { paint_bar(edit page, bar) }
 
   cells = Rect { left: 0, top: -7, right: 60, bottom: 28 }
-  expect follow(page, box, 32) == Findings {
-    cells,
-    has_ink: true,
-    has_letter: true,
-    meets_rule: true,
-    is_joined_to_rule: true,
-  }
+  expect follow(page, box, 32)
+    == Findings { cells, contact: :letter, meets_rule: true, is_joined_to_rule: true }
 }
 
 // A rule as a scanner leaves it. Its core is unbroken, and bows by `bow` pixels over the width of a
@@ -282,7 +279,7 @@ fn expect_no_growth(page: Bitmap, letter: LetterSize) {
   found = boxes_across(page.width / 2, letter).map(box => (box, follow(page, box, letter)))
   expect found.any(((_, findings)) => findings.meets_rule)
   for (box, findings) in found {
-    expect findings.cells == box.cells and not findings.runs_on and not findings.has_letter
+    expect findings.cells == box.cells and not findings.runs_on and findings.contact != :letter
     expect follow_dots(page, box, letter) == box.cells
   }
 }
@@ -363,7 +360,7 @@ test "at any slant and letter size, a bump of a ragged edge doesn't enlarge a bo
   for (letter, tallest) in tallest_bumps {
     (page, box) = bumpy_rule(letter, any_slope(edit rng), tallest, edit rng)
     found = follow(page, box, letter)
-    expect found.cells == box.cells and not found.has_letter
+    expect found.cells == box.cells and found.contact != :letter
   }
 }
 
@@ -450,7 +447,7 @@ test "a bump on a rule has to be checked, and is followed only if it's the tip o
   found = follow(page, bar_at(340, 388, 100, 30), 64)
   expect found.is_joined_to_rule and found.cells.top == covered_from
   expect (found.cells.right == 100) == (covered_from == 0)
-  expect found.has_letter == (covered_from != 0)
+  expect (found.contact == :letter) == (covered_from != 0)
 }
 
 test "in small print, letters that barely stick out of a rule are still followed" {

@@ -190,8 +190,10 @@ fn plan(scan: Bitmap, boxed: Bitmap, box: DrawnBox, style: Style) -> Redaction {
   if findings.is_joined_to_rule { notes.push(:joined_to_rule) }
   if findings.meets_solid { notes.push(:solid_black) }
   if findings.meets_shading { notes.push(:shading) }
-  if not findings.has_letter {
-    notes.push(if findings.has_ink { :no_letter } else { :no_ink })
+  match findings.contact {
+    :nothing => notes.push(:no_ink)
+    :specks_or_rules => notes.push(:no_letter)
+    :letter => {}
   }
 
   proof neighbors.none_in_box(box.bar, scan, boxed, style.letter_size)
