@@ -6,6 +6,7 @@ import io
 import system
 import ./bitmap { Bitmap, Side }
 import ./boxes { DrawnBox }
+import ./file_names
 import ./filing { MaxBytes, Part, Place }
 import ./pbm
 import ./pdf { Dpi }
@@ -105,32 +106,31 @@ fn save(edit folder: TreeWriter, name: Str, contents: [u8]) {
   folder.add_file(name, fill: add => add(contents))
 }
 
-fn page_name(number: Int) -> Text { "pages/{report.file_stem(number)}.pbm" }
-fn picture_name(number: Int) -> Text { "review/{report.file_stem(number)}.png" }
-
 fn save_page(edit folder: TreeWriter, number: Int, page: Bitmap, has_picture: Bool) {
   // It saves this page's pixels under its number, and nothing else but a picture of them.
   claim if succeeds {
-    any save(_, name, file) returned _ { name == page_name(number) and pbm.shows(file, page) }
+    any save(_, name, file) returned _ { name == file_names.page(number) and pbm.shows(file, page) }
   }
 
   claim before save(_, name, file) {
-    (name == page_name(number) and pbm.shows(file, page))
-      or (name == picture_name(number) and file == png.encode(page))
+    (name == file_names.page(number) and pbm.shows(file, page))
+      or (name == file_names.picture(number) and file == png.encode(page))
   }
 
-  save(edit folder, page_name(number), pbm.encode(page))
-  if has_picture { save(edit folder, picture_name(number), png.encode(page)) }
+  save(edit folder, file_names.page(number), pbm.encode(page))
+  if has_picture {
+    save(edit folder, file_names.picture(number), png.encode(page))
+  }
 }
 
 fn save_part(edit folder: TreeWriter, part: Part) {
   proved require not part.document.images.is_empty()
   claim if succeeds { save.calls.size == 1 }
   claim before save(_, name, file) {
-    name == report.part_name(part.number) and file == part.file() and file.size <= part.max_bytes
+    name == file_names.part(part.number) and file == part.file() and file.size <= part.max_bytes
   }
 
-  save(edit folder, report.part_name(part.number), part.file())
+  save(edit folder, file_names.part(part.number), part.file())
 }
 
 fn file_page(edit folder: TreeWriter, edit part: Part, number: Int, page: Bitmap) -> Place {
@@ -300,8 +300,8 @@ fn write_reports(edit folder: TreeWriter, pages: [PageReport]) {
 
   claim save.calls.size <= 2
 
-  save(edit folder, "blackouts.csv", report.table_of(pages))
-  save(edit folder, "review.html", sheet.render(pages).text())
+  save(edit folder, file_names.blackouts, report.table_of(pages))
+  save(edit folder, file_names.sheet, sheet.render(pages).text())
 }
 
 fn finish_filing(edit folder: TreeWriter, last_part: Part, pages: [PageReport]) {
@@ -319,7 +319,7 @@ fn finish_filing(edit folder: TreeWriter, last_part: Part, pages: [PageReport]) 
   claim save_part.calls.size <= 1 and save.calls.size <= 2
 
   save_part(edit folder, last_part)
-  save(edit folder, "filing/index.csv", public_index.render(pages))
+  save(edit folder, file_names.index, public_index.render(pages))
 }
 
 // The folder appears whole or not at all, so a run that stops can't leave pages that look finished.
@@ -370,9 +370,9 @@ fn run(options: Options) -> List<PageReport> {
   tree = system.TreeOptions { max_total_bytes: Size.largest(), mode: 0o666 }
   var pages = List<PageReport>()
   file_trees.save_tree_with(options.out.path(), tree, (edit folder) => {
-    folder.add_folder("pages")
-    folder.add_folder("review")
-    if options.pdf { folder.add_folder("filing") }
+    folder.add_folder(file_names.pages_folder)
+    folder.add_folder(file_names.review_folder)
+    if options.pdf { folder.add_folder(file_names.filing_folder) }
     var open_part = if options.pdf { Part.first(options.dpi, options.max_bytes) } else { none }
     pages = write_pages(edit folder, options.scans, drawn, style, edit open_part)
     write_reports(edit folder, pages)

@@ -1,6 +1,7 @@
 // Reports what was burned. A report has positions and codes, and nothing of what was hidden.
 import csv
 import ./bitmap { Side }
+import ./file_names
 import ./filing { Place }
 import ./plan { Redaction }
 
@@ -11,11 +12,6 @@ pub data PageReport {
   redactions: List<Redaction>,
   place: Place?,  // This is none if there's no filing.
 }
-
-// The name of a page's files, without the extension.
-pub fn file_stem(page_number: Int) -> Text { page_number.zero_pad(4) }
-
-pub fn part_name(number: Int) -> Text { "filing/{file_stem(number)}.pdf" }
 
 pub fn count_to_check(pages: [PageReport]) -> Int {
   pages.sum(page => page.redactions.count(redaction => redaction.needs_check()))
@@ -34,7 +30,7 @@ pub fn part_lines(pages: [PageReport]) -> List<Text> {
     place = together[0].place else continue
     (first, last) = (together[0].number, together[together.size - 1].number)
     range = if first == last { "page {first}" } else { "pages {first} to {last}" }
-    lines.push("{part_name(place.part)}: {range}")
+    lines.push("{file_names.part(place.part)}: {range}")
   }
 
   lines

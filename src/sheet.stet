@@ -1,5 +1,6 @@
 // The review sheet: each burned page with its boxes and bars outlined, and what to check there.
 import markup
+import ./file_names
 import ./filing { Place }
 import ./geometry { Bar }
 import ./plan { Redaction }
@@ -31,12 +32,12 @@ pub fn render(pages: [PageReport]) -> Html {
 
 fn what_to_file(pages: [PageReport]) -> Html {
   if pages.all(page => page.place is none) { return "" }
-  "\n<p><strong>File only filing/</strong>, and nothing else from this folder.</p>"
+  "\n<p><strong>File only {file_names.filing_folder}/</strong>, and nothing else from this folder.</p>"
 }
 
 fn where_filed(page: PageReport) -> Html {
   Place { part, page_in_part } = page.place else return ""
-  "\n<p>In part {part}, {report.part_name(part)}, this is page {page_in_part}.</p>"
+  "\n<p>In part {part}, {file_names.part(part)}, this is page {page_in_part}.</p>"
 }
 
 fn link_to(number: Int) -> Html { "<a href='#page-{number}'>{number}</a> " }
@@ -54,7 +55,7 @@ fn section(page: PageReport) -> Html {
     <tr><th>Line</th><th>Code</th><th>Corner</th><th>Box</th><th>Bar</th><th>Notes</th></tr>
     {page.redactions.map(redaction => table_row(redaction))}</table>
     <figure>
-    <img src="review/{report.file_stem(page.number)}.png" alt="Page {page.number}, as it was written"
+    <img src="{file_names.picture(page.number)}" alt="Page {page.number}, as it was written"
       width="{page.width}" height="{page.height}" loading="lazy">
     <svg viewBox="0 0 {page.width} {page.height}">
     {page.redactions.map(redaction => outlines(redaction))}</svg>
