@@ -4,54 +4,19 @@ import error
 import file_trees { TreeWriter }
 import io
 import system
-import ./bitmap { Bitmap, Side }
+import ./bitmap { Bitmap }
 import ./boxes { DrawnBox }
 import ./file_names
-import ./filing { MaxBytes, Part, Place }
+import ./filing { Part, Place }
+import ./options { Options, print_help }
 import ./pbm
-import ./pdf { Dpi }
-import ./plan { Margin, Style }
+import ./pdf
+import ./plan { Style }
 import ./png
 import ./public_index
 import ./report { PageReport }
 import ./scans
 import ./sheet
-import ./sizes { LetterSize }
-
-// Burns blackouts into scanned one-bit pages. Pages count from 1, through all of the PBM scans.
-// Exits with 1 if some blackouts need checking, and with 2 if nothing was written.
-data Options {
-  scans: Scans,
-  boxes: OneFile,  // a CSV file with the columns page, x, y, width, height, angle and code
-  out: cli.File,  // the folder to make, which mustn't exist yet
-  dpi: Dpi = 300,  // the scans' resolution
-  letter_size: LetterSize?,  // the most pixels that a letter takes, across or down: 64 at 300 dpi
-  dots: Bool,  // also cover the dots, accents and specks that are near each word
-  margin: Margin = 0,  // pixels to add on every side of each bar
-  round: Side = 1,  // lengthen each bar to a multiple of this many pixels
-  pdf: Bool,  // also write the pages as PDF, in filing/
-  max_bytes: MaxBytes?,  // split the PDF into parts of at most this many bytes
-} where pdf or max_bytes is none, "--max-bytes needs --pdf"
-
-type Scans = List<cli.File> where it.size > 0
-
-// If this weren't a list, a second `--boxes` would replace the first, and its boxes would be lost.
-type OneFile = List<cli.File> where it.size > 0, "is needed", it.size <= 1, "may be given only once"
-
-Options is cli.Cli {
-  scans as "SCAN", boxes as "-b --boxes FILE", out as "-o --out FOLDER"
-}
-
-fn Options.chosen_letter_size(self) -> LetterSize {
-  // One that's given wins. Otherwise it's the whole number that's nearest to 64 × dpi / 300.
-  claim if @letter_size is some(given) {
-    result == given
-  } else {
-    (300 * result - 64 * @dpi).abs() < 150
-  }
-
-  @letter_size else ((64 * @dpi + 150) / 300)
-}
 
 // Nothing is written but the folder, and nothing gets into that but what the claims below describe.
 claim never uses files except [files.read, file_trees.save_tree_with, TreeWriter.add_folder, save]
@@ -360,13 +325,6 @@ fn run(options: Options) -> List<PageReport> {
   }
 
   drawn = read_boxes(options.boxes[0].path())
-  style = Style {
-    letter_size: options.chosen_letter_size(),
-    follows_dots: options.dots,
-    margin: options.margin,
-    length_step: options.round,
-  }
-
   tree = system.TreeOptions { max_total_bytes: Size.largest(), mode: 0o666 }
   var pages = List<PageReport>()
   file_trees.save_tree_with(options.out.path(), tree, (edit folder) => {
@@ -374,19 +332,12 @@ fn run(options: Options) -> List<PageReport> {
     folder.add_folder(file_names.review_folder)
     if options.pdf { folder.add_folder(file_names.filing_folder) }
     var open_part = if options.pdf { Part.first(options.dpi, options.max_bytes) } else { none }
-    pages = write_pages(edit folder, options.scans, drawn, style, edit open_part)
+    pages = write_pages(edit folder, options.scans, drawn, options.style(), edit open_part)
     write_reports(edit folder, pages)
     if open_part is some(last_part) { finish_filing(edit folder, last_part, pages) }
   })
 
   pages
-}
-
-// The generated help says that any list can be repeated, which isn't so of `--boxes`.
-fn print_help(lines: [LogLine]) {
-  for line in lines {
-    Console.print("{line}".replace("(can be repeated)", "(required)"))
-  }
 }
 
 fn main() -> u8 {
