@@ -1,5 +1,7 @@
 // Runs the real main on a simulated machine. The tests that use this are in command/, by topic.
 import server/scenarios { CommandResult, read_file_bytes, write_file }
+import ./bitmap { Bitmap }
+import ./pbm
 
 pub const heading = "page,x,y,width,height,angle,code\n"
 
