@@ -2,7 +2,7 @@
 import ./bitmap { Bitmap, Side }
 import ./boxes { Code, DrawnBox }
 import ./burn { Blackout }
-import ./follow
+import ./follow { Findings }
 import ./geometry { Bar, Rect }
 import ./label
 import ./neighbors
@@ -183,7 +183,25 @@ fn plan(scan: Bitmap, boxed: Bitmap, box: DrawnBox, style: Style) -> Redaction {
     if word.covers(x, y) { bar.covers(x, y) }
   }
 
+  proof follow.keeps_letters(letters, bar, scan, box.bar, style.letter_size)
   proof follow.keeps_dots(word, bar, scan, letters, style.letter_size)
+
+  proof neighbors.none_in_box(box.bar, scan, boxed, style.letter_size)
+  is_on_neighbor =
+    word.cells != box.bar.cells and neighbors.is_under(word, scan, boxed, style.letter_size)
+  notes = style.notes_on(box, findings, word.cells, is_on_neighbor)
+  Redaction { box, blackout: Blackout { bar, code: box.code }, notes }
+}
+
+fn Style.notes_on(
+  self,
+  box: DrawnBox,
+  findings: Findings,
+  word: Rect,
+  is_on_neighbor: Bool,
+) -> List<Note> {
+  claim result.has(:covers_neighbor) == is_on_neighbor
+  claim if findings.contact != :letter { result.has(:no_ink) or result.has(:no_letter) }
 
   var notes = List<Note>()
   if findings.runs_on { notes.push(:runs_on) }
@@ -196,19 +214,15 @@ fn plan(scan: Bitmap, boxed: Bitmap, box: DrawnBox, style: Style) -> Redaction {
     :letter => {}
   }
 
-  proof neighbors.none_in_box(box.bar, scan, boxed, style.letter_size)
-  if word.cells != box.bar.cells {
-    if neighbors.is_under(word, scan, boxed, style.letter_size) { notes.push(:covers_neighbor) }
-    notes.push(:over_ink)
-  }
-
+  if is_on_neighbor { notes.push(:covers_neighbor) }
+  if word != box.bar.cells { notes.push(:over_ink) }
   if findings.meets_rule { notes.push(:rule_left_out) }
-  padded = word.cells.grown(style.margin)
-  if label.with_room(padded, box.code, style.smallest_tile_size()) != padded {
+  padded = word.grown(@margin)
+  if label.with_room(padded, box.code, @smallest_tile_size()) != padded {
     notes.push(:room_for_code)
   }
 
-  Redaction { box, blackout: Blackout { bar, code: box.code }, notes }
+  notes
 }
 
 // Whether `page` is the scan with these boxes burned in, and `redactions` says how. Each box has

@@ -73,7 +73,16 @@ proof fn dots_are_small_marks(page: Bitmap, word: Bar, reach: Bar, letter: Lette
   }
 }
 
-// A bar that has all of another's pixels covers the dots that it does.
+// A bar that has all of another's pixels covers the letters that it does.
+pub proof fn keeps_letters(bar: Bar, larger: Bar, page: Bitmap, box: Bar, letter: Int) {
+  require every x in 0..page.width, y in 0..page.height {
+    if bar.covers(x, y) { larger.covers(x, y) }
+  }
+
+  claim if covers_letters(bar, page, box, letter) { covers_letters(larger, page, box, letter) }
+}
+
+// And the dots.
 pub proof fn keeps_dots(bar: Bar, larger: Bar, page: Bitmap, word: Bar, letter: Int) {
   require every x in 0..page.width, y in 0..page.height {
     if bar.covers(x, y) { larger.covers(x, y) }
