@@ -12,8 +12,8 @@ import ./sizes { LetterSize }
 // The most that a box's ink amounts to.
 pub type Contact =
   | nothing
-  | specks_or_rules  // A rule's ragged edge counts as part of it.
-  | letter
+  | specks_or_rules  // These include a rule's ragged edge.
+  | letter           // This includes larger ink that isn't a rule.
 
 // What was found at a box.
 pub data Findings {

@@ -41,7 +41,7 @@ pub spec fn fits_in(mark: [Run], size: Int) -> Bool {
 }
 
 // Whether `after` is `before` with these runs made white.
-pub spec fn is_erased(runs: [Run], before: Bitmap, after: Bitmap) -> Bool {
+spec fn is_erased(runs: [Run], before: Bitmap, after: Bitmap) -> Bool {
   after.width == before.width
     and after.height == before.height
     and every x in 0..before.width, y in 0..before.height {
@@ -57,7 +57,7 @@ pub spec fn is_same(mark: [Run], other: [Run], ink: Bitmap) -> Bool {
     }
 }
 
-pub spec fn is_among(mark: [Run], others: [List<Run>], ink: Bitmap) -> Bool {
+spec fn is_among(mark: [Run], others: [List<Run>], ink: Bitmap) -> Bool {
   any other in others { is_same(mark, other, ink) }
 }
 

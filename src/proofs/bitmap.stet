@@ -36,16 +36,6 @@ proof fn keeps_start(strip: u64, padding: Int) {
 proof fn same_pixels(bytes: [u8], start: Int, strip: u64) {
   require 0 <= start, start + 8 <= bytes.size, bytes.load_be64(start) == strip
   claim every at in 0..64 { packed_pixel(bytes, start, at) == has_pixel(strip, at) }
-
-  prove every at in 0..64 {
-    has_bit(byte_of(strip, at / 8), at % 8) == has_pixel(strip, at)
-  } by bits
-}
-
-spec fn byte_of(strip: u64, index: Int) -> u8 {
-  require 0 <= index < 8
-
-  u8.wrap(strip >> (56 - 8 * index))
 }
 
 proof fn adds_byte(strip: u64, byte: u8, index: Int) {

@@ -254,8 +254,4 @@ proof fn finds_a_speck(found: [Run], scan: Bitmap, box: Bar, letter: LetterSize)
       marks.part_fits(found, mark, scan, sizes.largest_speck(letter))
     }
   }
-
-  prove every x in 0..scan.width, y in 0..scan.height {
-    if bitmap.in_runs(found, x, y) { scan.pixel(x, y) }
-  }
 }

@@ -2,7 +2,7 @@
 // crop.
 part of marks
 
-pub spec fn is_part_of(ink: Bitmap, more: Bitmap) -> Bool {
+spec fn is_part_of(ink: Bitmap, more: Bitmap) -> Bool {
   ink.width == more.width
     and ink.height == more.height
     and every x in 0..ink.width, y in 0..ink.height {
@@ -52,7 +52,7 @@ proof fn nothing_is_left(runs: [Run], scan: Bitmap, ink: Bitmap) {
 }
 
 // Two marks that share a pixel are the same mark. So lifting one takes all of another, or none.
-pub proof fn all_or_none(mark: [Run], lifted: [Run], before: Bitmap, after: Bitmap) {
+proof fn all_or_none(mark: [Run], lifted: [Run], before: Bitmap, after: Bitmap) {
   require is_mark(mark, before), is_mark(lifted, before), is_erased(lifted, before, after)
   claim is_mark(mark, after) or (is_within(mark, lifted) and is_within(lifted, mark))
 
@@ -67,7 +67,7 @@ pub proof fn all_or_none(mark: [Run], lifted: [Run], before: Bitmap, after: Bitm
   }
 }
 
-pub spec fn is_within(runs: [Run], others: [Run]) -> Bool {
+spec fn is_within(runs: [Run], others: [Run]) -> Bool {
   every run in runs { has_all_of(others, run) }
 }
 
@@ -253,7 +253,7 @@ pub spec fn is_shifted(there: [Run], part: Bitmap, mark: [Run], left: Int, top: 
   }
 }
 
-pub proof fn same_when_shifted(
+proof fn same_when_shifted(
   there: [Run],
   part: Bitmap,
   mark: [Run],
@@ -298,7 +298,7 @@ pub proof fn off_crop(
 }
 
 // Whether the ink has each of the scan's marks either whole or not at all.
-pub spec fn has_whole_marks_of(ink: Bitmap, scan: Bitmap) -> Bool {
+spec fn has_whole_marks_of(ink: Bitmap, scan: Bitmap) -> Bool {
   is_part_of(ink, scan) and every x in 0..ink.width, y in 0..ink.height {
     every near_x in x - 1..x + 2, near_y in y - 1..y + 2 {
       if ink.pixel(x, y) and scan.pixel(near_x, near_y) { ink.pixel(near_x, near_y) }
@@ -307,7 +307,7 @@ pub spec fn has_whole_marks_of(ink: Bitmap, scan: Bitmap) -> Bool {
 }
 
 // So a mark that's lifted after others is still one of the scan's.
-pub proof fn lifts_whole(lifted: [Run], scan: Bitmap, before: Bitmap, after: Bitmap) {
+proof fn lifts_whole(lifted: [Run], scan: Bitmap, before: Bitmap, after: Bitmap) {
   require has_whole_marks_of(before, scan),
     is_mark(lifted, before),
     is_erased(lifted, before, after)
@@ -336,8 +336,9 @@ proof fn lifts_no_other(lifted: [Run], before: Bitmap, after: Bitmap) {
     all_or_none(mark, lifted, before, after)
     if is_within(mark, lifted) and is_within(lifted, mark) {
       prove every size: Int { fits_in(mark, size) == fits_in(lifted, size) } by {
+        // Each is within the other, so it fits wherever the other does.
         if fits_in(mark, size) { part_fits(lifted, mark, before, size) }
-        if fits_in(lifted, size) { part_fits(mark, lifted, before, size) }
+        if fits_in(lifted, size) { part_fits(mark, lifted, before, size) }  // And the reverse.
       }
     }
   }
