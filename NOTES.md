@@ -29,16 +29,14 @@
 ## Other rules
 
 **Following ink**
-- A box touches a mark if it covers one of its pixels. Pixels that meet at a corner are one mark.
+- Pixels that meet at a corner are one mark.
 - Only ink that the box touches is followed, and with `--dots` the dots in reach, even if the box touches
   nothing. Ink that the enlarged bar goes on to touch isn't.
-- Oversized ink that isn't a rule, such as a signature or letters that have run together, is covered to
-  one letter's size from the box, and the clerk is asked to check it if it goes on.
 
 **Table rules and shading**
-- A rule is unbroken ink that spans twice the letter size, across or down, in a line that's straight or
-  a little bowed. Gaps are never bridged. So a shorter line is ordinary ink, even if it's a piece of a
-  broken rule or the divider of a table with one row, and so is a faint or wavering rule with no such core.
+- A rule's length is measured across or down the page, along an unbroken core that's straight or a little
+  bowed. Gaps are never bridged. A shorter line is ordinary ink, even if it's the divider of a table with
+  one row, and so is a faint or wavering rule with no such core.
 - Ink within two pixels of a rule is its *fringe*, and counts as part of it. Bumps that stick out up to
   two pixels more are its *ragged edge*. That's one pixel at letter sizes under 64, and none under 32. An
   edge with larger bumps counts as wavering. A bump that a box touches has to be checked, and is followed
@@ -60,8 +58,7 @@
 - A code is as large as fits, up to letters 56 pixels tall. A bar is made taller, and longer at its far
   end, to hold letters 14 pixels tall at letter size 64, and that scales with it.
 - All codes are printed after all bars, so where bars overlap, a pixel depends on each bar that covers
-  it, and on their codes. A code has to be checked if another collides with it, or the page's edge cuts
-  or shrinks it.
+  it, and on their codes.
 
 **What goes in**
 - The run is refused if there are no boxes, or a box is wholly off its page or names a missing page.
@@ -70,14 +67,11 @@
   whatever their headings.
 - The boxes are refused if a row's cells of several lines have six commas or more, since that's how a
   box looks between two stray quotes. That includes a real remark. A lone CR ends a line there too.
-- A page's side or a box's is at most 100,000 pixels, an angle has at most six decimal places, and a
-  code at most 200 bytes.
 
 **What comes out**
 - A scan's comments, and the bits that pad its rows, are never written out.
-- In blackouts.csv and the index, a code that a spreadsheet would run as a formula has a ' before it, and
-  every cell of a row may be in quotes. The index is sorted by each code as the clerk gave it, and
-  doesn't count toward `--max-bytes`.
+- In blackouts.csv and the index, every cell of a row may be in quotes. The index is sorted by each code
+  as the clerk gave it, without any ' that's added, and doesn't count toward `--max-bytes`.
 - A page's file or a part's has at least four digits in its name, so past 9,999, sort the names as
   numbers.
 - A PDF page's sides are rounded down to a ten-thousandth of a point, and no page is too small.
